@@ -1,0 +1,54 @@
+// The rim of the door, divided into spots of equal length. They are numbered clockwise from the top
+// left corner, and the hinges are on the left.
+
+pub const columns = 7
+pub const rows = 15
+pub const spot_count = 2 * (columns + rows)
+
+pub type Spot = Int where 0 <= it < spot_count
+
+pub table Edge | first: Spot | last: Spot | label: Str {
+  top          | 0           | 6          | "top"
+  latch        | 7           | 21         | "latch side"
+  bottom       | 22          | 28         | "bottom"
+  hinge        | 29          | 43         | "hinge side"
+}
+
+pub fn edge_of(spot: Spot) -> Edge {
+  claim result.first <= spot <= result.last
+
+  if spot <= Edge.top.last { return :top }
+  if spot <= Edge.latch.last { return :latch }
+  if spot <= Edge.bottom.last { :bottom } else { :hinge }
+}
+
+pub fn Edge.is_upright(self) -> Bool { self is :latch | :hinge }
+
+// Counts from the left on the top and the bottom, and from the top on the two sides.
+pub fn place_of(spot: Spot) -> Int {
+  claim 0 <= result < rows
+
+  edge = edge_of(spot)
+  if edge is :top | :latch { spot - edge.first } else { edge.last - spot }
+}
+
+// The spot that is `steps` further clockwise.
+pub fn around(spot: Spot, steps: Int) -> Spot { (spot + steps).floor_mod(spot_count) }
+
+// How many steps apart two spots are, by the shorter way around.
+pub fn distance(a: Spot, b: Spot) -> Int {
+  apart = (a - b).abs()
+  min(apart, spot_count - apart)
+}
+
+// A straight run of spots, which never turns a corner.
+pub data Stretch { first: Spot, last: Spot } where first <= last and edge_of(first) == edge_of(last)
+
+pub fn Stretch.between(a: Spot, b: Spot) -> Stretch? {
+  if edge_of(a) != edge_of(b) { return none }
+  Stretch { first: min(a, b), last: max(a, b) }
+}
+
+pub fn Stretch.covers(self, spot: Int) -> Bool { @first <= spot <= @last }
+
+pub fn Stretch.edge(self) -> Edge { edge_of(@first) }
