@@ -7,6 +7,8 @@ pub const spot_count = 2 * (columns + rows)
 
 pub type Spot = Int where 0 <= it < spot_count
 
+pub const spots: List<Spot> = List.filled_by(spot_count, spot => spot)
+
 pub table Edge | first: Spot | last: Spot | label: Str {
   top          | 0           | 6          | "top"
   latch        | 7           | 21         | "latch side"

@@ -1,0 +1,142 @@
+// How much of the band gets past the door. The speakers, the meters and the score all come from
+// `Leaks.heard`, so they can't disagree.
+import ./rim { Spot, spot_count }
+
+// An amount of sound power, in three ranges of pitch.
+pub data Sound { bass: Int = 0, middle: Int = 0, treble: Int = 0 }
+
+pub table Range | label: Str {
+  bass          | "Bass"
+  middle        | "Middle"
+  treble        | "Treble"
+}
+
+pub fn Sound.of(self, range: Range) -> Int {
+  match range {
+    :bass => @bass
+    :middle => @middle
+    :treble => @treble
+  }
+}
+
+pub fn Sound.total(self) -> Int { @bass + @middle + @treble }
+
+pub spec fn is_no_louder(a: Sound, b: Sound) -> Bool {
+  a.bass <= b.bass and a.middle <= b.middle and a.treble <= b.treble
+}
+
+// An opening this wide lets everything through, as if there were no door.
+pub const wide_open = 100
+
+// In whole millimeters.
+pub type Width = Int where 0 <= it <= wide_open
+
+// A hairline lets out little but the treble. The middle joins at 2 mm, and the bass at 3.
+pub fn through(width: Width) -> Sound {
+  Sound { bass: 6 * max(0, width - 2), middle: width + 4 * max(0, width - 1), treble: 4 * width }
+}
+
+// A wider gap is louder, and it's fuller, since no more of its sound is treble.
+pub proof fn wider_is_louder_and_fuller(narrow: Width, wide: Width) {
+  require narrow < wide
+
+  (thin, full) = (through(narrow), through(wide))
+  claim is_no_louder(thin, full) and thin.total() < full.total()
+  claim full.treble * thin.total() <= thin.treble * full.total()
+}
+
+// Where the player is listening from.
+pub type Listener = hallway | ear(Spot)
+
+// How strongly a leak at this spot is heard. An ear against the wood hears little that isn't near.
+fn Listener.weight(self, spot: Spot) -> Int {
+  claim 1 <= result <= 160
+
+  :ear(place) = self else return 4
+  match rim.distance(place, spot) {
+    0 => 160
+    1 => 30
+    2 => 6
+    else => 1
+  }
+}
+
+fn Listener.crack_weight(self) -> Int {
+  if self is :hallway { 40 } else { 10 }
+}
+
+// `gaps` is what's open at each spot of the rim, and `crack` is how far the whole door stands ajar.
+pub data Leaks { gaps: [Width; spot_count], crack: Width }
+
+pub const doorless = Leaks { gaps: [0; spot_count], crack: wide_open }
+
+pub fn Leaks.is_sealed(self) -> Bool { @crack == 0 and @gaps.all(gap => gap == 0) }
+
+pub fn Leaks.heard(self, listener: Listener) -> Sound {
+  Sound {
+    bass: @power(listener, :bass),
+    middle: @power(listener, :middle),
+    treble: @power(listener, :treble),
+  }
+}
+
+fn Leaks.power(self, listener: Listener, range: Range) -> Int {
+  claim result >= 0
+
+  from_gaps = rim.spots.sum(spot => @power_from(spot, listener, range))
+  from_gaps + through(@crack).of(range) * listener.crack_weight()
+}
+
+fn Leaks.power_from(self, spot: Spot, listener: Listener, range: Range) -> Int {
+  through(@gaps[spot]).of(range) * listener.weight(spot)
+}
+
+// The score is halved by this much sound in the hallway.
+const half_marks_power = 1200
+
+// The score, from 0 to 100.
+pub fn Leaks.quietness(self) -> Int {
+  claim 0 <= result <= 100
+
+  100 * half_marks_power / (half_marks_power + @heard(:hallway).total())
+}
+
+pub spec fn is_no_wider(a: Leaks, b: Leaks) -> Bool {
+  a.crack <= b.crack and every spot in 0..spot_count { a.gaps[spot] <= b.gaps[spot] }
+}
+
+// Wherever you listen from, narrowing gaps makes no range louder, and it never costs a point.
+pub proof fn narrower_is_never_louder(narrow: Leaks, wide: Leaks, listener: Listener) {
+  require is_no_wider(narrow, wide)
+  claim is_no_louder(narrow.heard(listener), wide.heard(listener))
+  claim narrow.quietness() >= wide.quietness()
+
+  prove every from: Listener, range: Range {
+    narrow.power(from, range) <= wide.power(from, range)
+  } by {
+    narrower_has_less_power(narrow, wide, from, range)
+  }
+
+  score_follows_sound(narrow, wide)
+}
+
+proof fn narrower_has_less_power(narrow: Leaks, wide: Leaks, listener: Listener, range: Range) {
+  require is_no_wider(narrow, wide)
+  claim narrow.power(listener, range) <= wide.power(listener, range)
+
+  sum_le(
+    rim.spots,
+    spot => narrow.power_from(spot, listener, range),
+    spot => wide.power_from(spot, listener, range),
+  )
+}
+
+// Of any two doors, the one that sounds quieter in the hallway never has the lower score.
+pub proof fn score_follows_sound(a: Leaks, b: Leaks) {
+  require a.heard(:hallway).total() <= b.heard(:hallway).total()
+  claim a.quietness() >= b.quietness()
+}
+
+pub proof fn full_marks_need_a_seal(leaks: Leaks) {
+  claim (leaks.quietness() == 100) == leaks.is_sealed()
+}
