@@ -22,6 +22,10 @@ pub fn Shims.behind(self, hinge: Hinge) -> ShimCount {
   if hinge == :upper { @upper } else { @lower }
 }
 
+pub fn Shims.set(edit self, hinge: Hinge, count: ShimCount) {
+  if hinge == :upper { @upper = count } else { @lower = count }
+}
+
 // How far the shims push this row of the door toward the latch.
 pub fn Shims.push(self, row: Int) -> Int {
   @upper * (Hinge.lower.row - row) + @lower * (row - Hinge.upper.row)
