@@ -1,0 +1,44 @@
+import ./door { Hinge }
+
+// Shims the door, shaves each spot until it just clears, and puts felt on what still leaks.
+fn fitted_with(job: Job, shims: Shims) -> Fitting {
+  var fitting = job.start()
+  for hinge in Hinge.all { _ = fitting.make(:shim(hinge, shims.behind(hinge))) }
+  expect fitting.make(:take_down)
+  for spot in rim.spots {
+    for _ in 0..fitting.door.excess(fitting.frame, spot) {
+      expect fitting.make(:plane(Stretch { first: spot, last: spot }))
+    }
+  }
+
+  expect fitting.make(:hang)
+  for spot in rim.spots {
+    next = min(spot + 1, rim.edge_of(spot).last)
+    if fitting.leaks().gaps[spot] > 0 { _ = fitting.make(:lay_felt(next)) }
+  }
+
+  fitting
+}
+
+fn expect_winnable(job: Job) {
+  expect not job.start().is_shut()
+  fitting = fitted_with(job, job.crookedness().best_shims)
+  expect fitting.leaks().quietness() == 100 and fitting.felt.spare() >= 1
+}
+
+test "every house starts too tight, and can be sealed with felt to spare" {
+  for house in House.all { expect_winnable(:house(house)) }
+}
+
+test "so can a call-out" (number: u16) { expect_winnable(:call_out(number)) }
+
+test "the first house leaks where it needs a shim, and at its dent" {
+  leaks = Job.house(:alder).start().leaks()
+  expect rim.spots.filter(spot => leaks.gaps[spot] > 0) == [7, 8, 9, 10, 11, 22, 23, 34, 35]
+}
+
+test "after the first house, felt can't make up for leaving out the shims" {
+  for house in House.all[1..] {
+    expect fitted_with(:house(house), Shims {}).leaks().quietness() < 100
+  }
+}
