@@ -1,0 +1,38 @@
+fn new_door() -> Outline { Outline.of_door(Door()) }
+
+fn at(x: F64, y: F64) -> Point { Point { x, y } }
+
+test "spots lie evenly around a new door" {
+  corners: List<Spot> = [0, 7, 22, 29, 43]
+  expect corners.map(spot => new_door().point(spot).svg())
+    == ["20 0", "280 20", "260 600", "0 580", "0 20"]
+}
+
+test "a planed spot is drawn four units in for each shaving" {
+  var door = Door()
+  for _ in 0..2 { door.plane(Stretch { first: 2, last: 3 }) }
+  expect Outline.of_door(door).line(Stretch { first: 1, last: 2 })
+    == "M 40 0 L 60 0 L 100 8 L 120 8"
+}
+
+test "a drag takes the spots whose middles it passes, in either direction" {
+  expect new_door().stroke(at(45, 5), at(155, -9)) == Stretch { first: 1, last: 3 }
+  expect new_door().stroke(at(155, -9), at(45, 5)) == Stretch { first: 1, last: 3 }
+  expect new_door().stroke(at(4, 700), at(4, 510)) == Stretch { first: 29, last: 30 }
+}
+
+test "a drag from a corner follows the edge that it runs along" {
+  expect new_door().stroke(at(278, 2), at(230, 4)) == Stretch { first: 6, last: 6 }
+  expect new_door().stroke(at(278, 2), at(276, 50)) == Stretch { first: 7, last: 7 }
+}
+
+test "a tap, a drag across the middle and a drag that wanders off take nothing" {
+  expect new_door().stroke(at(20, 0), at(20, 0)) is none
+  expect new_door().stroke(at(140, 100), at(140, 500)) is none
+  expect new_door().stroke(at(280, 100), at(380, 500)) is none
+}
+
+test "the nearest spot is found only from close to the rim" {
+  expect new_door().spot_near(at(300, 105)) == 9
+  expect new_door().spot_near(at(140, 300)) is none
+}
