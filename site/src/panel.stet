@@ -1,0 +1,20 @@
+// The column beside the scene, which describes the job and holds its controls.
+import icons { Icon }
+import ./game
+
+pub view Panel() {
+  <aside>
+    <header><h1>"Plane the Basement Door"</h1></header>
+    <hgroup>
+      <h2>{game.job.address()}</h2>
+      <p><strong>{game.job.theme().band}</strong> " are rehearsing. {game.job.story()}"</p>
+    </hgroup>
+    <button class="primary" on.click={game.make(if game.is_on_bench { :hang } else { :take_down })}>
+      if game.is_on_bench {
+        <Icon name={icons.door_closed}/> "Try it in the frame"
+      } else {
+        <Icon name={icons.arrow_right}/> "Take it to the bench"
+      }
+    </button>
+  </aside>
+}

@@ -1,0 +1,33 @@
+.stage {
+  container-type: size;
+  position: relative;
+  overflow: hidden;
+}
+
+/* The whole scene is centered in the stage, and its wall and floor spill over to fill the rest. */
+#scene {
+  --width: min(100cqw, 125cqh);
+  position: absolute;
+  top: 50%;
+  left: 50%;
+  width: var(--width);
+  max-width: none;
+  translate: -50% -50%;
+  overflow: visible;
+  touch-action: none;
+  user-select: none;
+  transition: translate 0.45s ease-in-out;
+}
+
+/* A narrow stage has room for only one place, so it follows the door. */
+@container (aspect-ratio < 1) {
+  #scene { --width: min(220cqw, 125cqh); translate: -29% -50%; }
+  #scene.at-bench { translate: -77% -50%; }
+}
+
+.door {
+  filter: drop-shadow(7px 6px 5px #000a);
+  transition: translate 0.45s ease-in-out, filter 0.2s 0.4s;
+}
+
+.door.is-shut { filter: drop-shadow(0 0 0 #0000); }
