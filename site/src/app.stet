@@ -1,9 +1,10 @@
 import ./game
+import ./hand
 import ./panel { Panel }
 import ./scene/scene { Scene }
 
 view Page() {
-  <main class="dark house-{game.job.theme().name}">
+  <main class="dark house-{game.job.theme().name}" on.keydown.escape={hand.let_go()}>
     <Scene/>
     <Panel/>
   </main>

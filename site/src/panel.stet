@@ -1,6 +1,7 @@
 // The column beside the scene, which describes the job and holds its controls.
 import icons { Icon }
 import ./game
+import ./hand
 
 pub view Panel() {
   <aside>
@@ -9,7 +10,7 @@ pub view Panel() {
       <h2>{game.job.address()}</h2>
       <p><strong>{game.job.theme().band}</strong> " are rehearsing. {game.job.story()}"</p>
     </hgroup>
-    <button class="primary" on.click={game.make(if game.is_on_bench { :hang } else { :take_down })}>
+    <button class="primary" on.click={hand.carry_door()}>
       if game.is_on_bench {
         <Icon name={icons.door_closed}/> "Try it in the frame"
       } else {

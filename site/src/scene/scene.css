@@ -31,3 +31,15 @@
 }
 
 .door.is-shut { filter: drop-shadow(0 0 0 #0000); }
+
+.notice {
+  position: absolute;
+  inset: auto 1rem 0.75rem;
+  width: fit-content;
+  margin-inline: auto;
+  padding: 0.4rem 0.9rem;
+  border-radius: 1rem;
+  background: #fff4d8;
+  color: #2c170b;
+  pointer-events: none;
+}

@@ -1,9 +1,11 @@
 // The picture, from the back wall forward.
 import ../game
+import ../hand
 import ../layout
 import ../outline { Outline }
 import ./hall { Casing, Hall }
 import ./leaf { Leaf }
+import ./planing { Plane, Shavings }
 
 pub view Scene() {
   live frame = Outline.of_frame(game.work.frame)
@@ -16,6 +18,11 @@ pub view Scene() {
       viewBox="0 0 {layout.width} {layout.height}"
       role="img"
       aria-label="The basement door"
+      on.pointerdown={hand.press_down(event)}
+      on.pointermove={hand.follow(event)}
+      on.pointerup={hand.lift(event)}
+      on.pointercancel={hand.let_go()}
+      on.pointerleave={hand.leave(event)}
     >
       <Hall/>
       <g transform="translate({layout.doorway.svg()})"><Casing frame={@frame}/></g>
@@ -26,6 +33,13 @@ pub view Scene() {
       >
         <Leaf leaf={layout.door_as_seen(game.work)}/>
       </g>
+      <Shavings strokes={game.strokes}/>
+      <g transform="translate({@origin.svg()})">
+        if hand.spot is some(spot) and game.is_on_bench {
+          <Plane edges={hand.edges} spot={spot} stroke={hand.stroke}/>
+        }
+      </g>
     </svg>
+    if hand.notice is some(notice) { <p class="notice" role="alert">{notice}</p> }
   </div>
 }

@@ -1,0 +1,38 @@
+// Steps that the page tests share. They work out the scene's coordinates for themselves.
+import test_tabs { BrowserTab, css }
+
+// The middle of a spot of a new door, whose top left corner is at `left`.
+fn middle_of(spot: Int, left: F64) -> (F64, F64) {
+  (x, y) = match spot {
+    0..=6 => (20 + 40 * spot, 0)
+    7..=21 => (280, 20 + 40 * (spot - 7))
+    22..=28 => (20 + 40 * (28 - spot), 600)
+    else => (0, 20 + 40 * (43 - spot))
+  }
+
+  (left + F64(x), 84.0 + F64(y))
+}
+
+// Holds the plane down from just before one spot on the bench to just after another.
+pub fn begin_stroke(tab: BrowserTab, first: Int, last: Int) {
+  ((x1, y1), (x2, y2)) = (middle_of(first, 630.0), middle_of(last, 630.0))
+  (dx, dy) = match first {
+    0..=6 => (19.0, 0.0)
+    7..=21 => (0.0, 19.0)
+    22..=28 => (-19.0, 0.0)
+    else => (0.0, -19.0)
+  }
+
+  tab.point_at(css("#scene"), x1 - dx, y1 - dy)
+  tab.pointer_down()
+  tab.point_at(css("#scene"), x2 + dx, y2 + dy)
+}
+
+pub fn plane(tab: BrowserTab, first: Int, last: Int) {
+  begin_stroke(tab, first, last)
+  tab.pointer_up()
+}
+
+pub fn door_shape(tab: BrowserTab) -> Text {
+  tab.attribute(css(".wood"), "d") else panic("no door")
+}
