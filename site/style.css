@@ -26,3 +26,8 @@ main {
 @media (prefers-reduced-motion: reduce) {
   main * { animation: none !important; transition: none !important; }
 }
+
+/* The chalk's colors are shared by the door and the key beside it. */
+.clean, .rub { color: #f7f3ea; }
+.bind { color: #ffd84d; }
+.jam { color: #ff9c94; }

@@ -1,7 +1,9 @@
 // The column beside the scene, which describes the job and holds its controls.
 import icons { Icon }
+import ./advice
 import ./game
 import ./hand
+import ./toolbox { Toolbox }
 
 pub view Panel() {
   <aside>
@@ -10,6 +12,11 @@ pub view Panel() {
       <h2>{game.job.address()}</h2>
       <p><strong>{game.job.theme().band}</strong> " are rehearsing. {game.job.story()}"</p>
     </hgroup>
+    <div class="advice" role="status">
+      <strong id="verdict">{advice.verdict(game.work)}</strong>
+      <p id="tip">{advice.tip(game.work).words}</p>
+    </div>
+    <Toolbox/>
     <button class="primary" on.click={hand.carry_door()}>
       if game.is_on_bench {
         <Icon name={icons.door_closed}/> "Try it in the frame"

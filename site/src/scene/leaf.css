@@ -7,3 +7,4 @@
 .brass { fill: #b98d36; stroke: #4d3610; stroke-width: 1.2; }
 .knob { fill: #ecc869; stroke: #6d4d15; stroke-width: 1.2; }
 .knuckle { stroke: #4d3610; stroke-width: 1.2; }
+.shim { fill: #f0d29a; stroke: #6d4d25; stroke-width: 1; }

@@ -41,6 +41,9 @@ pub view Leaf(leaf: Door) {
   for hinge in Hinge.all {
     at = @edges.point(rim.Edge.hinge.last - hinge.row)
     <g transform="translate({at.svg()})">
+      for shim in 0..leaf.shims.behind(hinge) {
+        <rect class="shim" x={-9 - 5 * shim} y={-27 + 2 * shim} width="5" height={54 - 4 * shim}/>
+      }
       <rect class="brass" x="-4" y="-22" width="8" height="44" rx="3"/>
       <path class="knuckle" d="M -4 -8 h 8 M -4 8 h 8"/>
     </g>

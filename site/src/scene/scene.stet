@@ -5,6 +5,7 @@ import ../layout
 import ../outline { Outline }
 import ./hall { Casing, Hall }
 import ./leaf { Leaf }
+import ./marks { Marks }
 import ./planing { Plane, Shavings }
 
 pub view Scene() {
@@ -32,6 +33,9 @@ pub view Scene() {
         style.translate="{@origin.x}px {@origin.y}px"
       >
         <Leaf leaf={layout.door_as_seen(game.work)}/>
+        if game.work.chalk is some(chalk) and game.work.stage != :signed_off {
+          <Marks chalk={chalk} leaf={game.work.door} edges={hand.edges}/>
+        }
       </g>
       <Shavings strokes={game.strokes}/>
       <g transform="translate({@origin.svg()})">

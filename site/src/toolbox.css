@@ -1,0 +1,19 @@
+.toolbox { display: grid; gap: 0.4rem; }
+
+.tool { display: flex; align-items: center; gap: 0.4rem; }
+.tool > span:first-child { flex: 1; }
+.tool small { margin-left: 0.5rem; color: var(--muted-foreground); }
+.tool output { width: 4.2rem; text-align: center; font-variant-numeric: tabular-nums; }
+
+.key {
+  display: flex;
+  justify-content: space-between;
+  margin: 0;
+  padding: 0;
+  list-style: none;
+  font-size: 0.8rem;
+  color: var(--muted-foreground);
+}
+
+.key li { margin: 0; }
+.key b { margin-right: 0.35rem; letter-spacing: 1px; }
