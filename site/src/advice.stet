@@ -1,6 +1,7 @@
 // What the page says about the door, and what it suggests doing next.
 import ./door { Shims }
 import ./fitting { Fitting }
+import ./leaks { Listener }
 import ./rim { Edge }
 
 // You can feel which edges bind without chalk, but not where or by how much.
@@ -20,6 +21,20 @@ fn binds_on(work: Fitting, edge: Edge) -> Bool {
 fn listed(words: [Text]) -> Text {
   if words.size < 2 { return words.join("") }
   "{words[..words.size - 1].join(", ")} and {words[words.size - 1]}"
+}
+
+// Says where the player is listening, and what is there.
+pub fn reading(work: Fitting, listener: Listener) -> Text {
+  :ear(spot) = listener else return "Heard from the hallway"
+  gap = work.leaks().gaps[spot]
+  found = match (gap > 0, work.felt.covers(spot)) {
+    (true, true) => "{gap} mm past the felt"
+    (true, false) => "{gap} mm gap"
+    (false, true) => "sealed with felt"
+    (false, false) => "no gap"
+  }
+
+  "At your ear: {found}"
 }
 
 pub table Tip  | words: Str {

@@ -7,6 +7,7 @@ pub var job = Job.house(:alder)
 pub var work = Job.house(:alder).start()
 var moves: List<Move> = []
 
+pub live leaks = @work.leaks()
 pub live is_on_bench = @work.stage == :on_bench
 
 pub live strokes: List<Stretch> =

@@ -1,23 +1,43 @@
 // What the player's hand is doing at the rim. A cut can't be undone, so it's made only when the
 // hand lifts, and anything that interrupts it leaves the door alone.
 import ./door
+import ./fitting { Move }
 import ./game
 import ./layout
+import ./leaks { Listener }
 import ./outline { Point }
 import ./rim { Spot, Stretch }
 
-// A pointer that is down, where it was pressed, and where it is now.
-data Press { id: Int, from: Point, to: Point }
+// A pointer that is down. It's a click if it was pressed where the ear already was, and has stayed
+// put. So a finger's first tap only moves the ear.
+data Press { id: Int, from: Point, to: Point, is_click: Bool }
+
+// How far a click may wander before it counts as a drag.
+const click_slack = 12.0
 
 var press: Press? = none
 
 // The spot that the tool is at, if it's at the rim at all.
 pub var spot: Spot? = none
 
+// The spots that the ear has passed since the door was hung.
+var explored = Set<Spot>()
+
 // Why the last thing that was tried did nothing.
 pub var notice: Text? = none
 
 pub live edges = layout.door_outline(game.work)
+
+pub live listened_to = rim.spots.filter(place => @explored.has(place))
+
+pub live listener: Listener = if @spot is some(spot) and not game.is_on_bench {
+  :ear(spot)
+} else {
+  :hallway
+}
+
+// This is what the speakers play, and what the meters show.
+pub live heard = game.leaks.heard(@listener)
 
 // The shaving that would come off if the hand lifted now.
 pub live stroke: Stretch? = pending_stroke()
@@ -33,28 +53,40 @@ fn point_of(event: PointerEvent) -> Point {
   in_scene.plus(layout.door_origin(game.work), times: -1.0)
 }
 
+fn move_to(place: Spot?) {
+  @spot = place
+  if @listener is :ear(ear) {
+    for step in -1..=1 { @explored.add(rim.around(ear, step)) }
+  }
+}
+
 pub fn press_down(event: PointerEvent) {
   if event.button != 0 or @press is not none { return }
   point = point_of(event)
   @notice = none
-  @spot = @edges.spot_near(point)
-  @press = Press { id: event.id, from: point, to: point }
+  pressed = @edges.spot_near(point)
+  @press = Press { id: event.id, from: point, to: point, is_click: pressed == @spot }
+  move_to(pressed)
 }
 
 pub fn follow(event: PointerEvent) {
   point = point_of(event)
   if @press is some(held) {
     if held.id != event.id { return }
-    @press = Press { ..held, to: point }
+    @press = Press {
+      ..held,
+      to: point,
+      is_click: held.is_click and held.from.distance(point) <= click_slack,
+    }
   }
 
-  @spot = @edges.spot_near(point)
+  move_to(@edges.spot_near(point))
 }
 
 pub fn lift(event: PointerEvent) {
   if @press?.id != event.id { return }
   follow(event)
-  if game.is_on_bench { cut() }
+  if game.is_on_bench { cut() } else if @press?.is_click == true { lay_or_peel_felt() }
   @press = none
 }
 
@@ -78,8 +110,17 @@ fn cut() {
   }
 }
 
+pub fn lay_or_peel_felt() {
+  :ear(ear) = @listener else return
+  move: Move = if game.work.felt.covers(ear) { :peel_felt(ear) } else { :lay_felt(ear) }
+  if not game.make(move) {
+    @notice = "You're out of felt. Peel a strip off to use it again."
+  }
+}
+
 pub fn carry_door() {
   let_go()
+  @explored = Set<Spot>()
   @spot = none
   @notice = none
   game.make(if game.is_on_bench { :hang } else { :take_down })

@@ -33,6 +33,20 @@ pub fn plane(tab: BrowserTab, first: Int, last: Int) {
   tab.pointer_up()
 }
 
+// Moves the mouse to a spot of the door in its frame.
+pub fn listen_at(tab: BrowserTab, spot: Int) {
+  (x, y) = middle_of(spot, 150.0)
+  tab.point_at(css("#scene"), x, y)
+}
+
+pub fn click_at(tab: BrowserTab, spot: Int) {
+  listen_at(tab, spot)
+  tab.pointer_down()
+  tab.pointer_up()
+}
+
+pub fn text_of(tab: BrowserTab, selector: Str) -> Text { tab.texts(css(selector)).join("|") }
+
 pub fn door_shape(tab: BrowserTab) -> Text {
   tab.attribute(css(".wood"), "d") else panic("no door")
 }

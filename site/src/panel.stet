@@ -3,6 +3,7 @@ import icons { Icon }
 import ./advice
 import ./game
 import ./hand
+import ./meter { Meter }
 import ./toolbox { Toolbox }
 
 pub view Panel() {
@@ -12,6 +13,7 @@ pub view Panel() {
       <h2>{game.job.address()}</h2>
       <p><strong>{game.job.theme().band}</strong> " are rehearsing. {game.job.story()}"</p>
     </hgroup>
+    <Meter/>
     <div class="advice" role="status">
       <strong id="verdict">{advice.verdict(game.work)}</strong>
       <p id="tip">{advice.tip(game.work).words}</p>

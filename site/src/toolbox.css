@@ -17,3 +17,6 @@
 
 .key li { margin: 0; }
 .key b { margin-right: 0.35rem; letter-spacing: 1px; }
+
+.strip { width: 2.2rem; height: 0.7rem; border: 1px solid #b3343c; border-radius: 2px; background: #b3343c; }
+.strip.is-used { border-style: dashed; background: none; }

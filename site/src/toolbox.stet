@@ -1,4 +1,4 @@
-// The controls for the shims and the chalk.
+// The controls for the shims and the chalk, and the felt that is left.
 import icons { Icon }
 import ./chalk { Mark }
 import ./door { Hinge, ShimCount }
@@ -18,6 +18,12 @@ pub view Toolbox() {
         <li><b class={mark.name} aria-hidden="true">{"|".repeat(mark.lines)}</b> {mark.meaning}</li>
       }
     </ul>
+    <div class="tool">
+      <span>"Felt" <small id="felt-left">"{game.work.felt.spare()} left"</small></span>
+      for strip in 0..game.work.felt.supply {
+        <i class="strip" class.is-used={strip >= game.work.felt.spare()}></i>
+      }
+    </div>
   </div>
 }
 

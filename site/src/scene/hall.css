@@ -14,6 +14,6 @@
 .timber { fill: #a8814f; stroke: #5b4021; stroke-width: 1.5; }
 .screw { fill: #4a3a28; }
 
-.casing { fill: #d9ccb0; stroke: #0006; stroke-width: 2; }
-.beading { fill: #c7b898; stroke: #8f8164; stroke-width: 2; }
-.jamb { fill: #120c14; stroke: #5d503c; stroke-width: 5; stroke-linejoin: round; paint-order: stroke; }
+.casing { fill: #b3a488; stroke: #0006; stroke-width: 2; }
+.beading { fill: #4a3f38; stroke: #d3c5a8; stroke-width: 2; }
+.jamb { fill: #120c14; stroke: #241c1a; stroke-width: 5; stroke-linejoin: round; paint-order: stroke; }

@@ -1,17 +1,19 @@
 // The picture, from the back wall forward.
+import ../felt
 import ../game
 import ../hand
 import ../layout
 import ../outline { Outline }
 import ./hall { Casing, Hall }
 import ./leaf { Leaf }
+import ./listening { Crack, Ear, FoundLeaks, Strip }
 import ./marks { Marks }
 import ./planing { Plane, Shavings }
 
-pub view Scene() {
-  live frame = Outline.of_frame(game.work.frame)
-  live origin = layout.door_origin(game.work)
+live frame = Outline.of_frame(game.work.frame)
+live origin = layout.door_origin(game.work)
 
+pub view Scene() {
   <div class="stage">
     <svg
       id="scene"
@@ -26,24 +28,43 @@ pub view Scene() {
       on.pointerleave={hand.leave(event)}
     >
       <Hall/>
-      <g transform="translate({layout.doorway.svg()})"><Casing frame={@frame}/></g>
+      <g transform="translate({layout.doorway.svg()})"><BehindDoor/></g>
       <g
         class="door"
         class.is-shut={game.work.is_shut()}
         style.translate="{@origin.x}px {@origin.y}px"
       >
         <Leaf leaf={layout.door_as_seen(game.work)}/>
-        if game.work.chalk is some(chalk) and game.work.stage != :signed_off {
+        if game.work.chalk is some(chalk) and not game.work.is_shut() {
           <Marks chalk={chalk} leaf={game.work.door} edges={hand.edges}/>
         }
       </g>
+      <g transform="translate({layout.doorway.svg()})"><AroundRim/></g>
       <Shavings strokes={game.strokes}/>
-      <g transform="translate({@origin.svg()})">
-        if hand.spot is some(spot) and game.is_on_bench {
+      if hand.spot is some(spot) and game.is_on_bench {
+        <g transform="translate({layout.bench.svg()})">
           <Plane edges={hand.edges} spot={spot} stroke={hand.stroke}/>
-        }
-      </g>
+        </g>
+      }
     </svg>
     if hand.notice is some(notice) { <p class="notice" role="alert">{notice}</p> }
   </div>
+}
+
+view BehindDoor() {
+  <Casing frame={@frame}/>
+  if not game.is_on_bench and not game.work.is_shut() {
+    <Crack edges={hand.edges} crack={game.leaks.crack}/>
+  }
+}
+
+view AroundRim() {
+  <FoundLeaks leaks={game.leaks} found={hand.listened_to} edges={hand.edges} frame={@frame}/>
+  for strip in game.work.felt.strips key strip.first { <Strip frame={@frame} strip={strip}/> }
+  if hand.listener is :ear(spot) {
+    if game.work.is_shut() and game.leaks.gaps[spot] > 0 and game.work.allows(:lay_felt(spot)) {
+      <Strip frame={@frame} strip={felt.strip_at(spot)} is_planned={true}/>
+    }
+    <Ear edges={hand.edges} spot={spot} heard={hand.heard}/>
+  }
 }

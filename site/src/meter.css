@@ -1,0 +1,19 @@
+.meter { display: flex; align-items: center; gap: 1rem; }
+
+.score { display: grid; width: 5rem; text-align: center; font-size: 0.75rem; color: var(--muted-foreground); }
+.score b { font: bold 3rem/1 var(--font-heading); color: var(--foreground); }
+
+.ranges {
+  display: grid;
+  flex: 1;
+  grid-template-columns: auto 1fr;
+  align-items: center;
+  gap: 0.1rem 0.6rem;
+  font-size: 0.75rem;
+  color: var(--muted-foreground);
+}
+
+#reading { grid-column: 1 / -1; font-size: 0.85rem; color: var(--foreground); }
+
+.track { height: 0.5rem; border-radius: 1rem; background: var(--muted); }
+.track div { height: 100%; border-radius: inherit; background: var(--glow); transition: width 0.15s; }

@@ -1,0 +1,68 @@
+import test_tabs { BrowserTab, css, open_tab, role }
+import ./helpers { click_at, listen_at, text_of }
+
+with test_tabs
+
+fn levels(tab: BrowserTab) -> List<Text> {
+  ["bass", "middle", "treble"].map(
+    range => tab.attribute(css("#level-{range}"), "aria-valuenow") else ""
+  )
+}
+
+// The first door starts 6 mm ajar, with three gaps of 2 mm and six of 1 mm.
+test "the meter shows what reaches the hallway, with the door on and off" {
+  tab = open_tab("/")
+
+  // The powers are 960, 1136 and 1152, which come to 3248.
+  expect levels(tab) == ["49", "52", "52"] and text_of(tab, "#quietness") == "26"
+  tab.click("Take it to the bench")
+  expect levels(tab) == ["100", "100", "100"] and text_of(tab, "#quietness") == "1"
+}
+
+test "the ear measures a gap, and the score stays that of the hallway" {
+  tab = open_tab("/")
+  listen_at(tab, 8)
+
+  // The powers are 240, 1590 and 2040.
+  expect text_of(tab, "#reading") == "At your ear: 2 mm gap"
+  expect levels(tab) == ["35", "56", "60"] and text_of(tab, "#quietness") == "26"
+  listen_at(tab, 16)
+  expect text_of(tab, "#reading") == "At your ear: no gap"
+  tab.hover("Chalk the frame")
+  expect text_of(tab, "#reading") == "Heard from the hallway"
+}
+
+test "a leak lights up once the ear has passed it, and goes out when it's shimmed shut" {
+  tab = open_tab("/")
+  expect tab.count(css(".leak")) == 0
+  listen_at(tab, 11)
+  listen_at(tab, 2)
+  expect tab.count(css(".leak")) == 2 and tab.count(css("#leak-10, #leak-11")) == 2
+  for _ in 0..2 { tab.click("Add upper shim") }
+  expect tab.count(css(".leak")) == 0
+}
+
+test "a click lays felt, another peels it off, and there are only four strips" {
+  tab = open_tab("/")
+  click_at(tab, 8)
+  expect text_of(tab, "#reading") == "At your ear: sealed with felt"
+  expect text_of(tab, "#felt-left") == "3 left" and text_of(tab, "#quietness") == "28"
+  for spot in [3, 15, 25, 35] { click_at(tab, spot) }
+  expect tab.count(css(".felt")) == 4 and text_of(tab, "#reading") == "At your ear: 1 mm gap"
+  expect tab.texts(role(:alert)) == ["You're out of felt. Peel a strip off to use it again."]
+  click_at(tab, 9)
+  expect text_of(tab, "#felt-left") == "1 left" and text_of(tab, "#quietness") == "26"
+}
+
+test "a finger slides or taps to listen, and taps again to lay felt" {
+  tab = open_tab("/")
+  tab.finger_down(css("#scene"), 430, 300)
+  tab.finger_move(css("#scene"), 430, 224)
+  tab.finger_up()
+  expect text_of(tab, "#reading") == "At your ear: 1 mm gap"
+  for strips in [0, 1] {
+    tab.finger_down(css("#scene"), 430, 144)
+    tab.finger_up()
+    expect tab.count(css(".felt")) == strips
+  }
+}
