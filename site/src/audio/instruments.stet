@@ -49,7 +49,9 @@ pub type Voice {
   wobble: Oscillator = Oscillator {},
 }
 
-pub fn Voice.new(sustain: F64, vibrato: F64, rate: F64) -> Voice { Voice { rate, sustain, vibrato } }
+pub fn Voice.new(sustain: F64, vibrato: F64, rate: F64) -> Voice {
+  Voice { rate, sustain, vibrato }
+}
 
 pub fn Voice.play(edit self, note: Int) {
   @pitch = frequency_of(note)

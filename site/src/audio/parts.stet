@@ -49,9 +49,11 @@ pub type Filter { gain: F64, band_state: F64 = 0.0, low_state: F64 = 0.0 }
 
 pub data Filtered { low: F64, band: F64, high: F64 }
 
-pub fn Filter.new(cutoff: F64, rate: F64) -> Filter {
-  Filter { gain: (pi * min(cutoff / rate, 0.45)).tan() }
-}
+pub fn Filter.new(cutoff: F64, rate: F64) -> Filter { Filter { gain: gain_for(cutoff, rate) } }
+
+pub fn Filter.tune(edit self, cutoff: F64, rate: F64) { @gain = gain_for(cutoff, rate) }
+
+fn gain_for(cutoff: F64, rate: F64) -> F64 { (pi * min(cutoff / rate, 0.45)).tan() }
 
 pub fn Filter.next(edit self, sample: F64) -> Filtered {
   high = (sample - (damping + @gain) * @band_state - @low_state) / (1.0 + @gain * (damping + @gain))

@@ -1,7 +1,7 @@
 // What each band is rehearsing.
 //
-// Songs are written on the white keys, and then transposed. Capital letters run up from middle C, and
-// small ones are an octave higher. In every part, "." holds a note and "-" is a rest.
+// Songs are written on the white keys, and then transposed. Capital letters run up from middle C,
+// and small ones are an octave higher. In every part, "." holds a note and "-" is a rest.
 import ../jobs { House }
 
 pub const bars = 8
@@ -105,7 +105,16 @@ pub fn song_at(house: House) -> Song {
 }
 
 // What everyone plays on one sixteenth note.
-pub data Cue { root: u8, lead: u8, bass: u8, guitar: u8, kick: u8, snare: u8, hats: u8, is_fill: Bool }
+pub data Cue {
+  root: u8,
+  lead: u8,
+  bass: u8,
+  guitar: u8,
+  kick: u8,
+  snare: u8,
+  hats: u8,
+  is_fill: Bool,
+}
 
 // The lead sits out every third time through, and the drummer ends each time with a fill.
 pub fn Song.cue(self, steps_played: Size) -> Cue {
