@@ -31,3 +31,36 @@ main {
 .clean, .rub { color: #f7f3ea; }
 .bind { color: #ffd84d; }
 .jam { color: #ff9c94; }
+
+/* A sheet of paper, taped to the wall beside the door. */
+.paper-note {
+  position: absolute;
+  top: 50%;
+  right: 5%;
+  display: grid;
+  gap: 0.8rem;
+  width: min(22rem, 44%);
+  max-height: 94%;
+  padding: 1.5rem;
+  overflow-y: auto;
+  translate: 0 -50%;
+  rotate: 1.2deg;
+  border-radius: 2px;
+  background: #f6edd8;
+  color: #2c2016;
+  box-shadow: 0 10px 30px #000a;
+  animation: appear 0.5s;
+}
+
+.paper-note h2 { font: bold 1.7rem/1.1 var(--font-heading); }
+.paper-note p { font-size: 1rem; }
+
+@container (aspect-ratio < 1) {
+  .paper-note { inset: auto 0.75rem 0.75rem; width: auto; gap: 0.5rem; padding: 1rem; translate: none; rotate: none; }
+  .paper-note h2 { font-size: 1.3rem; }
+  .paper-note p { font-size: 0.875rem; }
+}
+
+@keyframes appear {
+  from { opacity: 0; }
+}

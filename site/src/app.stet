@@ -2,10 +2,14 @@ import ./game
 import ./hand
 import ./panel { Panel }
 import ./scene/scene { Scene }
+import ./speakers { AudioThread, Speakers }
+import ./welcome { Welcome }
+
+with Speakers = AudioThread {}
 
 view Page() {
   <main class="dark house-{game.job.theme().name}" on.keydown.escape={hand.let_go()}>
-    <Scene/>
+    <Scene><Welcome/></Scene>
     <Panel/>
   </main>
 }

@@ -2,6 +2,8 @@
 import ./fitting { Move }
 import ./jobs { Job }
 import ./rim { Stretch }
+import ./soundtrack
+import ./welcome
 
 pub var job = Job.house(:alder)
 pub var work = Job.house(:alder).start()
@@ -17,5 +19,7 @@ pub live strokes: List<Stretch> =
 pub fn make(move: Move) -> ignorable Bool {
   if not @work.make(move) { return false }
   @moves.push(move)
+  soundtrack.sound_out(move, @work)
+  welcome.dismiss()
   true
 }

@@ -23,7 +23,7 @@ test "the ear measures a gap, and the score stays that of the hallway" {
   tab = open_tab("/")
   listen_at(tab, 8)
 
-  // The powers are 240, 1590 and 2040.
+  // The powers are 240, 1591 and 2044.
   expect text_of(tab, "#reading") == "At your ear: 2 mm gap"
   expect levels(tab) == ["35", "56", "60"] and text_of(tab, "#quietness") == "26"
   listen_at(tab, 16)

@@ -7,7 +7,8 @@ aside {
   border-left: 1px solid var(--border);
 }
 
-h1 { font-size: 1.05rem; color: var(--primary-text); }
+header { display: flex; align-items: center; gap: 0.1rem; }
+h1 { flex: 1; font-size: 1.05rem; color: var(--primary-text); }
 h2 { font-size: 1.5rem; }
 hgroup p { font-size: 0.875rem; }
 hgroup strong { color: var(--foreground); }

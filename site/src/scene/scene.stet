@@ -13,7 +13,7 @@ import ./planing { Plane, Shavings }
 live frame = Outline.of_frame(game.work.frame)
 live origin = layout.door_origin(game.work)
 
-pub view Scene() {
+pub view Scene(children: view()) {
   <div class="stage">
     <svg
       id="scene"
@@ -47,6 +47,7 @@ pub view Scene() {
         </g>
       }
     </svg>
+    children()
     if hand.notice is some(notice) { <p class="notice" role="alert">{notice}</p> }
   </div>
 }

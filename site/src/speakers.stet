@@ -1,0 +1,72 @@
+// Carries signals from the page to the mixer on the audio thread.
+import browser
+import sound
+import ./audio/mixer { Mixer, Signal }
+
+// Tests replace this, to hear what the page plays.
+pub port Speakers {
+  send(signal: Signal)
+}
+
+pub data AudioThread {}
+
+pub AudioThread is Speakers {
+  fn send(self, signal: Signal) { post(signal) }
+}
+
+pub type Status = off | on | unavailable
+
+pub var status = Status.off
+
+// A browser allows sound only after a click or a key press, so this is made by the first of them.
+var context: AudioContext? = none
+var outbox: List<Signal> = []
+
+fn post(take signal: Signal) { @outbox.push(signal) }
+
+pub fn toggle() {
+  if @status == :unavailable { return }
+  if not window.supports("AudioContext") {
+    @status = :unavailable
+    return
+  }
+
+  if @context is none { @context = AudioContext() }
+  @status = if @status == :on { :off } else { :on }
+}
+
+task feed_mixer {
+  run while @context is not none
+
+  audio = @context else return
+  rate = audio.sample_rate
+  var (node, mixer) = await sound.keep(audio, () => Mixer(rate), Mixer.fill) else {
+    @status = :unavailable
+    return
+  }
+
+  node.connect(audio.destination)
+  loop {
+    await until not @outbox.is_empty()
+    signals = replace(edit @outbox, [])
+    await mixer.run((edit it) => {
+      for signal in signals { it.receive(signal) }
+    })
+  }
+}
+
+// The band stops while the sound is off, and while the tab is hidden.
+task pause_when_unheard {
+  run while @context is not none
+  restart on @status
+
+  audio = @context else return
+  loop {
+    is_heard = @status == :on and Window.is_visible()
+    (if is_heard { await audio.resume() } else { await audio.suspend() }) catch _ {
+      @status = :unavailable
+    }
+
+    await Window.wait_for(["visibilitychange"])
+  }
+}
