@@ -49,9 +49,11 @@ pub table Tip  | words: Str {
   felt         | "Find each leak with your ear, and click there to lay felt. Click felt to peel it off."
   out_of_felt  | "That's all your felt. Click a strip to move it to a louder leak, or call it done."
   sign_off     | "Nothing gets through but a thump in the floor. Call it done."
+  admire       | "This one is signed off. You can still put your ear to it."
 }
 
 pub fn tip(work: Fitting) -> Tip {
+  if work.stage == :signed_off { return :admire }
   if work.stage == :on_bench { return bench_tip(work) }
   if work.leaks().is_sealed() { return :sign_off }
   if work.is_shut() {

@@ -1,6 +1,8 @@
+import widgets/dialog
 import ./game
 import ./hand
 import ./panel { Panel }
+import ./report { Report }
 import ./scene/scene { Scene }
 import ./speakers { AudioThread, Speakers }
 import ./welcome { Welcome }
@@ -9,7 +11,10 @@ with Speakers = AudioThread {}
 
 view Page() {
   <main class="dark house-{game.job.theme().name}" on.keydown.escape={hand.let_go()}>
-    <Scene><Welcome/></Scene>
+    <Scene>
+      if game.is_over { <Report/> } else { <Welcome/> }
+    </Scene>
     <Panel/>
+    <dialog.ConfirmDialog/>
   </main>
 }

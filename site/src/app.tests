@@ -1,12 +1,112 @@
-import test_tabs { css, open_tab }
+import test_tabs { BrowserTab, css, open_blank_tab, open_tab }
+import ./helpers { click_at, door_shape, plane, text_of }
 
 with test_tabs
 
-test "the door goes to the bench and back" {
-  tab = open_tab("/")
-  expect tab.texts(css("aside h2")) == ["4 Alder Close"]
+// With two upper shims, the top of the first door needs 1, 2, 2, 2, 2, 2 and 1 shavings. The latch
+// side needs one from spot 10, two from 14 and three from 18, and the bottom one from spot 25.
+fn plane_first_door(tab: BrowserTab, is_last_stroke_left: Bool = false) {
+  for _ in 0..2 { tab.click("Add upper shim") }
   tab.click("Take it to the bench")
-  expect tab.count(css("#scene.at-bench")) == 1
+  for (first, last) in [(0, 6), (1, 5), (10, 21), (14, 21), (18, 21)] { plane(tab, first, last) }
+  if not is_last_stroke_left { plane(tab, 25, 28) }
   tab.click("Try it in the frame")
-  expect tab.count(css("#scene.at-bench")) == 0
+}
+
+test "a door shuts only after its last shaving, and felt then seals it" {
+  tab = open_tab("/")
+  plane_first_door(tab, is_last_stroke_left: true)
+  expect text_of(tab, "#verdict") == "It won't shut. It binds on the bottom."
+  expect tab.is_disabled("Call it done") and tab.count(css(".crack")) == 1
+
+  tab.click("Take it to the bench")
+  plane(tab, 25, 28)
+  expect tab.is_disabled("Call it done")
+  tab.click("Try it in the frame")
+  expect text_of(tab, "#verdict") == "It shuts, but music still gets out."
+  expect tab.count(css(".crack")) == 0
+
+  click_at(tab, 34)
+  tab.click("Call it done")
+  expect text_of(tab, "#score") == "100" and tab.is_visible("Band? What band?")
+  expect tab.texts(css("dd")) == ["0", "6", "2", "1"]
+  tab.click("Next door")
+  expect text_of(tab, "aside h2") == "17 Mill Lane" and tab.count(css(".shaving, .felt")) == 0
+}
+
+// The dent leaves two gaps of 2 mm, whose power in the hallway is 112.
+test "the final score counts what still leaks, and a finished door can't be changed" {
+  tab = open_tab("/")
+  plane_first_door(tab)
+  tab.click("Call it done")
+  expect text_of(tab, "#score") == "91" and text_of(tab, "#quietness") == "91"
+  expect tab.texts(css("dd")) == ["2", "6", "2", "0"] and tab.count(css(".leak")) == 2
+  click_at(tab, 34)
+  expect text_of(tab, "#reading") == "At your ear: 2 mm gap" and tab.count(css(".notice")) == 0
+  expect tab.is_disabled("Take it to the bench") and tab.is_disabled("Add upper shim")
+}
+
+test "a worse try doesn't replace the best score" {
+  tab = open_tab("/")
+  plane_first_door(tab)
+  click_at(tab, 34)
+  tab.click("Call it done")
+  tab.click("Try this frame again")
+  plane_first_door(tab)
+  tab.click("Call it done")
+  tab.reload()
+  tab.click("Jobs")
+  expect text_of(tab, "#score") == "91" and tab.texts(css(".badge")) == ["Best 100"]
+}
+
+fn with_one_shaving() -> BrowserTab {
+  tab = open_tab("/")
+  tab.click("Take it to the bench")
+  plane(tab, 1, 3)
+  tab
+}
+
+test "neither a reload nor a second tab brings a shaving back" {
+  tab = with_one_shaving()
+  other = open_tab("/")
+  plane(other, 2, 2)
+  plane(tab, 3, 3)
+  tab.reload()
+  expect door_shape(tab).starts_with("M 0 0 L 20 0 L 60 4 L 100 8 L 140 8 L 180 0")
+  expect door_shape(other) == door_shape(tab)
+}
+
+test "leaving a half-planed door asks first" {
+  tab = with_one_shaving()
+  for answer in ["Keep working", "Scrap it"] {
+    expect tab.count(css(".shaving")) == 1
+    tab.click("Jobs")
+    tab.click("Go to The Old Chapel")
+    tab.click(answer)
+  }
+
+  expect text_of(tab, "aside h2") == "The Old Chapel" and tab.count(css(".shaving")) == 0
+  tab.click("Jobs")
+  tab.click("Go to a call-out")
+  expect text_of(tab, "aside h2").starts_with("Call-out no. ")
+}
+
+test "choosing the job in hand carries on with it, and starting again gives a new door" {
+  tab = with_one_shaving()
+  tab.click("Jobs")
+  tab.click("Go to 4 Alder Close")
+  expect tab.count(css(".shaving")) == 1
+  tab.click("Jobs")
+  tab.click("Start this job again")
+  tab.click("Scrap it")
+  expect tab.count(css(".shaving")) == 0 and tab.is_visible("Take it to the bench")
+}
+
+test "the game goes on when storage is damaged, or full" {
+  tab = open_blank_tab()
+  tab.store(:local, "progress", "not a door")
+  tab.visit("/")
+  tab.set_storage_full(true)
+  for _ in 0..2 { tab.click("Add upper shim") }
+  expect tab.texts(css("output")) == ["2 shims", "0 shims"]
 }

@@ -28,7 +28,7 @@ pub var notice: Text? = none
 
 pub live edges = layout.door_outline(game.work)
 
-pub live listened_to = rim.spots.filter(place => @explored.has(place))
+pub live listened_to = rim.spots.filter(place => game.is_over or @explored.has(place))
 
 pub live listener: Listener = if @spot is some(spot) and not game.is_on_bench {
   :ear(spot)
@@ -112,16 +112,20 @@ fn cut() {
 
 pub fn lay_or_peel_felt() {
   :ear(ear) = @listener else return
+  if game.is_over { return }
   move: Move = if game.work.felt.covers(ear) { :peel_felt(ear) } else { :lay_felt(ear) }
   if not game.make(move) {
     @notice = "You're out of felt. Peel a strip off to use it again."
   }
 }
 
-pub fn carry_door() {
+pub fn put_down_tools() {
   let_go()
   @explored = Set<Spot>()
   @spot = none
   @notice = none
-  game.make(if game.is_on_bench { :hang } else { :take_down })
+}
+
+pub fn carry_door() {
+  if game.make(if game.is_on_bench { :hang } else { :take_down }) { put_down_tools() }
 }

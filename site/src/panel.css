@@ -9,9 +9,10 @@ aside {
 
 header { display: flex; align-items: center; gap: 0.1rem; }
 h1 { flex: 1; font-size: 1.05rem; color: var(--primary-text); }
-h2 { font-size: 1.5rem; }
-hgroup p { font-size: 0.875rem; }
-hgroup strong { color: var(--foreground); }
+h2 { font: bold 1.6rem/1.2 var(--font-heading); }
+.address { display: flex; align-items: center; justify-content: space-between; }
+.job p { margin-top: 0.3rem; color: var(--muted-foreground); }
+.job strong { color: var(--foreground); }
 
 /* It keeps its height as its words change, so that the buttons below stay under the pointer. */
 .advice {
@@ -24,3 +25,6 @@ hgroup strong { color: var(--foreground); }
 }
 
 .advice p { margin-top: 0.2rem; color: var(--muted-foreground); }
+
+.actions { display: grid; grid-template-columns: 3fr 2fr; gap: 0.5rem; }
+.actions button { min-height: 2.75rem; }
