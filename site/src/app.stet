@@ -1,6 +1,7 @@
 import widgets/dialog
 import ./game
-import ./hand
+import ./help { Help }
+import ./keys
 import ./panel { Panel }
 import ./report { Report }
 import ./scene/scene { Scene }
@@ -10,11 +11,12 @@ import ./welcome { Welcome }
 with Speakers = AudioThread {}
 
 view Page() {
-  <main class="dark house-{game.job.theme().name}" on.keydown.escape={hand.let_go()}>
+  <main class="dark house-{game.job.theme().name}" on.keydown={keys.press(event)}>
     <Scene>
       if game.is_over { <Report/> } else { <Welcome/> }
     </Scene>
     <Panel/>
+    <Help/>
     <dialog.ConfirmDialog/>
   </main>
 }

@@ -6,7 +6,7 @@ import ./game
 import ./layout
 import ./leaks { Listener }
 import ./outline { Point }
-import ./rim { Spot, Stretch }
+import ./rim { Edge, Spot, Stretch }
 
 // A pointer that is down. It's a click if it was pressed where the ear already was, and has stayed
 // put. So a finger's first tap only moves the ear.
@@ -16,6 +16,9 @@ data Press { id: Int, from: Point, to: Point, is_click: Bool }
 const click_slack = 12.0
 
 var press: Press? = none
+
+// Where the keyboard has set the plane down.
+var anchor: Spot? = none
 
 // The spot that the tool is at, if it's at the rim at all.
 pub var spot: Spot? = none
@@ -44,6 +47,7 @@ pub live stroke: Stretch? = pending_stroke()
 
 fn pending_stroke() -> Stretch? {
   if not game.is_on_bench { return none }
+  if @anchor is some(start) { return Stretch.between(start, try @spot) }
   held = try @press
   @edges.stroke(held.from, held.to)
 }
@@ -64,12 +68,14 @@ pub fn press_down(event: PointerEvent) {
   if event.button != 0 or @press is not none { return }
   point = point_of(event)
   @notice = none
+  @anchor = none
   pressed = @edges.spot_near(point)
   @press = Press { id: event.id, from: point, to: point, is_click: pressed == @spot }
   move_to(pressed)
 }
 
 pub fn follow(event: PointerEvent) {
+  if @anchor is not none { return }
   point = point_of(event)
   if @press is some(held) {
     if held.id != event.id { return }
@@ -92,10 +98,35 @@ pub fn lift(event: PointerEvent) {
 
 // A finger leaves whenever it lifts, so only a mouse takes the tool away with it.
 pub fn leave(event: PointerEvent) {
-  if not event.touch and @press is none { @spot = none }
+  if not event.touch and @press is none and @anchor is none { @spot = none }
 }
 
-pub fn let_go() { @press = none }
+pub fn let_go() {
+  @press = none
+  @anchor = none
+}
+
+// A plane that has been set down stays on its edge.
+pub fn step_toward(side: Edge) {
+  if @press is not none { return }
+  @notice = none
+  next = if @spot is some(here) { rim.toward(here, side) } else { side.first }
+  if @anchor is some(start) and rim.edge_of(start) != rim.edge_of(next) { return }
+  move_to(next)
+}
+
+pub fn use_tool() {
+  if @press is not none { return }
+  @notice = none
+  if not game.is_on_bench {
+    lay_or_peel_felt()
+  } else if @anchor is none {
+    @anchor = @spot
+  } else {
+    cut()
+    @anchor = none
+  }
+}
 
 fn cut() {
   if @stroke is some(stroke) {
@@ -110,7 +141,7 @@ fn cut() {
   }
 }
 
-pub fn lay_or_peel_felt() {
+fn lay_or_peel_felt() {
   :ear(ear) = @listener else return
   if game.is_over { return }
   move: Move = if game.work.felt.covers(ear) { :peel_felt(ear) } else { :lay_felt(ear) }

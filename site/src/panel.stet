@@ -3,6 +3,7 @@ import icons { Icon }
 import ./advice
 import ./game
 import ./hand
+import ./help
 import ./job_list { JobList }
 import ./meter { Meter }
 import ./speakers
@@ -22,6 +23,9 @@ pub view Panel() {
         on.click={speakers.toggle()}
       >
         <Icon name={if speakers.status == :on { icons.volume_2 } else { icons.volume_x }}/>
+      </button>
+      <button class="icon ghost" aria-label="How to play" on.click={help.show()}>
+        <Icon name={icons.circle_question_mark}/>
       </button>
     </header>
     if speakers.status == :unavailable {

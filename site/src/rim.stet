@@ -37,6 +37,17 @@ pub fn place_of(spot: Spot) -> Int {
 // The spot that is `steps` further clockwise.
 pub fn around(spot: Spot, steps: Int) -> Spot { (spot + steps).floor_mod(spot_count) }
 
+// The next spot on the way to an edge. From the edge opposite, that's straight across the door.
+pub fn toward(spot: Spot, side: Edge) -> Spot {
+  edge = edge_of(spot)
+  match (Int(side) - Int(edge)).floor_mod(4) {
+    0 => spot
+    1 => around(spot, 1)
+    2 => side.last - (spot - edge.first)
+    else => around(spot, -1)
+  }
+}
+
 // How many steps apart two spots are, by the shorter way around.
 pub fn distance(a: Spot, b: Spot) -> Int {
   apart = (a - b).abs()

@@ -17,3 +17,8 @@ test "a stretch can be given from either end, but can't turn a corner" {
   expect Stretch.between(12, 9) == Stretch { first: 9, last: 12 }
   expect Stretch.between(6, 7) is none
 }
+
+test "going toward an edge runs along, turns a corner, or crosses over" {
+  expect Edge.all.map(side => toward(9, side)) == [8, 9, 10, 41]
+  expect toward(6, :latch) == 7 and toward(0, :hinge) == 43 and toward(1, :bottom) == 27
+}

@@ -14,9 +14,18 @@
   max-width: none;
   translate: -50% -50%;
   overflow: visible;
+  outline: none;
   touch-action: none;
   user-select: none;
   transition: translate 0.45s ease-in-out;
+}
+
+.stage:has(#scene:focus-visible)::after {
+  content: "";
+  position: absolute;
+  inset: 0;
+  border: 2px solid var(--primary);
+  pointer-events: none;
 }
 
 /* A narrow stage has room for only one place, so it follows the door. */

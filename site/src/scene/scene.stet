@@ -19,8 +19,10 @@ pub view Scene(children: view()) {
       id="scene"
       class.at-bench={game.is_on_bench}
       viewBox="0 0 {layout.width} {layout.height}"
-      role="img"
-      aria-label="The basement door"
+      role="application"
+      aria-label="The basement door. The arrow keys move around its rim, and Space uses the tool."
+      tabindex="0"
+      on.keydown.space.prevent={if not event.repeat { hand.use_tool() }}
       on.pointerdown={hand.press_down(event)}
       on.pointermove={hand.follow(event)}
       on.pointerup={hand.lift(event)}

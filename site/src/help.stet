@@ -1,0 +1,49 @@
+// The dialog that explains how to play.
+import widgets/dialog
+import widgets/shortcuts
+import ./felt
+import ./keys
+
+var is_open = false
+
+pub fn show() { @is_open = true }
+
+pub view Help() {
+  if @is_open {
+    <dialog.Dialog aria-label="How to play" on.close={@is_open = false}>
+      <h2 tabindex="-1" autofocus>"How to fit a door"</h2>
+      <ol>
+        <li>
+          <b>"Listen. "</b>
+          "Move your ear around the rim. A hairline gap sounds thin, and a wide one lets the bass out too."
+        </li>
+        <li>
+          <b>"Shim. "</b>
+          "A shim pushes its end of the door toward the latch, which tilts it. Close the gaps this way first, since shims can come out again."
+        </li>
+        <li>
+          <b>"Chalk. "</b>
+          "The frame marks the door where it binds, with a line for each shaving that it's sure to need. Trying the door is free, but chalk runs out."
+        </li>
+        <li>
+          <b>"Plane. "</b>
+          "On the bench, each drag along an edge takes off 1 mm, for good. The door shuts once every part of it clears the frame."
+        </li>
+        <li>
+          <b>"Felt. "</b>
+          "Click a leak to lay a strip, which fills up to {felt.thickness} mm. On a touch screen, tap once to listen and again for felt."
+        </li>
+      </ol>
+      <h3>"Keys"</h3>
+      <p>
+        "After the arrows, "
+        <shortcuts.KeyCaps keys="space"/>
+        " lays or peels felt. On the bench it sets the plane down, and then lifts it to finish the stroke. "
+        <shortcuts.KeyCaps keys="escape"/>
+        " calls a stroke off."
+      </p>
+      <shortcuts.Sheet commands={keys.commands}/>
+      <footer><button class="primary" on.click={@is_open = false}>"Close"</button></footer>
+    </dialog.Dialog>
+  }
+}

@@ -1,0 +1,46 @@
+// The keyboard. One list feeds both the keys and the help that describes them.
+import widgets/shortcuts { Command, Listener }
+import ./door { Hinge }
+import ./game
+import ./hand
+import ./help
+import ./rim { Edge }
+import ./speakers
+import ./toolbox
+
+pub type Action = step(Edge) | shim(hinge: Hinge, change: Int) | carry | chalk | sound | help
+
+pub const commands: List<Command<Action>> = [
+  Command { id: :step(:top), label: "Move the ear or plane up", keys: "up" },
+  Command { id: :step(:bottom), label: "Move it down", keys: "down" },
+  Command { id: :step(:hinge), label: "Move it left", keys: "left" },
+  Command { id: :step(:latch), label: "Move it right", keys: "right" },
+  Command { id: :carry, label: "Take the door down, or try it", keys: "t" },
+  Command { id: :chalk, label: "Chalk the frame", keys: "c" },
+  Command { id: :shim(:upper, 1), label: "Add an upper shim", keys: "w" },
+  Command { id: :shim(:upper, -1), label: "Remove an upper shim", keys: "q" },
+  Command { id: :shim(:lower, 1), label: "Add a lower shim", keys: "s" },
+  Command { id: :shim(:lower, -1), label: "Remove a lower shim", keys: "a" },
+  Command { id: :sound, label: "Turn the sound on or off", keys: "m" },
+  Command { id: :help, label: "Show this help", keys: "?" },
+]
+
+var listener = Listener()
+
+pub fn press(event: KeyEvent) {
+  if event.key == "Escape" { hand.let_go() }
+  action = @listener.press(event, commands) else return
+  if event.repeat and action is not :step(_) { return }
+  match action {
+    :step(side) => {
+      // Space works on the scene, and not on whichever button was clicked last.
+      Window.focus("scene")
+      hand.step_toward(side)
+    }
+    :shim(hinge, change) => toolbox.shim(hinge, change)
+    :carry => hand.carry_door()
+    :chalk => game.make(:chalk)
+    :sound => speakers.toggle()
+    :help => help.show()
+  }
+}
