@@ -18,13 +18,15 @@ test "a door shuts only after its last shaving, and felt then seals it" {
   plane_first_door(tab, is_last_stroke_left: true)
   expect text_of(tab, "#verdict") == "It won't shut. It binds on the bottom."
   expect tab.is_disabled("Call it done") and tab.count(css(".crack")) == 1
+  expect not tab.is_visible(css("#basement"))
 
   tab.click("Take it to the bench")
+  expect tab.is_visible(css("#basement")) and tab.count(css("#cat.appalled")) == 1
   plane(tab, 25, 28)
   expect tab.is_disabled("Call it done")
   tab.click("Try it in the frame")
   expect text_of(tab, "#verdict") == "It shuts, but music still gets out."
-  expect tab.count(css(".crack")) == 0
+  expect tab.count(css(".crack")) == 0 and tab.count(css("#cat.asleep")) == 1
 
   click_at(tab, 34)
   tab.click("Call it done")

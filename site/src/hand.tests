@@ -18,7 +18,7 @@ fn is_uncut(tab: BrowserTab) -> Bool {
 test "a drag shows its stroke, and takes the shaving when it lifts" {
   tab = at_bench()
   begin_stroke(tab, 2, 3)
-  expect tab.attribute(css(".stroke"), "d") == "M 80 2 L 100 2 L 140 2 L 160 2"
+  expect tab.attribute(css(".stroke"), "d") == "M 80 0 L 100 0 L 140 0 L 160 0"
   expect is_uncut(tab)
   tab.pointer_up()
   plane(tab, 3, 4)

@@ -1,4 +1,4 @@
-.stroke { fill: none; stroke: #fff4d8; stroke-width: 6; filter: drop-shadow(0 0 5px #ffe2a0); }
+.stroke { fill: none; stroke: #6fe7ff; stroke-width: 7; }
 .handle { fill: #a5392a; stroke: #44130c; stroke-width: 1.2; }
 .blade { fill: #dfe5ea; stroke: #59626b; stroke-width: 1; }
 .sole { fill: #5a6875; stroke: #cfd8df; stroke-width: 1.5; stroke-linejoin: round; }

@@ -34,6 +34,10 @@
   #scene.at-bench { translate: -77% -50%; }
 }
 
+/* The band stays lit until the door has been carried back in front of it. */
+.downstairs { visibility: hidden; opacity: 0; transition: opacity 0.15s 0.35s, visibility 0s 0.5s; }
+.downstairs.is-seen { visibility: visible; opacity: 1; transition: none; }
+
 .door {
   filter: drop-shadow(7px 6px 5px #000a);
   transition: translate 0.45s ease-in-out, filter 0.2s 0.4s;

@@ -1,16 +1,20 @@
 // The picture, from the back wall forward.
+import ../audio/songs
 import ../felt
 import ../game
 import ../hand
 import ../layout
 import ../outline { Outline }
+import ./basement { Basement }
 import ./hall { Casing, Hall }
+import ./household { Cat, Picture }
 import ./leaf { Leaf }
 import ./listening { Crack, Ear, FoundLeaks, Strip }
 import ./marks { Marks }
 import ./planing { Plane, Shavings }
 
 live frame = Outline.of_frame(game.work.frame)
+live beat = (60.0 / songs.song_at(game.job.theme()).beats_a_minute).round_to(3)
 live origin = layout.door_origin(game.work)
 
 pub view Scene(children: view()) {
@@ -22,6 +26,7 @@ pub view Scene(children: view()) {
       role="application"
       aria-label="The basement door. The arrow keys move around its rim, and Space uses the tool."
       tabindex="0"
+      style.--beat="{@beat}s"
       on.keydown.space.prevent={if not event.repeat { hand.use_tool() }}
       on.pointerdown={hand.press_down(event)}
       on.pointermove={hand.follow(event)}
@@ -30,6 +35,7 @@ pub view Scene(children: view()) {
       on.pointerleave={hand.leave(event)}
     >
       <Hall/>
+      <Picture bass={game.leaks.heard(:hallway).bass}/>
       <g transform="translate({layout.doorway.svg()})"><BehindDoor/></g>
       <g
         class="door"
@@ -42,6 +48,7 @@ pub view Scene(children: view()) {
         }
       </g>
       <g transform="translate({layout.doorway.svg()})"><AroundRim/></g>
+      <Cat quietness={game.leaks.quietness()}/>
       <Shavings strokes={game.strokes}/>
       if hand.spot is some(spot) and game.is_on_bench {
         <g transform="translate({layout.bench.svg()})">
@@ -56,6 +63,9 @@ pub view Scene(children: view()) {
 
 view BehindDoor() {
   <Casing frame={@frame}/>
+  <g class="downstairs" class.is-seen={game.is_on_bench}>
+    <Basement frame={@frame} band={game.job.theme().band}/>
+  </g>
   if not game.is_on_bench and not game.work.is_shut() {
     <Crack edges={hand.edges} crack={game.leaks.crack}/>
   }
