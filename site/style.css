@@ -13,7 +13,7 @@ main {
 }
 
 @media (max-width: 860px) and (orientation: portrait) {
-  main { grid-template: 58fr 42fr / 1fr; }
+  main { grid-template: 1fr min(45%, 20rem) / 1fr; }
 }
 
 /* Each house has its own wallpaper, and each band its own lights. */
@@ -32,34 +32,38 @@ main {
 .bind { color: #ffd84d; }
 .jam { color: #ff9c94; }
 
-/* A sheet of paper, taped to the wall beside the door. */
+/* A sheet of paper, propped on the stand beside the door. */
 .paper-note {
   position: absolute;
-  top: 50%;
+  top: 58%;
   right: 5%;
   display: grid;
-  gap: 0.8rem;
-  width: min(22rem, 44%);
-  max-height: 94%;
-  padding: 1.5rem;
+  gap: 0.8em;
+  width: min(22rem, 46%);
+  max-height: 82%;
+  padding: 1.5em;
   overflow-y: auto;
   translate: 0 -50%;
   rotate: 1.2deg;
   border-radius: 2px;
+  outline: none;
   background: #f6edd8;
   color: #2c2016;
+  font-size: 1rem;
   box-shadow: 0 10px 30px #000a;
   animation: appear 0.5s;
 }
 
-.paper-note h2 { font: bold 1.7rem/1.1 var(--font-heading); }
-.paper-note p { font-size: 1rem; }
+.paper-note > * { margin: 0; }
+.paper-note h2 { font: bold 1.7em/1.1 var(--font-heading); }
+.paper-note .link { justify-self: center; }
 
-@container (aspect-ratio < 1) {
-  .paper-note { inset: auto 0.75rem 0.75rem; width: auto; gap: 0.5rem; padding: 1rem; translate: none; rotate: none; }
-  .paper-note h2 { font-size: 1.3rem; }
-  .paper-note p { font-size: 0.875rem; }
+@container (width < 40rem) or (aspect-ratio < 1) {
+  .paper-note { inset: auto 0.6rem 0.6rem auto; width: min(24rem, 100% - 1.2rem); gap: 0.5em; padding: 1em; translate: none; rotate: none; font-size: 0.85rem; }
+  .paper-note h2 { font-size: 1.4em; }
 }
+
+dialog ol li + li { margin-top: 0.4rem; }
 
 @keyframes appear {
   from { opacity: 0; }

@@ -1,4 +1,5 @@
 import widgets/dialog
+import ./corner { Corner }
 import ./game
 import ./help { Help }
 import ./keys
@@ -13,6 +14,7 @@ with Speakers = AudioThread {}
 view Page() {
   <main class="dark house-{game.job.theme().name}" on.keydown={keys.press(event)}>
     <Scene>
+      <Corner/>
       if game.is_over { <Report/> } else { <Welcome/> }
     </Scene>
     <Panel/>

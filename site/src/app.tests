@@ -110,5 +110,31 @@ test "the game goes on when storage is damaged, or full" {
   tab.visit("/")
   tab.set_storage_full(true)
   for _ in 0..2 { tab.click("Add upper shim") }
-  expect tab.texts(css("output")) == ["2 shims", "0 shims"]
+  expect tab.texts(css("output")) == ["2", "0"]
+}
+
+test "on a phone the door and every control are in sight without scrolling" {
+  tab = open_tab("/")
+  tab.resize(390, 760)
+  tab.click("Play in silence")
+  for carry in ["Take it to the bench", "Try it in the frame"] {
+    for target in [
+      css(".wood"),
+      "Turn sound on",
+      "Jobs",
+      "Add upper shim",
+      "Add lower shim",
+      "Chalk it",
+      carry,
+    ] {
+      box = tab.bounding_box(target)
+      expect box.x >= 0.0
+        and box.x + box.width <= 390.0
+        and box.y >= 0.0
+        and box.y + box.height <= 760.0
+    }
+
+    expect not tab.bounding_box("Chalk it").overlaps(tab.bounding_box(carry))
+    tab.click(carry)
+  }
 }

@@ -5,7 +5,7 @@ import ./rim { Spot, spot_count }
 // A mark is drawn as lines along the edge, one for each shaving that is sure to be needed.
 pub table Mark | lines: Size | meaning: Str {
   clean        | 0           | "clear"
-  rub          | 1           | "exactly 1"
+  rub          | 1           | "1"
   bind         | 2           | "2 or 3"
   jam          | 4           | "4 or more"
 }

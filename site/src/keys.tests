@@ -12,7 +12,7 @@ test "the keys shim, chalk, listen and lay felt" {
   press_all(tab, "right down")
   expect text_of(tab, "#reading") == "At your ear: 2 mm gap"
   press_all(tab, "space w w w q s s a c")
-  expect tab.texts(css("output")) == ["2 shims", "1 shim"]
+  expect tab.texts(css("output")) == ["2", "1"]
   expect tab.texts(css("#chalk-left, #felt-left")) == ["3 left", "3 left"]
 }
 
@@ -48,5 +48,5 @@ test "the help opens and closes, and the keys rest while it's open" {
   press_all(tab, "? w")
   expect tab.has_text(role(:dialog), "Add an upper shim")
   tab.click("Close")
-  expect tab.count(role(:dialog)) == 0 and tab.texts(css("output")) == ["0 shims", "0 shims"]
+  expect tab.count(role(:dialog)) == 0 and tab.texts(css("output")) == ["0", "0"]
 }

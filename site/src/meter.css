@@ -1,3 +1,4 @@
+p { margin: 0; }
 .meter { display: flex; align-items: center; gap: 1rem; }
 
 .score { display: grid; width: 5rem; text-align: center; font-size: 0.75rem; color: var(--muted-foreground); }
@@ -17,3 +18,8 @@
 
 .track { height: 0.5rem; border-radius: 1rem; background: var(--muted); }
 .track div { height: 100%; border-radius: inherit; background: var(--glow); transition: width 0.15s; }
+
+@media (max-width: 860px), (max-height: 560px) {
+  .score b { font-size: 2.4rem; }
+  .ranges { row-gap: 0; line-height: 1.15; }
+}

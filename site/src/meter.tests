@@ -28,7 +28,7 @@ test "the ear measures a gap, and the score stays that of the hallway" {
   expect levels(tab) == ["35", "56", "60"] and text_of(tab, "#quietness") == "26"
   listen_at(tab, 16)
   expect text_of(tab, "#reading") == "At your ear: no gap"
-  tab.hover("Chalk the frame")
+  tab.hover("Chalk it")
   expect text_of(tab, "#reading") == "Heard from the hallway"
 }
 

@@ -1,30 +1,47 @@
 aside {
   display: flex;
   flex-direction: column;
-  gap: 0.85rem;
-  padding: 1rem 1.25rem;
+  gap: 1.1rem;
+  padding: 1.25rem 1.25rem 0;
   overflow-y: auto;
-  border-left: 1px solid var(--border);
 }
 
-header { display: flex; align-items: center; gap: 0.1rem; }
-h1 { flex: 1; font-size: 1.05rem; color: var(--primary-text); }
+h1, h2, p { margin: 0; }
+h1 { margin-bottom: 0.9rem; font-size: 1.15rem; color: var(--primary-text); }
 h2 { font: bold 1.6rem/1.2 var(--font-heading); }
-.address { display: flex; align-items: center; justify-content: space-between; }
-.job p { margin-top: 0.3rem; color: var(--muted-foreground); }
-.job strong { color: var(--foreground); }
+
+header p { margin-top: 0.4rem; color: var(--muted-foreground); }
+header strong { color: var(--foreground); }
 
 /* It keeps its height as its words change, so that the buttons below stay under the pointer. */
 .advice {
   flex: none;
-  min-height: 7rem;
-  padding: 0.6rem 0.8rem;
+  min-height: 8.3em;
+  padding: 0.6em 0.9em;
   border-left: 3px solid var(--primary);
   border-radius: 0.25rem;
   background: var(--muted);
 }
 
-.advice p { margin-top: 0.2rem; color: var(--muted-foreground); }
+.advice strong { font-size: 1.07em; }
+.advice p { margin-top: 0.2em; color: var(--muted-foreground); }
 
-.actions { display: grid; grid-template-columns: 3fr 2fr; gap: 0.5rem; }
+.actions {
+  position: sticky;
+  bottom: 0;
+  display: grid;
+  grid-template-columns: 3fr 2fr;
+  gap: 0.5rem;
+  padding-block: 0.3rem 0.6rem;
+  background: var(--background);
+}
+
 .actions button { min-height: 2.75rem; }
+
+/* On a phone the controls come first, and the job's story is a scroll away. */
+@media (max-width: 860px), (max-height: 560px) {
+  aside { gap: 0.45rem; padding: 0.5rem 0.75rem 0; }
+  header { order: 1; padding-block: 0.75rem; }
+  .advice { min-height: 6.4em; padding-block: 0.3em; font-size: 0.78rem; line-height: 1.3; }
+  .actions button { min-height: 2.5rem; }
+}

@@ -1,43 +1,17 @@
 // The column beside the scene, which describes the job and holds its controls.
-import icons { Icon }
 import ./advice
 import ./game
 import ./hand
-import ./help
-import ./job_list { JobList }
 import ./meter { Meter }
-import ./speakers
 import ./toolbox { Toolbox }
 
 pub view Panel() {
-  var shows_jobs = false
-
   <aside>
     <header>
       <h1>"Plane the Basement Door"</h1>
-      <button
-        class="icon ghost"
-        aria-label="Sound"
-        aria-pressed={speakers.status == :on}
-        disabled={speakers.status == :unavailable}
-        on.click={speakers.toggle()}
-      >
-        <Icon name={if speakers.status == :on { icons.volume_2 } else { icons.volume_x }}/>
-      </button>
-      <button class="icon ghost" aria-label="How to play" on.click={help.show()}>
-        <Icon name={icons.circle_question_mark}/>
-      </button>
-    </header>
-    if speakers.status == :unavailable {
-      <p class="alert warning">"This browser can't play the band here, so go by the meters."</p>
-    }
-    <div class="job">
-      <div class="address">
-        <h2>{game.job.address()}</h2>
-        <button class="small" on.click={@shows_jobs = true}>"Jobs"</button>
-      </div>
+      <h2>{game.job.address()}</h2>
       <p><strong>{game.job.theme().band}</strong> " are rehearsing. {game.job.story()}"</p>
-    </div>
+    </header>
     <Meter/>
     <div class="advice" role="status">
       <strong id="verdict">{advice.verdict(game.work)}</strong>
@@ -45,7 +19,6 @@ pub view Panel() {
     </div>
     <Toolbox/>
     <Actions/>
-    if @shows_jobs { <JobList on.close={@shows_jobs = false}/> }
   </aside>
 }
 
@@ -60,7 +33,7 @@ view Actions() {
       if game.is_on_bench { "Try it in the frame" } else { "Take it to the bench" }
     </button>
     <button
-      class.primary={game.work.is_shut()}
+      class.primary={game.work.allows(:sign_off)}
       disabled={not game.work.allows(:sign_off)}
       on.click={game.make(:sign_off)}
     >

@@ -11,7 +11,7 @@ dl {
 dt, dd { margin: 0; color: inherit; }
 dd { font-weight: bold; text-align: right; }
 
-@container (aspect-ratio < 1) {
+@container (width < 40rem) or (aspect-ratio < 1) {
   #score { font-size: 2.5rem; }
   dl { grid-template-columns: 1fr auto 1fr auto; }
 }

@@ -14,7 +14,7 @@ pub view Report() {
   live score = game.leaks.quietness()
   live shims = game.work.door.shims
 
-  <section class="paper-note light" aria-label="Final score">
+  <section class="paper-note light" aria-label="Final score" tabindex="-1" autofocus>
     <p class="muted">"{game.job.address()} is signed off"</p>
     <p class="total"><b id="score">{@score}</b> " out of 100 for quietness"</p>
     <h2>{remark(@score)}</h2>
@@ -24,7 +24,7 @@ pub view Report() {
       <dt>"Shims"</dt> <dd>{@shims.upper + @shims.lower}</dd>
       <dt>"Strips of felt"</dt> <dd>{game.work.felt.strips.size}</dd>
     </dl>
-    <button class="primary" autofocus on.click={game.begin(game.next_job())}>
+    <button class="primary" on.click={game.begin(game.next_job())}>
       "Next door" <Icon name={icons.arrow_right}/>
     </button>
     <button class="link" on.click={game.begin(game.job)}>"Try this frame again"</button>

@@ -36,7 +36,7 @@ test "the speakers get the same measurements as the meters and the score" {
 test "each move makes its own noise" {
   tab = open_tab("/")
   tab.click("Start with sound")
-  tab.click("Chalk the frame")
+  tab.click("Chalk it")
   tab.click("Take it to the bench")
   plane(tab, 1, 4)
   tab.click("Try it in the frame")
@@ -48,9 +48,9 @@ test "nothing plays while the sound is off, and turning it on catches up" {
   tab.click("Play in silence")
   tab.click("Take it to the bench")
   expect sent().is_empty()
-  tab.click("Sound")
+  tab.click("Turn sound on")
   expect last_leaks() == leaks.doorless.heard(:hallway) and effects().is_empty()
-  tab.click("Sound")
+  tab.click("Mute")
   tab.click("Try it in the frame")
   expect sent().size == 2
 }

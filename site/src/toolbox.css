@@ -1,9 +1,9 @@
-.toolbox { display: grid; gap: 0.4rem; }
+.toolbox { display: grid; gap: 0.6rem; }
 
 .tool { display: flex; align-items: center; gap: 0.4rem; }
 .tool > span:first-child { flex: 1; }
 .tool small { margin-left: 0.5rem; color: var(--muted-foreground); }
-.tool output { width: 4.2rem; text-align: center; font-variant-numeric: tabular-nums; }
+.tool output { width: 2rem; text-align: center; font-variant-numeric: tabular-nums; }
 
 .key {
   display: flex;
@@ -20,3 +20,12 @@
 
 .strip { width: 2.2rem; height: 0.7rem; border: 1px solid #b3343c; border-radius: 2px; background: #b3343c; }
 .strip.is-used { border-style: dashed; background: none; }
+
+@media (max-width: 860px), (max-height: 560px) {
+  .toolbox { grid-template-columns: 1fr 1fr; gap: 0.3rem 0.9rem; font-size: 0.8rem; }
+  .tool { gap: 0.2rem; }
+  .tool output { width: 1.2rem; }
+  .tool small { margin-left: 0.25rem; }
+  .strip { width: 1.2rem; }
+  .key { order: 1; grid-column: 1 / -1; }
+}

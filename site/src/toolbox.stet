@@ -10,10 +10,11 @@ pub view Toolbox() {
     <div class="tool">
       <span>"Chalk" <small id="chalk-left">"{game.work.chalk_left} left"</small></span>
       <button disabled={not game.work.allows(:chalk)} on.click={game.make(:chalk)}>
-        "Chalk the frame"
+        "Chalk it"
       </button>
     </div>
-    <ul class="key" aria-label="Shavings that each chalk mark needs">
+    <ul class="key">
+      <li>"Shavings needed:"</li>
       for mark in Mark.all if mark.lines > 0 {
         <li><b class={mark.name} aria-hidden="true">{"|".repeat(mark.lines)}</b> {mark.meaning}</li>
       }
@@ -42,7 +43,7 @@ fn shimmed(hinge: Hinge, change: Int) -> ShimCount? {
 view ShimStack(hinge: Hinge) {
   <div class="tool">
     <span>
-      if hinge == :upper { "Upper hinge" } else { "Lower hinge" }
+      if hinge == :upper { "Upper shims" } else { "Lower shims" }
     </span>
     <button
       class="icon"
@@ -52,7 +53,7 @@ view ShimStack(hinge: Hinge) {
     >
       <Icon name={icons.minus}/>
     </button>
-    <output>{game.work.door.shims.behind(hinge).with_noun("shim", "shims")}</output>
+    <output>{game.work.door.shims.behind(hinge)}</output>
     <button
       class="icon"
       aria-label="Add {hinge.name} shim"

@@ -14,7 +14,7 @@ test "shims go from none to four, and tilt the door" {
   expect tab.is_disabled("Add upper shim")
   tab.click("Add lower shim")
   tab.click("Remove upper shim")
-  expect tab.texts(css("output")) == ["3 shims", "1 shim"] and tab.count(css(".shim")) == 4
+  expect tab.texts(css("output")) == ["3", "1"] and tab.count(css(".shim")) == 4
 
   // The top row moves 3.4 mm toward the latch, and the latch side drops 1.2 mm.
   expect door_shape(tab).starts_with("M 13.6 0 L") and door_shape(tab).contains("L 293.6 4.8 L")
@@ -23,17 +23,17 @@ test "shims go from none to four, and tilt the door" {
 test "the shims and the chalk are out of reach on the bench" {
   tab = open_tab("/")
   tab.click("Take it to the bench")
-  expect tab.is_disabled("Add lower shim") and tab.is_disabled("Chalk the frame")
+  expect tab.is_disabled("Add lower shim") and tab.is_disabled("Chalk it")
 }
 
 test "chalk marks the door, follows a shim, and comes off under the plane" {
   tab = open_tab("/")
   expect tab.texts(css("#verdict")) == ["It won't shut. It binds on all four edges."]
-  tab.click("Chalk the frame")
+  tab.click("Chalk it")
   expect lines_along_top(tab) == [1, 2, 2, 2, 2, 2, 2]
   for _ in 0..2 { tab.click("Add upper shim") }
   expect lines_along_top(tab) == [1, 2, 2, 2, 2, 2, 1]
-  expect tab.texts(css("#chalk-left")) == ["3 left"] and tab.is_disabled("Chalk the frame")
+  expect tab.texts(css("#chalk-left")) == ["3 left"] and tab.is_disabled("Chalk it")
 
   tab.click("Take it to the bench")
   for _ in 0..2 { plane(tab, 0, 2) }

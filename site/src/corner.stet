@@ -1,0 +1,33 @@
+// The buttons in the corner of the scene, which stay in sight on any screen.
+import icons { Icon }
+import ./help
+import ./job_list { JobList }
+import ./speakers { Status }
+
+table sound_label(status: Status) -> Str {
+  :off         => "Turn sound on"
+  :on          => "Mute"
+  :unavailable => "No sound in this browser"
+}
+
+pub view Corner() {
+  var shows_jobs = false
+
+  <div class="corner">
+    <button
+      aria-label={sound_label(speakers.status)}
+      disabled={speakers.status == :unavailable}
+      on.click={speakers.toggle()}
+    >
+      <Icon name={if speakers.status == :on { icons.volume_2 } else { icons.volume_x }}/>
+      <span>{sound_label(speakers.status)}</span>
+    </button>
+    <button aria-label="Jobs" on.click={@shows_jobs = true}>
+      <Icon name={icons.clipboard_list}/> <span>"Jobs"</span>
+    </button>
+    <button class="icon" aria-label="How to play" on.click={help.show()}>
+      <Icon name={icons.circle_question_mark}/>
+    </button>
+  </div>
+  if @shows_jobs { <JobList on.close={@shows_jobs = false}/> }
+}
