@@ -65,7 +65,9 @@ fn move_to(place: Spot?) {
 }
 
 pub fn press_down(event: PointerEvent) {
-  if event.button != 0 or @press is not none { return }
+  // A second finger is ignored. If it's the same pointer, its release was missed, so it starts
+  // afresh.
+  if event.button != 0 or (@press is some(held) and held.id != event.id) { return }
   point = point_of(event)
   @notice = none
   @anchor = none
@@ -104,6 +106,14 @@ pub fn leave(event: PointerEvent) {
 pub fn let_go() {
   @press = none
   @anchor = none
+}
+
+// A button that's let go in another window is never reported.
+task let_go_on_blur {
+  loop {
+    await Window.wait_for(["blur"])
+    let_go()
+  }
 }
 
 // A plane that has been set down stays on its edge.

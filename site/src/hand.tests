@@ -71,3 +71,20 @@ test "the plane stops after twelve shavings, and says so" {
   expect tab.count(css(".shaving")) == 12
   expect tab.texts(role(:alert)) == ["The plane can't go any deeper there."]
 }
+
+test "switching tabs calls a stroke off" {
+  tab = at_bench()
+  begin_stroke(tab, 2, 3)
+  tab.hide()
+  tab.show()
+  tab.pointer_up()
+  expect is_uncut(tab)
+}
+
+test "a drag that wanders away from the edge takes nothing" {
+  tab = at_bench()
+  begin_stroke(tab, 0, 5)
+  tab.point_at(css("#scene"), 860, 220)
+  tab.pointer_up()
+  expect is_uncut(tab)
+}

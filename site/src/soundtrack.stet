@@ -21,6 +21,14 @@ task follow_leaks {
   Speakers.send(:leaks(hand.heard))
 }
 
+// The blade rasps each time that a stroke passes another spot.
+task follow_plane {
+  run while @is_on
+  restart on hand.stroke
+
+  if hand.stroke is not none { Speakers.send(:effect(:rasp)) }
+}
+
 pub fn sound_out(move: Move, after: Fitting) {
   if @is_on { Speakers.send(:effect(effect_of(move, after))) }
 }

@@ -40,7 +40,7 @@ test "each move makes its own noise" {
   tab.click("Take it to the bench")
   plane(tab, 1, 4)
   tab.click("Try it in the frame")
-  expect effects() == [:scribble, :tap, :shaving(4), :knock]
+  expect effects() == [:scribble, :tap, :rasp, :shaving(4), :knock]
 }
 
 test "nothing plays while the sound is off, and turning it on catches up" {

@@ -1,7 +1,7 @@
 // The noises of the work itself. They're made in the hallway, so the door doesn't muffle them.
 import ./parts { Filter, Noise, Oscillator }
 
-pub type Effect = shaving(spots: Int) | knock | latch | tap | scribble | pat | chime
+pub type Effect = rasp | shaving(spots: Int) | knock | latch | tap | scribble | pat | chime
 
 // One sound within an effect, whose pitch slides from `from` to `to`. Times are in seconds.
 data Burst { delay: F64 = 0.0, length: F64, from: F64, to: F64, level: F64, is_noise: Bool = false }
@@ -17,6 +17,7 @@ fn scrape(from: F64, to: F64, length: F64, level: F64, delay: F64 = 0.0) -> Burs
 // A knock or a latch is delayed until the door has been carried to its frame.
 fn bursts_of(effect: Effect) -> List<Burst> {
   match effect {
+    :rasp => [scrape(1200.0, 2400.0, 0.12, 0.4)]
     :shaving(spots) => {
       length = 0.3 + 0.03 * F64(spots)
       [scrape(1500.0, 6000.0, length, 0.9), scrape(400.0, 900.0, length, 0.7)]

@@ -24,7 +24,7 @@ test "each band fades as its door goes from off, to ajar, to shut, to sealed" {
 }
 
 test "each effect is heard with the door sealed, and then ends" {
-  effect = each(Effect.shaving(15), :knock, :latch, :tap, :scribble, :pat, :chime)
+  effect = each(Effect.shaving(15), :rasp, :knock, :latch, :tap, :scribble, :pat, :chime)
   powers = listen([:leaks(Sound {}), :effect(effect)])
   expect powers[0] > 1.0 and powers[1] < powers[0] / 100.0
 }

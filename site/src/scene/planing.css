@@ -1,4 +1,5 @@
 .stroke { fill: none; stroke: #6fe7ff; stroke-width: 7; }
+.plane { transition: translate 0.08s linear; }
 .handle { fill: #a5392a; stroke: #44130c; stroke-width: 1.2; }
 .blade { fill: #dfe5ea; stroke: #59626b; stroke-width: 1; }
 .sole { fill: #5a6875; stroke: #cfd8df; stroke-width: 1.5; stroke-linejoin: round; }

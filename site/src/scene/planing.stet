@@ -23,8 +23,14 @@ pub view Plane(edges: Outline, spot: Spot, stroke: Stretch?) {
     spot
   }
 
+  live at = edges.point(@place)
+
   if stroke is some(taken) { <path class="stroke" d={edges.line(taken)}/> }
-  <g transform="translate({edges.point(@place).svg()}) rotate({turn(rim.edge_of(@place))})">
+  <g
+    class="plane"
+    style.translate="{@at.x}px {@at.y}px"
+    style.rotate="{turn(rim.edge_of(@place))}deg"
+  >
     <path class="handle" d="M -36 -8 q 5 -12 -3 -26 q 8 -8 19 -1 q -7 8 0 27 Z"/>
     <path class="handle" d="M 24 -8 l 2 -8 a 7 7 0 1 1 7 0 l 2 8 Z"/>
     <path class="blade" d="M 1 -2 L -19 -35 l 5 -3 L 7 -5 Z"/>
