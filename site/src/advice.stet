@@ -38,8 +38,9 @@ pub fn reading(work: Fitting, listener: Listener) -> Text {
 }
 
 pub table Tip  | words: Str {
-  shim         | "Shim before you cut. Run your ear around the rim, and tilt the door until the gaps close."
+  shim         | "Shim before you cut. Run your ear around the rim, and tilt the door to close what gaps you can."
   chalk        | "When you like the tilt, chalk the frame to see where the door binds."
+  chalk_again  | "Chalk it to see what's left, or save the chalk and trust your eye."
   take_down    | "Take it to the bench, and plane off the chalk lines."
   out_of_chalk | "You're out of chalk. Plane your best guess on those edges, and try again."
   unmarked     | "There's no chalk on the door, so any cut is a guess. Chalk it in the frame first."
@@ -60,9 +61,11 @@ pub fn tip(work: Fitting) -> Tip {
     return if work.felt.spare() > 0 { :felt } else { :out_of_felt }
   }
 
-  if work.door.shims == Shims {} and work.door.cuts.all(cut => cut == 0) { return :shim }
+  is_uncut = work.door.cuts.all(cut => cut == 0)
+  if is_uncut and work.door.shims == Shims {} and work.chalk is none { return :shim }
   if has_lines(work) { return :take_down }
-  if work.chalk_left > 0 { :chalk } else { :out_of_chalk }
+  if work.chalk_left == 0 { return :out_of_chalk }
+  if is_uncut { :chalk } else { :chalk_again }
 }
 
 fn bench_tip(work: Fitting) -> Tip {

@@ -19,12 +19,14 @@ test "the verdict names each edge that binds" {
 test "the tips follow a job from start to finish" {
   shaving = Move.plane(Stretch { first: 3, last: 3 })
   steps: List<(Move, Tip)> = [
-    (:take_down, :unmarked), (shaving, :unmarked), (:hang, :chalk), (:chalk, :take_down),
+    (:take_down, :unmarked), (shaving, :unmarked), (:hang, :chalk_again), (:chalk, :take_down),
     (:take_down, :plane), (shaving, :try_it), (shaving, :try_it), (:hang, :felt),
     (:lay_felt(30), :out_of_felt), (:shim(:upper, 1), :out_of_chalk), (:take_down, :plane_blind),
   ]
   var work = binding_at([3])
   expect tip(work) == :shim
+  expect work.after(:shim(:upper, 1)).map(tip) == :chalk
+    and work.after(:chalk).map(tip) == :take_down
   for (move, next) in steps {
     expect work.make(move)
     expect tip(work) == next

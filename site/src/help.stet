@@ -23,7 +23,7 @@ pub view Help() {
         </li>
         <li>
           <b>"Chalk. "</b>
-          "The frame marks the door where it binds, with a line for each shaving that it's sure to need. Trying the door is free, but chalk runs out."
+          "The frame marks the door where it binds, with a line for each shaving that it's sure to need. Trying the door is free, but chalk runs out, and moving a shim after a cut wipes the marks."
         </li>
         <li>
           <b>"Plane. "</b>
