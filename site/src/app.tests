@@ -1,4 +1,4 @@
-import test_tabs { BrowserTab, css, open_blank_tab, open_tab }
+import test_tabs { BrowserTab, css, open_blank_tab, open_tab, wait }
 import ./helpers { click_at, door_shape, plane, text_of }
 
 with test_tabs
@@ -137,4 +137,13 @@ test "on a phone the door and every control are in sight without scrolling" {
     expect not tab.bounding_box("Chalk it").overlaps(tab.bounding_box(carry))
     tab.click(carry)
   }
+}
+
+test "the page survives being used at random, with its real speakers on" {
+  set_time_limit(120s)
+  tab = open_tab("/")
+  tab.click("Start with sound")
+  wait(1s)
+  expect tab.is_enabled("Mute")
+  tab.run_random_steps(60)
 }

@@ -84,6 +84,8 @@ pub fn Door.excess(self, frame: Frame, spot: Spot) -> Size {
 
 // The gap at this spot, in whole millimeters. The door stop covers anything less than one.
 pub fn Door.gap(self, frame: Frame, spot: Spot) -> Size {
+  claim result * millimeter <= max(0, @clearance(frame, spot)) < (result + 1) * millimeter
+
   max(0, @clearance(frame, spot)) / millimeter
 }
 

@@ -123,6 +123,21 @@ pub fn Fitting.after(self, move: Move) -> Fitting? {
   if next.make(move) { next } else { none }
 }
 
+// This is the rule in terms of the wood itself, down to tenths of a millimeter. A door that stands
+// no further ajar, and has no more room at any spot, is no louder and scores no less.
+pub proof fn closer_fit_is_never_louder(close: Fitting, loose: Fitting, listener: Listener) {
+  require close.stage != :on_bench, loose.stage != :on_bench, close.felt.strips == loose.felt.strips
+  require close.door.worst_excess(close.frame) <= loose.door.worst_excess(loose.frame)
+  require every spot in 0..spot_count {
+    close.door.clearance(close.frame, spot) <= max(0, loose.door.clearance(loose.frame, spot))
+  }
+
+  claim leaks.is_no_louder(close.leaks().heard(listener), loose.leaks().heard(listener))
+  claim close.leaks().quietness() >= loose.leaks().quietness()
+
+  leaks.narrower_is_never_louder(close.leaks(), loose.leaks(), listener)
+}
+
 // Laying felt can only help.
 pub proof fn felt_is_never_louder(before: Fitting, after: Fitting, spot: Spot, listener: Listener) {
   require before.after(:lay_felt(spot)) == some(after)

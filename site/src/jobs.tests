@@ -42,3 +42,24 @@ test "after the first house, felt can't make up for leaving out the shims" {
     expect fitted_with(:house(house), Shims {}).leaks().quietness() < 100
   }
 }
+
+// This player never sees the frame, and only planes off what the chalk shows.
+test "three chalkings are enough to shut any house's door without a wasted shaving" {
+  job = Job.house(House.all[each(0..5)])
+  best = job.crookedness().best_shims
+  var fitting = Fitting(job.start().frame, 3, 0)
+  for hinge in Hinge.all { _ = fitting.make(:shim(hinge, best.behind(hinge))) }
+  gaps_before = fitting.leaks().gaps
+  while fitting.make(:chalk) {
+    expect fitting.make(:take_down)
+    for spot in rim.spots {
+      while fitting.chalk is some(chalk) and chalk.lines_left(fitting.door, spot) > 0 {
+        expect fitting.make(:plane(Stretch { first: spot, last: spot }))
+      }
+    }
+
+    expect fitting.make(:hang)
+  }
+
+  expect fitting.is_shut() and fitting.leaks().gaps == gaps_before
+}

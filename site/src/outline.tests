@@ -36,3 +36,16 @@ test "the nearest spot is found only from close to the rim" {
   expect new_door().spot_near(at(300, 105)) == 9
   expect new_door().spot_near(at(140, 300)) is none
 }
+
+test "a spot is drawn as far from the frame as its clearance says" (
+  leaf: Door,
+  frame: Frame,
+  spot: Spot,
+) {
+  out = outward(rim.edge_of(spot))
+  between = Outline.of_frame(frame).point(spot).plus(Outline.of_door(leaf).point(spot), times: -1.0)
+  expect (between.x * out.x + between.y * out.y).is_near(
+    0.4 * F64(leaf.clearance(frame, spot)),
+    1e-6,
+  )
+}
