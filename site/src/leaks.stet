@@ -116,8 +116,6 @@ pub proof fn narrower_is_never_louder(narrow: Leaks, wide: Leaks, listener: List
   } by {
     narrower_has_less_power(narrow, wide, from, range)
   }
-
-  score_follows_sound(narrow, wide)
 }
 
 proof fn narrower_has_less_power(narrow: Leaks, wide: Leaks, listener: Listener, range: Range) {
