@@ -6,7 +6,7 @@ import ./rim { Edge }
 
 // You can feel which edges bind without chalk, but not where or by how much.
 pub fn verdict(work: Fitting) -> Text {
-  if work.stage == :on_bench { return "The door is off, and the band is at full blast." }
+  if work.stage == :on_bench { return "With no door, it's full blast." }
   if work.leaks().is_sealed() { return "It shuts, and it's sealed all the way around." }
   if work.is_shut() { return "It shuts, but music still gets out." }
   edges = Edge.all.filter(edge => binds_on(work, edge))

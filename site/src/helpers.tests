@@ -50,3 +50,13 @@ pub fn text_of(tab: BrowserTab, selector: Str) -> Text { tab.texts(css(selector)
 pub fn door_shape(tab: BrowserTab) -> Text {
   tab.attribute(css(".wood"), "d") else panic("no door")
 }
+
+// With two upper shims, the top of the first door needs 1, 2, 2, 2, 2, 2 and 1 shavings. The latch
+// side needs one from spot 10, two from 14 and three from 18, and the bottom one from spot 25.
+pub fn plane_first_door(tab: BrowserTab, is_last_stroke_left: Bool = false) {
+  for _ in 0..2 { tab.click("Add upper shim") }
+  tab.click("Take it to the bench")
+  for (first, last) in [(0, 6), (1, 5), (10, 21), (14, 21), (18, 21)] { plane(tab, first, last) }
+  if not is_last_stroke_left { plane(tab, 25, 28) }
+  tab.click("Try it in the frame")
+}

@@ -46,6 +46,11 @@ test "a click lays felt, another peels it off, and there are only four strips" {
   tab = open_tab("/")
   click_at(tab, 8)
   expect text_of(tab, "#reading") == "At your ear: sealed with felt"
+
+  // The frame is 2.8 mm out at this corner, which is drawn as 11.2, and the felt lies 3 inside it.
+  strip = tab.attribute(css(".felt .pile"), "d") else ""
+  expect strip.starts_with("M 288.2 6.8 L") and strip.split('L').list().size == 5
+  expect tab.count(css(".strip.is-used")) == 1
   expect text_of(tab, "#felt-left") == "3 left" and text_of(tab, "#quietness") == "28"
   for spot in [3, 15, 25, 35] { click_at(tab, spot) }
   expect tab.count(css(".felt")) == 4 and text_of(tab, "#reading") == "At your ear: 1 mm gap"

@@ -1,6 +1,6 @@
 import test_tabs { open_tab }
 import ./audio/mixer { Signal }
-import ./helpers { listen_at, plane }
+import ./helpers { listen_at, plane, plane_first_door }
 import ./leaks { Sound }
 
 data Recorder {}
@@ -53,4 +53,15 @@ test "nothing plays while the sound is off, and turning it on catches up" {
   tab.click("Mute")
   tab.click("Try it in the frame")
   expect sent().size == 2
+}
+
+test "a door that fits latches, and the next house has another band" {
+  tab = open_tab("/")
+  tab.click("Start with sound")
+  plane_first_door(tab)
+  expect effects().last() == :latch and last_leaks() == Sound { middle: 48, treble: 64 }
+  tab.click("Call it done")
+  expect effects().last() == :chime and not sent().has(:band(:mill))
+  tab.click("Next door")
+  expect sent().has(:band(:mill))
 }

@@ -1,7 +1,7 @@
 .crack { fill: none; stroke: var(--glow); stroke-linejoin: round; filter: blur(9px); animation: arrive 0.7s ease-in; }
 
 .spill { stop-color: var(--glow); }
-.leak { animation: arrive 0.3s; }
+.leak, .haze { animation: arrive 0.3s; }
 .slit { fill: color-mix(in srgb, var(--glow) 45%, #fff); }
 .note { fill: color-mix(in srgb, var(--glow) 60%, #fff); opacity: 0; animation: drift 2.2s ease-out infinite; }
 

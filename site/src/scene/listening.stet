@@ -16,6 +16,18 @@ pub view FoundLeaks(leaks: Leaks, found: [Spot], edges: Outline, frame: Outline)
       <stop class="spill" offset="1" stop-opacity="0"/>
     </radialGradient>
   </defs>
+
+  // The haze goes down first, so that no slit is dimmed by its neighbor's.
+  for spot in found if leaks.gaps[spot] > 0 {
+    at = edges.point(spot).toward(frame.point(spot), 0.5)
+    <circle
+      class="haze"
+      fill="url(#spill)"
+      cx={at.x}
+      cy={at.y}
+      r={20 + 6 * min(leaks.gaps[spot], 8)}
+    />
+  }
   for spot in found if leaks.gaps[spot] > 0 {
     <Leak spot={spot} width={leaks.gaps[spot]} edges={edges} frame={frame}/>
   }
@@ -28,7 +40,6 @@ view Leak(spot: Spot, width: Int, edges: Outline, frame: Outline) {
   live drift = outline.outward(rim.edge_of(spot))
 
   <g class="leak" id="leak-{spot}">
-    <circle fill="url(#spill)" cx={@middle.x} cy={@middle.y} r={20 + 6 * min(width, 8)}/>
     <path class="slit" d="{@slit} Z"/>
     <g transform="translate({@middle.svg()}) scale({0.6 + 0.15 * F64(min(width, 6))})">
       <path
