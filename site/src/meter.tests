@@ -71,3 +71,13 @@ test "a finger slides or taps to listen, and taps again to lay felt" {
     expect tab.count(css(".felt")) == strips
   }
 }
+
+test "the ear is drawn beside its spot, and what it found is forgotten once the door comes off" {
+  tab = open_tab("/")
+  listen_at(tab, 8)
+  expect (tab.attribute(css("#ear"), "style") else "").contains("246px 60px")
+  expect tab.count(css(".leak")) == 3
+  tab.click("Take it to the bench")
+  tab.click("Try it in the frame")
+  expect tab.count(css(".leak, #ear")) == 0
+}

@@ -40,3 +40,14 @@ test "chalk marks the door, follows a shim, and comes off under the plane" {
   expect lines_along_top(tab) == [0, 0, 0, 2, 2, 2, 1]
   expect tab.texts(css(".mark text")) == ["+1", "?", "?"]
 }
+
+test "a shimmed door stands straight on the bench, and tilts again in the frame" {
+  tab = open_tab("/")
+  straight = door_shape(tab)
+  tab.click("Add lower shim")
+  tilted = door_shape(tab)
+  tab.click("Take it to the bench")
+  expect door_shape(tab) == straight and straight != tilted
+  tab.click("Try it in the frame")
+  expect door_shape(tab) == tilted
+}
