@@ -1,0 +1,44 @@
+import test_tabs { BrowserTab, css, role }
+import ./phone { Viewport, go_to, open_phone, swipe }
+
+with test_tabs
+
+const phones = [(390, 664), (320, 568), (360, 640), (375, 553), (430, 740), (844, 390), (667, 375)]
+
+fn mill_door_on_bench(size: Viewport) -> BrowserTab {
+  tab = open_phone(size)
+  go_to(tab, "17 Mill Lane")
+  for _ in 0..3 { tab.tap("Add lower shim") }
+  tab.tap("Chalk it")
+  tab.tap("Take it to the bench")
+  tab
+}
+
+fn chalk_lines(tab: BrowserTab, first: Int, count: Size) -> List<Int> {
+  List.filled_by(count, i => tab.count(css("#mark-{first + i} path")))
+}
+
+fn expect_swipe_shaves_latch_side(tab: BrowserTab) {
+  expect chalk_lines(tab, 7, 15) == [2, 2, 2, 2, 2, 2, 2, 2, 2, 2, 2, 1, 1, 1, 0]
+  swipe(tab, (1.0, 0.0), (1.0, 1.0))
+  expect chalk_lines(tab, 7, 15) == [1, 1, 1, 1, 1, 1, 1, 1, 1, 1, 1, 0, 0, 0, 0]
+  expect tab.count(css(".fresh-wood")) == 15 and tab.count(css(".shaving")) == 1
+}
+
+test "on a phone, a swipe from corner to corner shaves the whole latch side" {
+  expect_swipe_shaves_latch_side(mill_door_on_bench(phones[each(0..7)]))
+}
+
+test "so it does after the phone is turned" {
+  tab = mill_door_on_bench((390, 664))
+  tab.resize(844, 390)
+  expect_swipe_shaves_latch_side(tab)
+}
+
+test "on a phone, a swipe along the top shaves it, and presses no button" {
+  tab = mill_door_on_bench((390, 664))
+  expect chalk_lines(tab, 0, 7) == [1, 2, 4, 4, 4, 2, 0]
+  swipe(tab, (1.0, 0.0), (0.0, 0.0))
+  expect chalk_lines(tab, 0, 7) == [0, 1, 3, 3, 3, 1, 0]
+  expect tab.count(role(:dialog)) == 0 and tab.is_visible("Turn sound on")
+}
