@@ -1,4 +1,5 @@
 import test_tabs { BrowserTab, css, role }
+import ./helpers
 import ./phone { Viewport, go_to, open_phone, swipe }
 
 with test_tabs
@@ -41,4 +42,32 @@ test "on a phone, a swipe along the top shaves it, and presses no button" {
   swipe(tab, (1.0, 0.0), (0.0, 0.0))
   expect chalk_lines(tab, 0, 7) == [0, 1, 3, 3, 3, 1, 0]
   expect tab.count(role(:dialog)) == 0 and tab.is_visible("Turn sound on")
+}
+
+fn expect_clear_in_any_window(tab: BrowserTab, seed: Int) {
+  for size in phone.any_windows(seed) {
+    tab.resize(size.0, size.1)
+    phone.expect_rim_clear(tab, size)
+    phone.expect_apart(
+      tab.bounding_boxes(css(".corner button, .notice")),
+      tab.bounding_box(css(".stage")),
+    )
+  }
+}
+
+// The shims swing the door as far as it goes, and a notice is showing in both places.
+test "in any window, nothing covers the rim or the buttons beside it" {
+  set_time_limit(120s)
+  (hinge, seed) = each(("upper", 1), ("lower", 2))
+  tab = open_phone((390, 664))
+  for _ in 0..4 { tab.tap("Add {hinge} shim") }
+  tab.tap("Chalk it")
+  for spot in [3, 15, 25, 35, 40] { helpers.click_at(tab, spot) }
+  expect tab.is_visible(css(".notice"))
+  expect_clear_in_any_window(tab, seed)
+
+  tab.tap("Take it to the bench")
+  swipe(tab, (0.5, 0.5), (0.5, 0.6))
+  expect tab.is_visible(css(".notice"))
+  expect_clear_in_any_window(tab, seed)
 }
