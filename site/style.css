@@ -8,12 +8,21 @@
 
 main {
   display: grid;
-  grid-template-columns: 1fr 23rem;
+  grid-template-columns: 1fr min(23rem, 57%);
   height: 100dvh;
 }
 
 @media (max-width: 860px) and (orientation: portrait) {
   main { grid-template: 1fr min(45%, 20rem) / 1fr; }
+}
+
+/* A stage that's small or tall shows the scene in close-up. The buttons then have a gutter down its
+   right side, and the door stays in the room that's left. One of the scene's units is as large as
+   lets 400 by 750 of them fit there, which is the doorway from its casing down to the cat. */
+.stage > * {
+  --gutter: 3.1rem;
+  --room: calc(100cqw - var(--gutter));
+  --unit: min(var(--room) / 400, 100cqh / 750);
 }
 
 /* Each house has its own wallpaper, and each band its own lights. */

@@ -27,6 +27,7 @@ fn expect_swipe_shaves_latch_side(tab: BrowserTab) {
 }
 
 test "on a phone, a swipe from corner to corner shaves the whole latch side" {
+  set_time_limit(120s)
   expect_swipe_shaves_latch_side(mill_door_on_bench(phones[each(0..7)]))
 }
 

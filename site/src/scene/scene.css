@@ -1,23 +1,21 @@
 .stage {
   container-type: size;
   position: relative;
-  overflow: hidden;
+  overflow: clip;
 }
 
 /* The whole scene is centered in the stage, and its wall and floor spill over to fill the rest. */
 #scene {
-  --width: min(100cqw, 125cqh);
   position: absolute;
   top: 50%;
   left: 50%;
-  width: var(--width);
+  width: min(100cqw, 125cqh);
   max-width: none;
   translate: -50% -50%;
   overflow: visible;
   outline: none;
   touch-action: none;
   user-select: none;
-  transition: translate 0.45s ease-in-out;
 }
 
 .stage:has(#scene:focus-visible)::after {
@@ -26,12 +24,6 @@
   inset: 0;
   border: 2px solid var(--primary);
   pointer-events: none;
-}
-
-/* A narrow stage has room for only one place, so it follows the door. */
-@container (aspect-ratio < 1) {
-  #scene { --width: min(220cqw, 125cqh); translate: -29% -50%; }
-  #scene.at-bench { translate: -77% -50%; }
 }
 
 /* The band stays lit until the door has been carried back in front of it. */
@@ -55,4 +47,27 @@
   background: #fff4d8;
   color: #2c170b;
   pointer-events: none;
+}
+
+/* How far the close-up has followed the door to the bench, from 0 to 1. Only this is animated, so
+   that the scene is in its place at once when the window changes. */
+@property --carried { syntax: "<number>"; inherits: false; initial-value: 0; }
+
+/* In close-up, the two places span 90 to 960 of the scene's units. They're centered in the room
+   beside the buttons, and if that's too narrow for both, the scene follows the door. */
+@container (width < 40rem) or (height < 40rem) or (aspect-ratio < 1) {
+  #scene {
+    --centered: calc(var(--room) / 2 - 525 * var(--unit));
+    --at-frame: max(var(--centered), -90 * var(--unit));
+    --at-bench: min(var(--centered), var(--room) - 960 * var(--unit));
+    left: 0;
+    width: calc(1000 * var(--unit));
+    translate: calc(var(--at-frame) * (1 - var(--carried)) + var(--at-bench) * var(--carried)) calc(-415 * var(--unit));
+    transition: --carried 0.45s ease-in-out;
+  }
+
+  #scene.at-bench { --carried: 1; }
+
+  /* It has to fit on the floor, below the door. */
+  .notice { inset: auto 0.4rem 2px; padding: 1px 0.7rem; font-size: 0.75rem; line-height: 1.15; }
 }
