@@ -1,5 +1,6 @@
-import test_tabs { BrowserTab, css }
-import ./phone { Viewport, open_phone }
+import test_tabs { BoundingBox, BrowserTab, css }
+import ./helpers { plane, text_of }
+import ./phone { Viewport, go_to, open_phone }
 
 with test_tabs
 
@@ -16,4 +17,83 @@ test "on a small phone, the tools all show without scrolling" {
   tab = open_phone(size)
   expect tab.count(css(".tool button, .actions button")) == 7 and tab.is_visible(css(".key"))
   expect_tools_whole(tab, size)
+}
+
+// The added ones lie around the sizes at which the panel is laid out differently.
+fn ordinary_windows(seed: Int) -> List<Viewport> {
+  phone.windows_from((360, 640), (667, 375), seed)
+    + [(860, 861), (861, 862), (861, 600), (861, 601), (1024, 700)]
+}
+
+fn expect_room_in_ordinary_windows(tab: BrowserTab, seed: Int) {
+  for size in ordinary_windows(seed) {
+    tab.resize(size.0, size.1)
+    expect_tools_whole(tab, size)
+    wood = tab.bounding_box(css(".wood"))
+    expect wood.width / 7.0 >= 16.0 and wood.height / 15.0 >= 16.0
+  }
+}
+
+test "from an ordinary phone up, the tools show whole, and a spot is 16 pixels long" {
+  set_time_limit(120s)
+  (address, seed) = each(("4 Alder Close", 1), ("17 Mill Lane", 2))
+  tab = open_phone((1280, 800))
+  go_to(tab, address)
+  expect_room_in_ordinary_windows(tab, seed)
+}
+
+// No house needs more off its width than the chapel's six shavings on one side and three on the
+// other.
+test "so it is with the narrowest door that a house needs, and the longest verdict" {
+  set_time_limit(120s)
+  tab = open_phone((1280, 800))
+  go_to(tab, "The Old Chapel")
+  tab.tap("Take it to the bench")
+  for (first, last, count) in [(7, 21, 6), (29, 43, 3)] {
+    for _ in 0..count { plane(tab, first, last) }
+  }
+
+  expect tab.bounding_box(css(".wood")).width < 0.25 * tab.bounding_box(css("#scene")).width
+  expect_room_in_ordinary_windows(tab, 3)
+
+  go_to(tab, "4 Alder Close")
+  tab.tap("Scrap it")
+  tab.tap("Take it to the bench")
+  for _ in 0..3 { plane(tab, 0, 6) }
+  tab.tap("Try it in the frame")
+  expect text_of(tab, "#verdict")
+    == "It won't shut. It binds on the latch side, bottom and hinge side."
+  expect_room_in_ordinary_windows(tab, 4)
+}
+
+test "in any window, no tool lies over another or off to the side" {
+  set_time_limit(120s)
+  tab = open_phone((1280, 800))
+  for size in phone.any_windows(5) {
+    tab.resize(size.0, size.1)
+    column = BoundingBox { ..tab.bounding_box(css("aside")), height: 1000.0 }
+    phone.expect_apart(tab.bounding_boxes(css(tools)), column)
+  }
+}
+
+// A tap fails if it can't scroll to its control, or finds something else on top.
+test "in the smallest windows, every tool and dialog can be worked" {
+  set_time_limit(120s)
+  tab = open_phone(each((320, 550), (568, 320)))
+  for change in ["Add", "Remove"] {
+    for hinge in ["upper", "lower"] { tab.tap("{change} {hinge} shim") }
+  }
+
+  tab.tap("Chalk it")
+  tab.tap("Take it to the bench")
+  plane(tab, 1, 2)
+  tab.tap("Try it in the frame")
+  for label in ["How to play", "Close", "Jobs", "Start this job again", "Keep working", "Jobs"] {
+    tab.tap(label)
+  }
+
+  expect not tab.overflows_horizontally(css("html, aside, dialog"))
+  tab.tap("Go to a call-out")
+  tab.tap("Scrap it")
+  expect text_of(tab, "aside h2").starts_with("Call-out no. ")
 }
