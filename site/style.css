@@ -12,8 +12,9 @@ main {
   height: 100dvh;
 }
 
+/* The panel is just as tall as its tools, but leaves the door half of a short window. */
 @media (max-width: 860px) and (orientation: portrait) {
-  main { grid-template: 1fr min(45%, 20rem) / 1fr; }
+  main { grid-template: 1fr min(50%, 18.25rem) / 1fr; }
 }
 
 /* A stage that's small or tall shows the scene in close-up. The buttons then have a gutter down its

@@ -19,7 +19,7 @@ p { margin: 0; }
 .track { height: 0.5rem; border-radius: 1rem; background: var(--muted); }
 .track div { height: 100%; border-radius: inherit; background: var(--glow); transition: width 0.15s; }
 
-@media (max-width: 860px), (max-height: 560px) {
-  .score b { font-size: 2.4rem; }
+@media (max-width: 860px), (max-height: 600px) {
+  .score b { font-size: 2.2rem; }
   .ranges { row-gap: 0; line-height: 1.15; }
 }

@@ -21,11 +21,13 @@
 .strip { width: 2.2rem; height: 0.7rem; border: 1px solid #b3343c; border-radius: 2px; background: #b3343c; }
 .strip.is-used { border-style: dashed; background: none; }
 
-@media (max-width: 860px), (max-height: 560px) {
-  .toolbox { grid-template-columns: 1fr 1fr; gap: 0.3rem 0.9rem; font-size: 0.8rem; }
+@media (max-width: 860px), (max-height: 600px) {
+  .toolbox { grid-template-columns: 1fr 1fr; gap: 0.2rem 0.6rem; font-size: 0.8rem; line-height: 1.2; }
   .tool { gap: 0.2rem; }
-  .tool output { width: 1.2rem; }
+  .tool button { height: 2.5rem; min-height: 0; }
+  .tool .icon { width: 2.5rem; min-width: 0; }
+  .tool output { width: 1rem; }
   .tool small { margin-left: 0.25rem; }
-  .strip { width: 1.2rem; }
+  .strip { width: 1rem; }
   .key { order: 1; grid-column: 1 / -1; }
 }
