@@ -29,3 +29,70 @@ test "a signed-off door can be listened to, and its score is still there afterwa
   tab.tap("Next door")
   expect text_of(tab, "aside h2") == "17 Mill Lane"
 }
+
+fn expect_note_clear_of_buttons(tab: BrowserTab) {
+  phone.expect_apart(
+    tab.bounding_boxes(css(".paper-note, .corner button")),
+    tab.bounding_box(css(".stage")),
+  )
+}
+
+test "in any window, the card spares the buttons, and nothing covers the rim once it's put away" {
+  set_time_limit(120s)
+  tab = signed_off((1280, 800))
+  for size in phone.any_windows(6) {
+    tab.resize(size.0, size.1)
+    expect_note_clear_of_buttons(tab)
+    if size.0 >= 844 and size.0 >= 2 * size.1 { phone.expect_rim_clear(tab, size) }
+  }
+
+  tab.tap("Put away")
+  for size in phone.any_windows(6) {
+    tab.resize(size.0, size.1)
+    phone.expect_rim_clear(tab, size)
+    phone.expect_apart(tab.bounding_boxes(css(".stage button")), tab.bounding_box(css(".stage")))
+  }
+}
+
+test "in any window, the welcome note spares the buttons too" {
+  set_time_limit(120s)
+  tab = open_phone((1280, 800))
+  tab.reload()
+  for size in phone.any_windows(7) {
+    tab.resize(size.0, size.1)
+    expect_note_clear_of_buttons(tab)
+  }
+}
+
+fn all_saved(tab: BrowserTab) -> List<(Text, Text?)> {
+  tab.stored_keys(:local).map(key => (key, tab.stored(:local, key)))
+}
+
+test "putting the card away saves nothing, and the next door's card starts out showing" {
+  set_time_limit(120s)
+  tab = signed_off(each((320, 550), (568, 320)))
+  (saved, words) = (all_saved(tab), text_of(tab, card))
+  expect not saved.is_empty()
+  tab.tap("Put away")
+  expect tab.count(css(card)) == 0 and tab.is_focused("Show the score")
+  expect all_saved(tab) == saved and text_of(tab, "#quietness") == "91"
+  tab.tap("Show the score")
+  expect all_saved(tab) == saved and text_of(tab, card) == words
+
+  tab.tap("Put away")
+  phone.go_to(tab, "4 Alder Close")
+  expect tab.count("Show the score") == 0
+  plane_first_door(tab)
+  tab.tap("Call it done")
+  tab.tap("Try this frame again")
+  expect tab.count(css(card)) == 0 and tab.count(css(".shaving")) == 0
+}
+
+test "a notice from before the door was signed off doesn't lie over the card" {
+  tab = open_phone((390, 664))
+  plane_first_door(tab)
+  for spot in [3, 15, 25, 35, 40] { helpers.click_at(tab, spot) }
+  expect tab.count(css(".notice")) == 1
+  tab.tap("Call it done")
+  expect tab.count(css(".notice")) == 0
+}
