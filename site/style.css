@@ -19,11 +19,17 @@ main {
 
 /* A stage that's small or tall shows the scene in close-up. The buttons then have a gutter down its
    right side, and the door stays in the room that's left. One of the scene's units is as large as
-   lets 400 by 750 of them fit there, which is the doorway from its casing down to the cat. */
+   lets 400 by 750 of them fit there, which is the doorway from its casing down to the cat.
+
+   The doorway and the bench span the units from 90 to 960. They're centered in the room, and if
+   it's too narrow for both, the scene's left edge moves to show the one that has the door. */
 .stage > * {
   --gutter: 3.1rem;
   --room: calc(100cqw - var(--gutter));
   --unit: min(var(--room) / 400, 100cqh / 750);
+  --centered: calc(var(--room) / 2 - 525 * var(--unit));
+  --at-frame: max(var(--centered), -90 * var(--unit));
+  --at-bench: min(var(--centered), var(--room) - 960 * var(--unit));
 }
 
 /* Each house has its own wallpaper, and each band its own lights. */
@@ -68,8 +74,19 @@ main {
 .paper-note h2 { font: bold 1.7em/1.1 var(--font-heading); }
 .paper-note .link { justify-self: center; }
 
-@container (width < 40rem) or (aspect-ratio < 1) {
-  .paper-note { inset: auto 0.6rem 0.6rem auto; width: min(24rem, 100% - 1.2rem); gap: 0.5em; padding: 1em; translate: none; rotate: none; font-size: 0.85rem; }
+@container (width < 40rem) or (height < 40rem) or (aspect-ratio < 1) {
+  .paper-note {
+    inset: auto calc(var(--gutter) + 0.4rem) 0.4rem auto;
+    gap: 0.5em;
+    width: min(22rem, var(--room) - 0.8rem);
+    max-height: calc(100% - 0.8rem);
+    padding: 0.8em;
+    translate: none;
+    rotate: none;
+    font-size: 0.85rem;
+    line-height: 1.3;
+  }
+
   .paper-note h2 { font-size: 1.4em; }
 }
 

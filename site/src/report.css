@@ -1,3 +1,7 @@
+.heading { display: flex; align-items: center; justify-content: space-between; gap: 0.5em; }
+.heading p { margin: 0; }
+.heading button { flex: none; }
+
 #score { font: bold 4.5rem/1 var(--font-heading); }
 
 dl {
@@ -11,7 +15,24 @@ dl {
 dt, dd { margin: 0; color: inherit; }
 dd { font-weight: bold; text-align: right; }
 
-@container (width < 40rem) or (aspect-ratio < 1) {
-  #score { font-size: 2.5rem; }
-  dl { grid-template-columns: 1fr auto 1fr auto; }
+/* What's left of the card when it's put away. It's in line with the buttons in the corner above. */
+.stub {
+  position: absolute;
+  right: 0.6rem;
+  bottom: 0.6rem;
+  background: #f6edd8;
+  color: #2c2016;
+}
+
+@container (width < 40rem) or (height < 40rem) or (aspect-ratio < 1) {
+  /* The card narrows to stand beside the door, as far as its words allow. */
+  .paper-note {
+    --beside-door: calc(var(--room) - var(--at-frame) - 470 * var(--unit) - 0.4rem);
+    gap: 0.3em;
+    max-width: max(14rem, var(--beside-door));
+  }
+
+  #score { font-size: 2rem; }
+  dl { row-gap: 0; padding-block: 0.3rem; line-height: 1.15; }
+  .stub { flex-direction: column; gap: 0; width: 2.5rem; height: 3rem; padding: 0; font-size: 0.7rem; }
 }

@@ -10,12 +10,28 @@ table remark(score: Int) -> Str {
   else    => "You could sing along."
 }
 
+// The card can cover the door in a small window, so it can be put away.
 pub view Report() {
+  var is_put_away = false
+
+  if @is_put_away {
+    <button class="stub" aria-label="Show the score" autofocus on.click={@is_put_away = false}>
+      <Icon name={icons.award}/> "Score"
+    </button>
+  } else {
+    <Card on.put_away={@is_put_away = true}/>
+  }
+}
+
+view Card(on.put_away) {
   live score = game.leaks.quietness()
   live shims = game.work.door.shims
 
   <section class="paper-note light" aria-label="Final score" tabindex="-1" autofocus>
-    <p class="muted">"{game.job.address()} is signed off"</p>
+    <div class="heading">
+      <p class="muted">"{game.job.address()} is signed off"</p>
+      <button class="small" on.click={on.put_away()}>"Put away"</button>
+    </div>
     <p class="total"><b id="score">{@score}</b> " out of 100 for quietness"</p>
     <h2>{remark(@score)}</h2>
     <dl>

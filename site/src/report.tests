@@ -15,9 +15,11 @@ fn signed_off(size: Viewport) -> BrowserTab {
 
 test "a signed-off door can be listened to, and its score is still there afterward" {
   set_time_limit(120s)
-  tab = signed_off(each((390, 664), (844, 390), (1024, 700)))
+  size = each((390, 664), (844, 390), (1024, 700))
+  tab = signed_off(size)
   expect text_of(tab, "#score") == "91"
   is_covered = tab.bounding_box(css(card)).overlaps(tab.bounding_box(css(".wood")))
+  expect is_covered == (size == (390, 664))
   if is_covered { tab.tap("Put away") }
 
   touch_door(tab, (0.0, 8.5 / 15.0))

@@ -53,13 +53,9 @@
    that the scene is in its place at once when the window changes. */
 @property --carried { syntax: "<number>"; inherits: false; initial-value: 0; }
 
-/* In close-up, the two places span 90 to 960 of the scene's units. They're centered in the room
-   beside the buttons, and if that's too narrow for both, the scene follows the door. */
+/* The close-up, whose measurements are in style.css. */
 @container (width < 40rem) or (height < 40rem) or (aspect-ratio < 1) {
   #scene {
-    --centered: calc(var(--room) / 2 - 525 * var(--unit));
-    --at-frame: max(var(--centered), -90 * var(--unit));
-    --at-bench: min(var(--centered), var(--room) - 960 * var(--unit));
     left: 0;
     width: calc(1000 * var(--unit));
     translate: calc(var(--at-frame) * (1 - var(--carried)) + var(--at-bench) * var(--carried)) calc(-415 * var(--unit));
