@@ -1,5 +1,6 @@
 import test_tabs { BrowserTab, css, open_tab, role }
 import ./helpers { begin_stroke, door_shape, plane }
+import ./phone
 
 with test_tabs
 
@@ -87,4 +88,15 @@ test "a drag that wanders away from the edge takes nothing" {
   tab.point_at(css("#scene"), 860, 220)
   tab.pointer_up()
   expect is_uncut(tab)
+}
+
+test "a window that changes in the middle of a stroke calls it off" {
+  tab = phone.open_phone((390, 760))
+  tab.tap("Take it to the bench")
+  phone.touch_door(tab, (1.0, 0.0))
+  phone.slide_to(tab, (1.0, 2.0 / 3.0))
+  tab.resize(390, 700)
+  tab.finger_up()
+  expect tab.count(css(".fresh-wood")) == 0
+  expect tab.texts(role(:alert)) == ["The door moved, so nothing came off."]
 }
