@@ -1,6 +1,9 @@
+import json
+import random
 import test_tabs { BrowserTab, css, open_tab, role }
 import ./helpers { begin_stroke, door_shape, plane }
 import ./phone
+import ./progress { Progress }
 
 with test_tabs
 
@@ -99,4 +102,61 @@ test "a window that changes in the middle of a stroke calls it off" {
   tab.finger_up()
   expect tab.count(css(".fresh-wood")) == 0
   expect tab.texts(role(:alert)) == ["The door moved, so nothing came off."]
+}
+
+// The point that's `spots` along an edge, going clockwise, as shares of the door's size.
+fn along(edge: Edge, spots: F64) -> (F64, F64) {
+  match edge {
+    :top => (spots / 7.0, 0.0)
+    :latch => (1.0, spots / 15.0)
+    :bottom => (1.0 - spots / 7.0, 1.0)
+    :hinge => (0.0, 1.0 - spots / 15.0)
+  }
+}
+
+fn saved_moves(tab: BrowserTab) -> List<Move> {
+  json.decode<Progress>(tab.stored(:local, "progress") else panic("nothing saved")).moves
+}
+
+// Each window gets one stroke that's finished, and one that the change to the next window
+// interrupts.
+test "in any window, the spots that are cut are those that a finger passed on a still door" {
+  set_time_limit(120s)
+  tab = phone.open_phone((1280, 800))
+  tab.tap("Take it to the bench")
+  var rng = random.new(8), moves: List<Move> = [:take_down]
+  for i, size in phone.any_windows(8) {
+    edge = Edge.all[i / 2 % 4]
+    count = edge.last - edge.first + 1
+    (a, b) = (rng.below(count), rng.below(count))
+    (start, end) = (along(edge, F64(min(a, b))), along(edge, F64(max(a, b) + 1)))
+    (from, to) = if rng.chance(0.5) { (start, end) } else { (end, start) }
+
+    phone.touch_door(tab, from)
+    phone.slide_to(tab, to)
+    tab.resize(size.0, size.1)
+    if i % 3 == 0 { phone.slide_to(tab, to) }
+    tab.finger_up()
+    expect saved_moves(tab) == moves
+
+    phone.swipe(tab, from, to)
+    moves.push(:plane(Stretch { first: edge.first + min(a, b), last: edge.first + max(a, b) }))
+    expect saved_moves(tab) == moves
+  }
+}
+
+test "in the smallest windows, a finger can listen at every spot" {
+  set_time_limit(120s)
+  tab = phone.open_phone(each((320, 550), (568, 320)))
+  var gaps = List<Spot>()
+  for place in rim.spots {
+    edge = rim.edge_of(place)
+    phone.touch_door(tab, along(edge, F64(place - edge.first) + 0.5))
+    tab.finger_up()
+    reading = helpers.text_of(tab, "#reading")
+    expect reading.starts_with("At your ear")
+    if reading.ends_with("mm gap") { gaps.push(place) }
+  }
+
+  expect gaps == [7, 8, 9, 10, 11, 22, 23, 34, 35]
 }
