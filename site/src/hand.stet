@@ -10,7 +10,22 @@ import ./rim { Edge, Spot, Stretch }
 
 // A pointer that is down. It's a click if it was pressed where the ear already was, and has stayed
 // put. So a finger's first tap only moves the ear.
-data Press { id: Int, from: Point, to: Point, is_click: Bool }
+data Press { id: Int, from: Point, to: Point, is_click: Bool, scene: Placement }
+
+// Where the scene is in the window, in pixels.
+data Placement { corner: Point, width: F64 }
+
+fn Placement.of_scene(event: PointerEvent) -> Placement {
+  Placement {
+    corner: Point { x: event.client_x - event.x, y: event.client_y - event.y },
+    width: event.width,
+  }
+}
+
+// Less than a pixel is only rounding.
+fn Placement.is_near(self, other: Placement) -> Bool {
+  @corner.distance(other.corner) < 1.0 and (@width - other.width).abs() < 1.0
+}
 
 // How far a click may wander before it counts as a drag.
 const click_slack = 12.0
@@ -72,7 +87,8 @@ pub fn press_down(event: PointerEvent) {
   @notice = none
   @anchor = none
   pressed = @edges.spot_near(point)
-  @press = Press { id: event.id, from: point, to: point, is_click: pressed == @spot }
+  scene = Placement.of_scene(event)
+  @press = Press { id: event.id, from: point, to: point, is_click: pressed == @spot, scene }
   move_to(pressed)
 }
 
@@ -81,6 +97,14 @@ pub fn follow(event: PointerEvent) {
   point = point_of(event)
   if @press is some(held) {
     if held.id != event.id { return }
+
+    // When the phone turns or the scene pans, spots slide under a finger that never passed them.
+    if not held.scene.is_near(Placement.of_scene(event)) {
+      let_go()
+      if game.is_on_bench { @notice = "The door moved, so nothing came off." }
+      return
+    }
+
     @press = Press {
       ..held,
       to: point,
@@ -94,7 +118,8 @@ pub fn follow(event: PointerEvent) {
 pub fn lift(event: PointerEvent) {
   if @press?.id != event.id { return }
   follow(event)
-  if game.is_on_bench { cut() } else if @press?.is_click == true { lay_or_peel_felt() }
+  held = @press else return
+  if game.is_on_bench { cut() } else if held.is_click { lay_or_peel_felt() }
   @press = none
 }
 
