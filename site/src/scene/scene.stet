@@ -57,7 +57,9 @@ pub view Scene(children: view()) {
       }
     </svg>
     children()
-    if hand.notice is some(notice) and not game.is_over { <p class="notice" role="alert">{notice}</p> }
+    if hand.notice is some(notice) and not game.is_over {
+      <p class="notice" role="alert">{notice}</p>
+    }
   </div>
 }
 
