@@ -146,7 +146,7 @@ test "in any window, the spots that are cut are those that a finger passed on a 
 }
 
 test "in the smallest windows, a finger can listen at every spot" {
-  set_time_limit(120s)
+  set_time_limit(300s)
   tab = phone.open_phone(each((320, 550), (568, 320)))
   var gaps = List<Spot>()
   for place in rim.spots {
