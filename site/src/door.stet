@@ -2,6 +2,8 @@
 //
 // Positions are in tenths of a millimeter, outward from the edge of a new door that has no shims.
 // Both outlines run straight from each spot to the next.
+//
+// The claims here spell out their numbers, so that a slip in a constant can't change them too.
 import ./rim { Spot, Stretch, spot_count }
 
 // A shaving and a shim are each one millimeter thick.
@@ -36,12 +38,37 @@ pub fn Shims.drop(self, column: Int) -> Int { (@upper - @lower) * column }
 
 // How far the shims move this spot outward.
 pub fn Shims.shift(self, spot: Spot) -> Int {
+  // Spots 9 and 41 are level with the upper hinge, and 0 and 28 are in the hinges' column.
+  spec lean = @upper - @lower
+  claim result == match spot {
+    0..=6 => -lean * spot
+    7..=21 => 10 * @upper - lean * (spot - 9)
+    22..=28 => lean * (28 - spot)
+    else => -10 * @upper + lean * (41 - spot)
+  }
+
   place = rim.place_of(spot)
   match rim.edge_of(spot) {
     :top => -@drop(place)
     :latch => @push(place)
     :bottom => @drop(place)
     :hinge => -@push(place)
+  }
+}
+
+// Shims move the door as one piece. They never stretch, bend or skew it.
+pub proof fn shims_only_move_the_door(shims: Shims) {
+  // At each hinge, it moves a millimeter toward the latch for each shim there.
+  claim shims.shift(41) == -10 * shims.upper and shims.shift(31) == -10 * shims.lower
+
+  // What one edge gains, the edge across from it loses.
+  claim every column in 0..7 { shims.shift(column) + shims.shift(28 - column) == 0 }
+  claim every row in 0..15 { shims.shift(7 + row) + shims.shift(43 - row) == 0 }
+
+  // All four edges stay straight, and turn by the same angle.
+  claim every spot in 0..44 {
+    spot is 6 | 21 | 28 | 43
+      or shims.shift(spot + 1) - shims.shift(spot) == shims.lower - shims.upper
   }
 }
 
@@ -54,37 +81,54 @@ pub type Depth = Int where 0 <= it <= deepest_cut
 // `cuts` counts the shavings that have come off each spot. Only `plane` can change it.
 pub type Door { pub readonly cuts: [Depth; spot_count], pub shims: Shims }
 
-pub fn Door.new() -> Door { Door { cuts: [0; spot_count], shims: Shims {} } }
+pub fn Door.new() -> Door {
+  claim every spot in 0..44 { result.cuts[spot] == 0 and result.reach(spot) == 0 }
+
+  Door { cuts: [0; spot_count], shims: Shims {} }
+}
 
 // Takes one shaving off the stretch, except where the door is already as thin as it can go.
 pub fn Door.plane(edit self, stroke: Stretch) {
   claim every spot in 0..spot_count {
     before = old @cuts[spot]
-    @cuts[spot] == if stroke.covers(spot) and before < deepest_cut { before + 1 } else { before }
+    @cuts[spot] == if stroke.covers(spot) and before < 12 { before + 1 } else { before }
   }
 
   claim @shims == old @shims
+
+  // The edge never moves outward, and it moves inward by a whole millimeter or not at all.
+  claim every spot in 0..44 { old @reach(spot) - @reach(spot) is 0 | 10 }
 
   for spot in stroke.first..=stroke.last { @cuts[spot] = min(@cuts[spot] + 1, deepest_cut) }
 }
 
 // Where the door's edge is at this spot.
-pub fn Door.reach(self, spot: Spot) -> Int { @shims.shift(spot) - @cuts[spot] * millimeter }
+pub fn Door.reach(self, spot: Spot) -> Int {
+  // Putting the shavings back would give the edge of a new door with the same shims.
+  claim result + 10 * @cuts[spot] == @shims.shift(spot)
+
+  @shims.shift(spot) - @cuts[spot] * millimeter
+}
 
 // The room between the door and the frame, which is negative where they collide.
-pub fn Door.clearance(self, frame: Frame, spot: Spot) -> Int { frame.outline[spot] - @reach(spot) }
+pub fn Door.clearance(self, frame: Frame, spot: Spot) -> Int {
+  // Moving the door's edge out by this much would bring it exactly to the frame.
+  claim @reach(spot) + result == frame.outline[spot]
+
+  frame.outline[spot] - @reach(spot)
+}
 
 // How many more shavings this spot needs before it clears the frame.
 pub fn Door.excess(self, frame: Frame, spot: Spot) -> Size {
-  claim @clearance(frame, spot) + result * millimeter >= 0
-  claim result == 0 or @clearance(frame, spot) + (result - 1) * millimeter < 0
+  claim @clearance(frame, spot) + result * 10 >= 0
+  claim result == 0 or @clearance(frame, spot) + (result - 1) * 10 < 0
 
   max(0, -@clearance(frame, spot)).ceil_div(millimeter)
 }
 
 // The gap at this spot, in whole millimeters. The door stop covers anything less than one.
 pub fn Door.gap(self, frame: Frame, spot: Spot) -> Size {
-  claim result * millimeter <= max(0, @clearance(frame, spot)) < (result + 1) * millimeter
+  claim result * 10 <= max(0, @clearance(frame, spot)) < (result + 1) * 10
 
   max(0, @clearance(frame, spot)) / millimeter
 }

@@ -20,7 +20,11 @@ pub fn Felt.new(supply: Size) -> Felt { Felt { strips: [], supply } }
 
 pub fn Felt.spare(self) -> Size { @supply - @strips.size }
 
-pub fn Felt.covers(self, spot: Spot) -> Bool { @strips.any(strip => strip.covers(spot)) }
+pub fn Felt.covers(self, spot: Spot) -> Bool {
+  claim result == any strip in @strips { strip.first <= spot <= strip.last }
+
+  @strips.any(strip => strip.covers(spot))
+}
 
 pub fn Felt.lay(edit self, spot: Spot) {
   require @spare() > 0
@@ -32,11 +36,15 @@ pub fn Felt.lay(edit self, spot: Spot) {
 // Peeled strips can be used again.
 pub fn Felt.peel(edit self, spot: Spot) {
   claim not @covers(spot) and @supply == old @supply
+  claim @strips == (old @strips).filter(strip => spot < strip.first or spot > strip.last)
 
   @strips.retain(strip => not strip.covers(spot))
 }
 
 // What stays open of a gap at this spot.
 pub fn Felt.narrow(self, spot: Spot, gap: Size) -> Size {
+  // Felt fills 3 mm of the gap, or all of a narrower one, and does nothing where it isn't.
+  claim gap - result == if @covers(spot) { min(gap, 3) } else { 0 }
+
   if @covers(spot) { max(0, gap - thickness) } else { gap }
 }

@@ -50,6 +50,9 @@ pub fn toward(spot: Spot, side: Edge) -> Spot {
 
 // How many steps apart two spots are, by the shorter way around.
 pub fn distance(a: Spot, b: Spot) -> Int {
+  claim 0 <= result <= 22
+  claim (a + result) % 44 == b or (b + result) % 44 == a
+
   apart = (a - b).abs()
   min(apart, spot_count - apart)
 }
@@ -58,10 +61,19 @@ pub fn distance(a: Spot, b: Spot) -> Int {
 pub data Stretch { first: Spot, last: Spot } where first <= last and edge_of(first) == edge_of(last)
 
 pub fn Stretch.between(a: Spot, b: Spot) -> Stretch? {
+  claim (result is none) == (edge_of(a) != edge_of(b))
+  claim if result is some(run) {
+    (run.first, run.last) == if a < b { (a, b) } else { (b, a) }
+  }
+
   if edge_of(a) != edge_of(b) { return none }
   Stretch { first: min(a, b), last: max(a, b) }
 }
 
-pub fn Stretch.covers(self, spot: Int) -> Bool { @first <= spot <= @last }
+pub fn Stretch.covers(self, spot: Int) -> Bool {
+  claim result == not (spot < @first or spot > @last)
+
+  @first <= spot <= @last
+}
 
 pub fn Stretch.edge(self) -> Edge { edge_of(@first) }
