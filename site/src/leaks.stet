@@ -12,6 +12,8 @@ pub table Range | label: Str {
 }
 
 pub fn Sound.of(self, range: Range) -> Int {
+  claim result == [@bass, @middle, @treble][Int(range)]
+
   match range {
     :bass => @bass
     :middle => @middle
@@ -19,7 +21,11 @@ pub fn Sound.of(self, range: Range) -> Int {
   }
 }
 
-pub fn Sound.total(self) -> Int { @bass + @middle + @treble }
+pub fn Sound.total(self) -> Int {
+  claim result == @of(:bass) + @of(:middle) + @of(:treble)
+
+  @bass + @middle + @treble
+}
 
 pub spec fn is_no_louder(a: Sound, b: Sound) -> Bool {
   a.bass <= b.bass and a.middle <= b.middle and a.treble <= b.treble
@@ -33,6 +39,9 @@ pub type Width = Int where 0 <= it <= wide_open
 
 // A hairline lets out little but the treble. The middle joins at 2 mm, and the bass at 3.
 pub fn through(width: Width) -> Sound {
+  claim result.bass >= 0 and result.middle >= 0 and result.treble >= 0
+  claim (result.treble > 0) == (width > 0) and (result.bass > 0) == (width >= 3)
+
   Sound { bass: 6 * max(0, width - 2), middle: width + 4 * max(0, width - 1), treble: 4 * width }
 }
 
@@ -70,7 +79,11 @@ pub data Leaks { gaps: [Width; spot_count], crack: Width }
 
 pub const doorless = Leaks { gaps: [0; spot_count], crack: wide_open }
 
-pub fn Leaks.is_sealed(self) -> Bool { @crack == 0 and @gaps.all(gap => gap == 0) }
+pub fn Leaks.is_sealed(self) -> Bool {
+  claim result == (@crack == 0 and every spot in 0..44 { @gaps[spot] == 0 })
+
+  @crack == 0 and @gaps.all(gap => gap == 0)
+}
 
 pub fn Leaks.heard(self, listener: Listener) -> Sound {
   Sound {
@@ -97,6 +110,11 @@ const half_marks_power = 1200
 // The score, from 0 to 100.
 pub fn Leaks.quietness(self) -> Int {
   claim 0 <= result <= 100
+
+  // The score is set by all that's heard in the hallway, and by nothing else. It rounds down.
+  spec sound = @heard(:hallway)
+  spec power = sound.bass + sound.middle + sound.treble
+  claim result * (1200 + power) <= 120_000 < (result + 1) * (1200 + power)
 
   100 * half_marks_power / (half_marks_power + @heard(:hallway).total())
 }
@@ -127,6 +145,36 @@ proof fn narrower_has_less_power(narrow: Leaks, wide: Leaks, listener: Listener,
     spot => narrow.power_from(spot, listener, range),
     spot => wide.power_from(spot, listener, range),
   )
+}
+
+// No gap is left out of the sound. Widening any one of them is louder, wherever you listen from.
+pub proof fn every_gap_is_heard(narrow: Leaks, wide: Leaks, spot: Spot, listener: Listener) {
+  require is_no_wider(narrow, wide), narrow.gaps[spot] < wide.gaps[spot]
+  claim narrow.heard(listener).total() < wide.heard(listener).total()
+
+  narrower_is_never_louder(narrow, wide, listener)
+  sum_without(rim.spots, spot, place => narrow.power_from(place, listener, :treble))
+  sum_without(rim.spots, spot, place => wide.power_from(place, listener, :treble))
+  sum_le(
+    rim.spots.without(spot),
+    place => narrow.power_from(place, listener, :treble),
+    place => wide.power_from(place, listener, :treble),
+  )
+}
+
+// The ear can find a leak, since one that's alone is loudest right where it is.
+pub proof fn a_leak_is_loudest_at_its_spot(leaks: Leaks, spot: Spot, elsewhere: Spot) {
+  require every place in 0..spot_count { (leaks.gaps[place] > 0) == (place == spot) }
+  require elsewhere != spot
+  claim leaks.heard(:ear(elsewhere)).total() < leaks.heard(:ear(spot)).total()
+
+  prove every ear: Spot, range: Range {
+    rim.spots.sum(place => leaks.power_from(place, :ear(ear), range))
+      == leaks.power_from(spot, :ear(ear), range)
+  } by {
+    sum_without(rim.spots, spot, place => leaks.power_from(place, :ear(ear), range))
+    sum_bounds(rim.spots.without(spot), place => leaks.power_from(place, :ear(ear), range), 0, 0)
+  }
 }
 
 // Of any two doors, the one that sounds quieter in the hallway never has the lower score.
