@@ -80,6 +80,10 @@ pub type Depth = Int where 0 <= it <= deepest_cut
 
 // `cuts` counts the shavings that have come off each spot. Only `plane` can change it.
 pub type Door { pub readonly cuts: [Depth; spot_count], pub shims: Shims }
+  // Wood never grows back, whatever methods a door is given later.
+  claim every method {
+    every spot in 0..spot_count { @cuts[spot] >= old @cuts[spot] }
+  }
 
 pub fn Door.new() -> Door {
   claim every spot in 0..44 { result.cuts[spot] == 0 and result.reach(spot) == 0 }

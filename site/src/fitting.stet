@@ -1,6 +1,6 @@
 // One door on its way into one frame. Everything that a player can do to it is a `Move`.
 import ./chalk { Chalk }
-import ./door { Door, Frame, Hinge, ShimCount }
+import ./door { Door, Frame, Hinge, ShimCount, Shims }
 import ./felt { Felt }
 import ./leaks { Leaks, Listener, Width }
 import ./rim { Spot, Stretch, spot_count }
@@ -28,8 +28,27 @@ pub type Fitting {
   // Only a door that fits gets a final score.
   claim if @stage == :signed_off { @door.fits(@frame) }
   claim if @chalk is some(marks) { marks.is_honest(@door, @frame) }
+  // Nor can a later method of a fitting bring wood back, as it could by swapping the door.
+  claim every method { has_no_more_wood(self, old self) }
+
+// Whether it's the same frame, with a door that's been cut at least as deep at every spot.
+pub spec fn has_no_more_wood(later: Fitting, earlier: Fitting) -> Bool {
+  later.frame == earlier.frame
+    and every spot in 0..44 { later.door.cuts[spot] >= earlier.door.cuts[spot] }
+}
+
+// Whether the spots under the stroke have lost one shaving, down to twelve, and the rest none.
+pub spec fn is_planed_once(after: Door, before: Door, stroke: Stretch) -> Bool {
+  every spot in 0..44 {
+    is_shaved = stroke.first <= spot <= stroke.last and before.cuts[spot] < 12
+    after.cuts[spot] == before.cuts[spot] + if is_shaved { 1 } else { 0 }
+  }
+}
 
 pub fn Fitting.new(frame: Frame, chalk_left: Size, strips: Size) -> Fitting {
+  claim result.frame == frame and result.stage == :in_frame
+  claim every spot in 0..44 { result.door.cuts[spot] == 0 }
+
   Fitting { frame, door: Door(), stage: :in_frame, felt: Felt(strips), chalk: none, chalk_left }
 }
 
@@ -43,6 +62,14 @@ pub fn Fitting.is_shut(self) -> Bool {
 pub fn Fitting.has_fresh_chalk(self) -> Bool { @chalk is some(marks) and marks.is_fresh(@door) }
 
 pub fn Fitting.allows(self, move: Move) -> Bool {
+  // A door can be signed off exactly when it hangs shut, and then nothing more can be done to it.
+  claim if move is :sign_off { result == (@stage == :in_frame and @is_shut()) }
+  claim if @stage == :signed_off { not result }
+
+  // Until then it can always be carried to the bench, planed there, and tried again.
+  claim if move is :take_down { result == (@stage == :in_frame) }
+  claim if move is :plane(_) | :hang { result == (@stage == :on_bench) }
+
   if @stage == :signed_off { return false }
   if @stage == :on_bench { return move is :hang | :plane(_) }
   match move {
@@ -58,17 +85,36 @@ pub fn Fitting.allows(self, move: Move) -> Bool {
 
 // Returns false, and changes nothing, if the move isn't allowed.
 pub fn Fitting.make(edit self, move: Move) -> Bool {
+  claim never panics
   claim result == old @allows(move)
   claim if not result { identical(self, old self) }
   claim @frame == old @frame
   claim if move is not :shim(_, _) { @door.shims == old @door.shims }
+  claim if result and move is :shim(hinge, count) {
+    (@door.shims.upper, @door.shims.lower)
+      == if hinge == :upper {
+        (count, old @door.shims.lower)
+      } else {
+        (old @door.shims.upper, count)
+      }
+  }
+
+  claim if move is not :lay_felt(_) | :peel_felt(_) { @felt == old @felt }
+  claim @felt.supply == old @felt.supply
+  claim if result {
+    @stage == match move {
+      :take_down => :on_bench
+      :hang => :in_frame
+      :sign_off => :signed_off
+      else => old @stage
+    }
+  }
 
   // Wood never grows back. It comes off one whole shaving at a time, and only under the plane.
-  claim every spot in 0..spot_count {
-    before = old @door.cuts[spot]
-    is_shaved =
-      result and move is :plane(stroke) and stroke.covers(spot) and before < door.deepest_cut
-    @door.cuts[spot] == if is_shaved { before + 1 } else { before }
+  claim if result and move is :plane(stroke) {
+    is_planed_once(@door, old @door, stroke)
+  } else {
+    @door.cuts == old @door.cuts
   }
 
   if not @allows(move) { return false }
@@ -103,8 +149,10 @@ fn crack_for(excess: Size) -> Int {
 
 // The one measurement behind the sound, the meters and the score.
 pub fn Fitting.leaks(self) -> Leaks {
+  claim never panics
   claim (result.crack == 0) == @is_shut()
-  claim if @stage != :on_bench { result.crack == crack_for(@door.worst_excess(@frame)) }
+  claim if @stage == :on_bench { result.crack == 100 }
+  claim if @stage != :on_bench and not @is_shut() { result.crack == @door.worst_excess(@frame) + 2 }
   claim if @stage != :on_bench {
     every spot in 0..spot_count {
       result.gaps[spot] == @felt.narrow(spot, @door.gap(@frame, spot))
@@ -119,6 +167,8 @@ pub fn Fitting.leaks(self) -> Leaks {
 
 // The fitting as it would be after this move, or none if the move isn't allowed.
 pub fn Fitting.after(self, move: Move) -> Fitting? {
+  claim (result is not none) == @allows(move)
+
   var next = self
   if next.make(move) { next } else { none }
 }
@@ -138,6 +188,19 @@ pub proof fn closer_fit_is_never_louder(close: Fitting, loose: Fitting, listener
   leaks.narrower_is_never_louder(close.leaks(), loose.leaks(), listener)
 }
 
+// The score is 100 exactly when the door is hung, and every spot has room, but less than 1 mm of
+// it, or less than 4 mm under felt.
+pub proof fn full_marks_need_a_close_fit(work: Fitting) {
+  spec is_close = every spot in 0..44 {
+    room = work.frame.outline[spot] - work.door.reach(spot)
+    0 <= room < if work.felt.covers(spot) { 40 } else { 10 }
+  }
+
+  claim (work.leaks().quietness() == 100) == (work.stage != :on_bench and is_close)
+
+  leaks.full_marks_need_a_seal(work.leaks())
+}
+
 // Laying felt can only help.
 pub proof fn felt_is_never_louder(before: Fitting, after: Fitting, spot: Spot, listener: Listener) {
   require before.after(:lay_felt(spot)) == some(after)
@@ -152,4 +215,30 @@ pub proof fn chalk_lines_are_safe(before: Fitting, after: Fitting, stroke: Stret
   require before.after(:plane(stroke)) == some(after)
   require before.chalk is some(marks) and marks.lines_left(before.door, spot) > 0
   claim after.door.gap(after.frame, spot) == 0
+}
+
+// No mistake is a dead end, since these moves get any door signed off. Nothing calls this. It's a
+// function and not a lemma because a lemma can't make moves.
+pub fn plane_to_the_limit(take work: Fitting) -> Fitting {
+  claim never panics
+  claim result.stage == :signed_off and result.is_shut()
+
+  if work.stage == :signed_off { return work }
+  _ = work.make(:hang)
+  _ = work.make(:shim(:upper, 0))
+  _ = work.make(:shim(:lower, 0))
+  _ = work.make(:take_down)
+  for depth in 0..door.deepest_cut {
+    invariant work.stage == :on_bench and work.door.shims == Shims {}
+    invariant every spot in 0..spot_count { work.door.cuts[spot] >= depth }
+
+    _ = work.make(:plane(Stretch { first: 0, last: 6 }))
+    _ = work.make(:plane(Stretch { first: 7, last: 21 }))
+    _ = work.make(:plane(Stretch { first: 22, last: 28 }))
+    _ = work.make(:plane(Stretch { first: 29, last: 43 }))
+  }
+
+  _ = work.make(:hang)
+  _ = work.make(:sign_off)
+  work
 }

@@ -86,6 +86,8 @@ pub fn Leaks.is_sealed(self) -> Bool {
 }
 
 pub fn Leaks.heard(self, listener: Listener) -> Sound {
+  claim never panics
+
   Sound {
     bass: @power(listener, :bass),
     middle: @power(listener, :middle),
@@ -109,6 +111,7 @@ const half_marks_power = 1200
 
 // The score, from 0 to 100.
 pub fn Leaks.quietness(self) -> Int {
+  claim never panics
   claim 0 <= result <= 100
 
   // The score is set by all that's heard in the hallway, and by nothing else. It rounds down.
