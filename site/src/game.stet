@@ -9,7 +9,7 @@ import ./rim { Stretch }
 import ./soundtrack
 import ./welcome
 
-live saved = storage.slot("progress", Progress {}, on.outside_change: hand.put_down_tools())
+live saved = storage.slot("progress", Progress(), on.outside_change: hand.put_down_tools())
 
 pub live job = @saved.value.job
 pub live work = @saved.value.work()

@@ -39,6 +39,9 @@ pub fn Job.theme(self) -> House {
 }
 
 pub fn Job.start(self) -> Fitting {
+  claim never panics
+  claim every spot in 0..44 { result.door.cuts[spot] == 0 }
+
   frame = @crookedness().frame()
   match self {
     :house(house) => Fitting(frame, house.chalk, house.felt)

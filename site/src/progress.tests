@@ -1,0 +1,62 @@
+import test_tabs { BrowserTab, css, open_blank_tab, open_tab }
+import ./helpers { door_shape, plane, text_of }
+
+fn open_saved(saved: Str) -> BrowserTab {
+  tab = open_blank_tab()
+  tab.store(:local, "progress", saved)
+  tab.visit("/")
+  tab
+}
+
+test "a game that an earlier version saved loads as it was left" with test_tabs {
+  moves = [
+    `"chalk",{"shim":["upper",2]},"take_down"`,
+    `{"plane":{"first":0,"last":6}},{"plane":{"first":1,"last":5}}`,
+    `{"plane":{"first":10,"last":21}},{"plane":{"first":14,"last":21}}`,
+    `{"plane":{"first":18,"last":21}},{"plane":{"first":25,"last":28}}`,
+    `"hang",{"lay_felt":34},{"lay_felt":3},{"peel_felt":35},"sign_off"`,
+  ]
+  tab = open_saved(`{"job":{"house":"alder"},"best":{"mill":88},"moves":[` + moves.join(",") + "]}")
+  expect text_of(tab, "#score") == "91" and tab.texts(css("dd")) == ["2", "6", "2", "1"]
+  tab.click("Jobs")
+  expect tab.texts(css(".badge")) == ["Best 88"]
+}
+
+// A save holds only the moves. If a frame changed, a door that was cut for it would be spoiled.
+test "the frames are those that saved doors were cut for" {
+  jobs = House.all.map(house => Job.house(house)) + [Job.call_out(77)]
+  expect jobs.map(job => job.start().frame.outline.map(position => "{position}").join(" ")) == [
+    "-5 -14 -21 -25 -25 -22 -17 28 23 20 16 11 7 3 -2 -6 -10 -14 -19 -23 -27 -32 16 11 8 3 -1 -5 -10 8 6 4 2 0 18 16 -6 -8 -10 -12 -14 -16 -18 -20",
+    "-10 -27 -35 -36 -26 -8 18 -36 -32 -28 -24 -20 -15 -10 -6 1 6 13 19 27 32 40 -30 -27 20 23 26 -18 -16 -32 -29 -26 -23 -20 -17 -14 -11 -8 -5 -2 1 4 7 10",
+    "20 -41 -38 -35 -32 -29 -26 50 37 25 15 6 -2 -9 -15 -18 -21 -23 -22 -21 -19 -16 22 14 5 -4 -12 -21 -30 0 -5 -10 -15 -20 -24 -27 -31 -33 -36 -38 -39 -40 -41 -42",
+    "-30 -22 -14 -7 1 9 16 16 6 -3 -10 -14 -17 -18 -16 -13 -8 -1 9 20 33 48 -46 -42 -38 -33 -25 -17 -8 -40 -45 -50 -54 -56 -57 -57 -56 -53 -49 -44 -38 -30 -21 -12",
+    "-12 -38 -55 -65 -65 -58 -42 22 29 33 37 38 38 36 32 27 19 11 0 -12 -26 -42 16 1 -12 -24 -31 -36 -40 -40 -43 -46 -49 -51 -52 -53 -54 -53 -4 -6 -49 -46 -43 -40",
+    "-23 -41 -50 -52 -44 -29 -6 22 21 20 17 16 14 13 10 10 9 7 6 5 4 2 -10 -14 -16 -17 -13 -7 0 15 14 13 -12 -13 -14 -15 -17 -17 -18 -19 -20 -20 -21 -23",
+  ]
+}
+
+test "a save that was edited by hand can't sign off a door that binds" with test_tabs {
+  tab = open_saved(`{"job":{"call_out":77},"moves":["sign_off"],"best":{}}`)
+  expect text_of(tab, "aside h2") == "Call-out no. 77" and tab.count(css("#score")) == 0
+  expect tab.is_disabled("Call it done") and tab.is_enabled("Take it to the bench")
+}
+
+// A tab that's frozen in the background isn't told of another tab's saves.
+test "a tab that missed another's shaving doesn't put the wood back" with test_tabs {
+  tab = open_saved(`{"moves":["take_down"]}`)
+  elsewhere = `{"moves":["take_down",{"plane":{"first":1,"last":2}}]}`
+  tab.store(:local, "progress", elsewhere, is_heard: false)
+  plane(tab, 2, 3)
+  for _ in 0..2 {
+    expect door_shape(tab).starts_with("M 0 0 L 20 0 L 60 4 L 100 8 L 140 4 L 180 0")
+    tab.reload()
+  }
+}
+
+test "another tab's move calls off a stroke that's under way" with test_tabs {
+  tab = open_saved(`{"moves":["take_down"]}`)
+  helpers.begin_stroke(tab, 2, 3)
+  tab.store(:local, "progress", `{"job":{"house":"mill"},"moves":["take_down"]}`)
+  tab.pointer_up()
+  expect text_of(tab, "aside h2") == "17 Mill Lane" and tab.count(css(".fresh-wood")) == 0
+}
