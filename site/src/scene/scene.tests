@@ -1,0 +1,73 @@
+// That the picture shows the door as the rules have it. A millimeter is drawn as 4 units.
+import test_tabs { BrowserTab, css, open_tab }
+import ../helpers { door_shape, listen_at, plane_first_door }
+
+with test_tabs
+
+fn drawn(tab: BrowserTab, selector: Str, attribute: Str) -> Text {
+  tab.attribute(css(selector), attribute) else panic("{selector} has no {attribute}")
+}
+
+// The first door binds by 4 mm, by 3 with two upper shims, and by 1 before its last stroke. It
+// stands open by 2 mm more than that.
+test "a door that's ajar shows a crack all around it, which narrows as it comes closer to shutting" {
+  tab = open_tab("/")
+  expect drawn(tab, ".crack", "stroke-width") == "18"
+  for _ in 0..2 { tab.click("Add upper shim") }
+  expect drawn(tab, ".crack", "stroke-width") == "15"
+  expect drawn(tab, ".crack", "d") == door_shape(tab)
+
+  for _ in 0..2 { tab.click("Remove upper shim") }
+  plane_first_door(tab, is_last_stroke_left: true)
+  expect drawn(tab, ".crack", "stroke-width") == "9" and tab.count(css(".door.is-shut")) == 0
+  tab.click("Take it to the bench")
+  expect tab.count(css(".crack")) == 0
+}
+
+fn corners_of(path: Str) -> List<(F64, F64)> {
+  numbers = path.words().list().filter_map(word => word.to_float())
+  List.filled_by(numbers.size / 2, i => (numbers[2 * i], numbers[2 * i + 1]))
+}
+
+// How many points of the door are drawn outside the frame. Each edge's points follow its corner.
+fn points_outside_frame(tab: BrowserTab) -> Int {
+  (wood, jamb) = (corners_of(door_shape(tab)), corners_of(drawn(tab, ".jamb", "d")))
+  expect wood.size == 48 and jamb.size == 48
+  List
+    .filled_by(48, i => match i {
+      1..=7 => wood[i].1 < jamb[i].1
+      9..=23 => wood[i].0 > jamb[i].0
+      25..=31 => wood[i].1 > jamb[i].1
+      33..=47 => wood[i].0 < jamb[i].0
+      else => false
+    })
+    .count(is_outside => is_outside)
+}
+
+test "the door is drawn inside its frame once it shuts, and not before" {
+  tab = open_tab("/")
+  plane_first_door(tab, is_last_stroke_left: true)
+  expect points_outside_frame(tab) == 4
+  tab.click("Take it to the bench")
+  helpers.plane(tab, 25, 28)
+  tab.click("Try it in the frame")
+  expect points_outside_frame(tab) == 0 and tab.count(css(".door.is-shut")) == 1
+}
+
+// The frame is 2.3 mm out at spot 8, and the door's latch side is 280 across.
+test "a leak is drawn from the door's edge to the frame" {
+  tab = open_tab("/")
+  listen_at(tab, 8)
+  across = corners_of(drawn(tab, "#leak-8 .slit", "d")).map(point => point.0)
+  expect across == [280.0, 280.0, 280.0, 288.6, 289.2, 290.2]
+}
+
+test "the meters' bars are as long as their levels" {
+  tab = open_tab("/")
+  listen_at(tab, 8)
+  for (range, level) in [("bass", 35), ("middle", 56), ("treble", 60)] {
+    bar = tab.bounding_box(css("#level-{range} div"))
+    track = tab.bounding_box(css("#level-{range}"))
+    expect (100.0 * bar.width / track.width).is_near(F64(level), 0.5)
+  }
+}
