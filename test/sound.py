@@ -116,6 +116,25 @@ def the_band_stops_in_a_hidden_tab_and_a_muted_one_stays_muted(open_tab):
     expect_silence(tab)
 
 
+# Some speakers take a while to wake. These don't finish until the test calls `wake`.
+SLOW_SPEAKERS = """
+const resume = AudioContext.prototype.resume
+AudioContext.prototype.resume = async function () {
+  await resume.call(this)
+  await new Promise(resolve => window.wake = resolve)
+}
+"""
+
+
+def the_band_stops_in_a_tab_that_was_hidden_while_the_speakers_woke(open_tab):
+    tab = open_tab(setup=TAP + ";" + SLOW_SPEAKERS)
+    tab.click("Start with sound")
+    tab.until("window.wake && tap.context")
+    tab.hide()
+    tab.run("wake()")
+    expect_silence(tab)
+
+
 def expect_game_without_sound(tab):
     tab.click("Start with sound")
     tab.until(f"{button('No sound in this browser')}?.disabled")
@@ -138,11 +157,18 @@ def so_does_a_browser_whose_speakers_fail(open_tab):
     expect_game_without_sound(open_tab(setup=refusal))
 
 
+def so_does_a_browser_that_refuses_to_make_sound(open_tab):
+    refusal = "window.AudioContext = function () { throw new DOMException('', 'NotSupportedError') }"
+    expect_game_without_sound(open_tab(setup=refusal))
+
+
 run_tests(
     the_band_is_as_loud_as_the_leaks_measure,
     mute_stops_the_band_and_it_comes_back_behind_the_door_as_it_is_by_then,
     the_band_stops_in_a_hidden_tab_and_a_muted_one_stays_muted,
+    the_band_stops_in_a_tab_that_was_hidden_while_the_speakers_woke,
     a_browser_with_no_web_audio_says_so_and_the_game_goes_on,
     so_does_a_page_that_has_no_https,
     so_does_a_browser_whose_speakers_fail,
+    so_does_a_browser_that_refuses_to_make_sound,
 )

@@ -26,13 +26,14 @@ fn post(take signal: Signal) { @outbox.push(signal) }
 
 pub fn toggle() {
   if @status == :unavailable { return }
-  if not window.supports("AudioContext") {
-    @status = :unavailable
-    return
-  }
+  if @context is none { @context = new_context() }
+  @status = if @context is none { :unavailable } else if @status == :on { :off } else { :on }
+}
 
-  if @context is none { @context = AudioContext() }
-  @status = if @status == :on { :off } else { :on }
+fn new_context() -> AudioContext? {
+  if not window.supports("AudioContext") { return none }
+  audio = AudioContext() catch _ { return none }
+  audio
 }
 
 task feed_mixer {
@@ -62,11 +63,13 @@ task pause_when_unheard {
 
   audio = @context else return
   loop {
-    is_heard = @status == :on and Window.is_visible()
+    was_visible = Window.is_visible()
+    is_heard = @status == :on and was_visible
     (if is_heard { await audio.resume() } else { await audio.suspend() }) catch _ {
       @status = :unavailable
     }
 
-    await Window.wait_for(["visibilitychange"])
+    // Speakers can be slow to wake, and the tab may have been hidden or shown meanwhile.
+    if Window.is_visible() == was_visible { await Window.wait_for(["visibilitychange"]) }
   }
 }
