@@ -1,7 +1,14 @@
-import test_tabs { open_tab }
+import json
+import random
+import test_tabs { BrowserTab, css, open_tab }
 import ./audio/mixer { Signal }
-import ./helpers { listen_at, plane, plane_first_door }
-import ./leaks { Sound }
+import ./door { Hinge }
+import ./helpers { listen_at, plane, plane_first_door, text_of }
+import ./leaks { Listener, Range, Sound }
+import ./outline { Outline }
+import ./progress { Progress }
+import ./rim { Spot, Stretch }
+import ./volume
 
 data Recorder {}
 
@@ -64,4 +71,116 @@ test "a door that fits latches, and the next house has another band" {
   expect effects().last() == :chime and not sent().has(:band(:mill))
   tab.click("Next door")
   expect sent().has(:band(:mill))
+}
+
+type Step =
+  | shim(Hinge, is_added: Bool)
+  | shave(Spot)
+  | felt(Spot)
+  | listen(Spot)
+  | sign_off
+  | reload
+
+// Goes to a spot by the arrow keys, from a hand that isn't at the rim.
+fn walk_to(tab: BrowserTab, spot: Spot) {
+  edge = rim.edge_of(spot)
+  keys = ["up", "right", "down", "left"]
+  tab.press(keys[Int(edge)])
+  for _ in edge.first..spot { tab.press(keys[(Int(edge) + 1) % 4]) }
+}
+
+fn expect_page_follows(tab: BrowserTab, work: Fitting, listener: Listener) {
+  sound = work.leaks().heard(listener)
+  expect last_leaks() == sound
+  for range in Range.all {
+    level = tab.attribute(css("#level-{range.name}"), "aria-valuenow")
+    expect level == "{volume.percent(sound.of(range))}"
+  }
+
+  score = "{work.leaks().quietness()}"
+  expect text_of(tab, "#quietness") == score
+  expect text_of(tab, "#score") == if work.stage == :signed_off { score } else { "" }
+  expect tab.is_enabled("Call it done") == (work.stage == :in_frame and work.is_shut())
+  expect helpers.door_shape(tab) == Outline.of_door(work.door).shape()
+}
+
+// Takes one step on the page, and the same moves on a door that's kept beside it.
+fn take_step(tab: BrowserTab, edit work: Fitting, step: Step) -> Listener {
+  match step {
+    :shim(hinge, is_added) => {
+      tab.press(["q", "w", "a", "s"][2 * Int(hinge) + if is_added { 1 } else { 0 }])
+      wanted = work.door.shims.behind(hinge) + if is_added { 1 } else { -1 }
+      if door.ShimCount.of(wanted) is some(count) { _ = work.make(:shim(hinge, count)) }
+    }
+    :shave(spot) => {
+      tab.press("t")
+      walk_to(tab, spot)
+      for key in ["space", "space", "t"] { tab.press(key) }
+      moves: List<Move> = [:take_down, :plane(Stretch { first: spot, last: spot }), :hang]
+      for move in moves { _ = work.make(move) }
+      if work.stage == :signed_off { return :ear(spot) }
+    }
+    :felt(spot) => {
+      walk_to(tab, spot)
+      tab.press("space")
+      _ = work.make(if work.felt.covers(spot) { :peel_felt(spot) } else { :lay_felt(spot) })
+      return :ear(spot)
+    }
+    :listen(spot) => {
+      walk_to(tab, spot)
+      return :ear(spot)
+    }
+    :sign_off => if work.make(:sign_off) { tab.click("Call it done") }
+    :reload => {
+      tab.reload()
+      tab.press("m")
+    }
+  }
+
+  :hallway
+}
+
+// Every kind of step, `times` over, in a drawn order and at drawn spots.
+fn any_steps(edit rng: random.Rng, times: Int) -> List<Step> {
+  var steps = List<Step>()
+  for _ in 0..times {
+    steps.push(:shim(Hinge.all[rng.below(2)], rng.chance(0.5)))
+    steps.push(:shave(rng.below(44)))
+    steps.push(:felt(rng.below(44)))
+    steps.push(:listen(rng.below(44)))
+  }
+
+  steps.push(:reload)
+  rng.shuffle(edit steps)
+  steps
+}
+
+fn follow_steps(tab: BrowserTab, edit work: Fitting, steps: [Step]) {
+  for step in steps {
+    listener = take_step(tab, edit work, step)
+    expect_page_follows(tab, work, listener)
+    tab.fire_event(css("#scene"), "pointerleave")
+    expect_page_follows(tab, work, :hallway)
+  }
+}
+
+// The rules are proved, so they stand as the model of what the page does with them. It starts from
+// a door that shuts, so that a step can easily jam it or loosen it.
+test "after each step, the speakers, the meters and the score all follow the door" {
+  set_time_limit(120s)
+  var rng = random.new(each(1, 2, 3))
+  tab = open_tab("/")
+  tab.click("Start with sound")
+  plane_first_door(tab)
+  var work = json.decode<Progress>(tab.stored(:local, "progress") else panic("no save")).work()
+  follow_steps(tab, edit work, any_steps(edit rng, 4))
+
+  while work.door.shims.lower > 0 { follow_steps(tab, edit work, [:shim(:lower, false)]) }
+  while work.door.shims.upper != 2 {
+    step = Step.shim(:upper, work.door.shims.upper < 2)
+    follow_steps(tab, edit work, [step])
+  }
+
+  follow_steps(tab, edit work, [Step.sign_off] + any_steps(edit rng, 1))
+  expect work.stage == :signed_off
 }
