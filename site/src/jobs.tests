@@ -63,3 +63,10 @@ test "three chalkings are enough to shut any house's door without a wasted shavi
 
   expect fitting.is_shut() and fitting.leaks().gaps == gaps_before
 }
+
+// These are all the numbers that `game.any_call_out` draws.
+test "so can every call-out that a player can be sent on" {
+  set_time_limit(120s)
+  thousand = each(0..10)
+  for number in 1000 * thousand..1000 * (thousand + 1) { expect_winnable(:call_out(u16(number))) }
+}

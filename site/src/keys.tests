@@ -50,3 +50,34 @@ test "the help opens and closes, and the keys rest while it's open" {
   tab.click("Close")
   expect tab.count(role(:dialog)) == 0 and tab.texts(css("output")) == ["0", "0"]
 }
+
+test "the mouse doesn't steer a stroke that the keys began" {
+  tab = open_tab("/")
+  press_all(tab, "t up right space right")
+  tab.point_at(css("#scene"), 890, 84)
+  tab.press("space")
+  expect door_shape(tab).starts_with("M 0 0 L 20 0 L 60 4 L 100 4 L 140 0 L 180 0 L 220 0 L 260 0")
+}
+
+test "the keys don't cut while the mouse holds the plane" {
+  tab = open_tab("/")
+  tab.press("t")
+  begin_stroke(tab, 1, 2)
+  press_all(tab, "space right space")
+  expect tab.count(css(".shaving")) == 0
+  tab.pointer_up()
+  expect door_shape(tab).starts_with("M 0 0 L 20 0 L 60 4 L 100 4 L 140 0 L 180 0 L 220 0 L 260 0")
+}
+
+test "a held arrow runs along the rim, but any other key acts once" {
+  tab = open_tab("/")
+  tab.press("right")
+  for key in ["down", "w"] {
+    tab.key_down(key)
+    for _ in 0..2 { tab.key_repeat(key) }
+    tab.key_up(key)
+  }
+
+  expect (tab.attribute(css("#ear"), "style") else "").contains("250px 142px")
+  expect tab.texts(css("output")) == ["1", "0"]
+}

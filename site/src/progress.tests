@@ -1,5 +1,6 @@
 import test_tabs { BrowserTab, css, open_blank_tab, open_tab }
 import ./helpers { door_shape, plane, text_of }
+import ./rim { Edge, Stretch }
 
 fn open_saved(saved: Str) -> BrowserTab {
   tab = open_blank_tab()
@@ -39,6 +40,20 @@ test "a save that was edited by hand can't sign off a door that binds" with test
   tab = open_saved(`{"job":{"call_out":77},"moves":["sign_off"],"best":{}}`)
   expect text_of(tab, "aside h2") == "Call-out no. 77" and tab.count(css("#score")) == 0
   expect tab.is_disabled("Call it done") and tab.is_enabled("Take it to the bench")
+}
+
+// No frame is too tight for a door that has lost twelve shavings all around.
+test "call-outs follow the last house, and one another" with test_tabs {
+  all_around = Edge.all.map(edge => Move.plane(Stretch { first: edge.first, last: edge.last }))
+  var moves: List<Move> = [:take_down]
+  for _ in 0..12 { moves.extend(all_around) }
+  job = each(Job.house(:chapel), :call_out(0))
+  tab = open_saved(json.encode(Progress { job, moves }))
+  for label in ["Try it in the frame", "Call it done", "Next door"] { tab.click(label) }
+  address = text_of(tab, "aside h2")
+  expect address.starts_with("Call-out no. ") and address != job.address()
+  tab.click("Jobs")
+  expect tab.count(css(".badge")) == if job is :house(_) { 1 } else { 0 }
 }
 
 // A tab that's frozen in the background isn't told of another tab's saves.
