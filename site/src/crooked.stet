@@ -20,9 +20,6 @@ fn Overhang.at(self, place: Int, last: Int) -> Int {
   straight = (@start * (last - place) + @end * place) / last
   prove min(@start, @end) <= straight <= max(@start, @end)
   prove 0 <= 4 * place * (last - place) <= last * last
-  prove min(@bow, 0) * last * last
-    <= 4 * @bow * place * (last - place)
-    <= max(@bow, 0) * last * last
   straight + 4 * @bow * place * (last - place) / (last * last)
 }
 

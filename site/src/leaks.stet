@@ -175,7 +175,6 @@ pub proof fn a_leak_is_loudest_at_its_spot(leaks: Leaks, spot: Spot, elsewhere: 
     rim.spots.sum(place => leaks.power_from(place, :ear(ear), range))
       == leaks.power_from(spot, :ear(ear), range)
   } by {
-    sum_without(rim.spots, spot, place => leaks.power_from(place, :ear(ear), range))
     sum_bounds(rim.spots.without(spot), place => leaks.power_from(place, :ear(ear), range), 0, 0)
   }
 }
