@@ -100,6 +100,8 @@ pub fn Fitting.make(edit self, move: Move) -> Bool {
   }
 
   claim if move is not :lay_felt(_) | :peel_felt(_) { @felt == old @felt }
+  claim if result and move is :lay_felt(spot) { @felt.covers(spot) }
+  claim if result and move is :peel_felt(spot) { not @felt.covers(spot) }
   claim @felt.supply == old @felt.supply
   claim if result {
     @stage == match move {

@@ -87,6 +87,10 @@ pub fn Leaks.is_sealed(self) -> Bool {
 
 pub fn Leaks.heard(self, listener: Listener) -> Sound {
   claim never panics
+  claim every range: Range { result.of(range) == @power(listener, range) }
+
+  // Wherever you listen, there's bass exactly when some opening is 3 mm or wider.
+  claim (result.bass > 0) == (@crack >= 3 or any spot in 0..44 { @gaps[spot] >= 3 })
 
   Sound {
     bass: @power(listener, :bass),
