@@ -42,6 +42,17 @@ test "a save that was edited by hand can't sign off a door that binds" with test
   expect tab.is_disabled("Call it done") and tab.is_enabled("Take it to the bench")
 }
 
+test "a save with an impossible move gives a new game" with test_tabs {
+  move = each(
+    `{"lay_felt":44}`,
+    `{"shim":["upper",5]}`,
+    `{"plane":{"first":6,"last":7}}`,
+    `{"plane":{"first":3,"last":2}}`,
+  )
+  tab = open_saved(`{"job":{"house":"mill"},"moves":[` + move + "]}")
+  expect text_of(tab, "aside h2") == "4 Alder Close" and text_of(tab, "#quietness") == "26"
+}
+
 // No frame is too tight for a door that has lost twelve shavings all around.
 test "call-outs follow the last house, and one another" with test_tabs {
   all_around = Edge.all.map(edge => Move.plane(Stretch { first: edge.first, last: edge.last }))
