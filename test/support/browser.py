@@ -8,6 +8,7 @@ import os
 import pathlib
 import select
 import shutil
+import signal
 import subprocess
 import tempfile
 import threading
@@ -56,7 +57,7 @@ class Chromium:
             os.dup2(ends[1], 4)
 
         self.process = subprocess.Popen(
-            [program, *flags], preexec_fn=number_the_pipes, close_fds=False,
+            [program, *flags], preexec_fn=number_the_pipes, close_fds=False, start_new_session=True,
             stdout=subprocess.DEVNULL, stderr=subprocess.DEVNULL,
         )
         os.close(reads)
@@ -90,13 +91,18 @@ class Chromium:
         except subprocess.TimeoutExpired:
             self.process.kill()
 
+    def crash(self):
+        """Ends all of its processes at once, so that none can write out what it holds."""
+        os.killpg(self.process.pid, signal.SIGKILL)
+
 
 class Tab:
-    """A tab with storage of its own. `setup` is JavaScript that runs before the page's."""
+    """A tab with storage of its own, or else with the storage that Chromium keeps on disk. `setup`
+    is JavaScript that runs before the page's."""
 
-    def __init__(self, chromium, port, host="127.0.0.1", saved=None, setup=""):
+    def __init__(self, chromium, port, host="127.0.0.1", saved=None, setup="", is_on_disk=False):
         self.chromium = chromium
-        self.profile = chromium.call("Target.createBrowserContext")["browserContextId"]
+        self.profile = {} if is_on_disk else chromium.call("Target.createBrowserContext")
         target = self.open_blank()
         self.session = chromium.call("Target.attachToTarget", targetId=target, flatten=True)["sessionId"]
         if saved:
@@ -107,7 +113,7 @@ class Tab:
         self.until("document.querySelector('#scene')")
 
     def open_blank(self):
-        return self.chromium.call("Target.createTarget", url="about:blank", browserContextId=self.profile)["targetId"]
+        return self.chromium.call("Target.createTarget", url="about:blank", **self.profile)["targetId"]
 
     def hide(self):
         self.open_blank()
@@ -118,7 +124,7 @@ class Tab:
         self.until("!document.hidden")
 
     def close(self):
-        self.chromium.call("Target.disposeBrowserContext", browserContextId=self.profile)
+        self.chromium.call("Target.disposeBrowserContext", **self.profile)
 
     def call(self, method, **params):
         return self.chromium.call(method, self.session, **params)
@@ -170,20 +176,26 @@ def button(label):
     )
 
 
+def serve_site():
+    """Serves the built site until the script ends, and gives its port."""
+    files = functools.partial(Files, directory=os.environ["SITE"])
+    server = http.server.ThreadingHTTPServer(("127.0.0.1", 0), files)
+    threading.Thread(target=server.serve_forever, daemon=True).start()
+    return server.server_port
+
+
 def run_tests(*tests):
     """Calls each test with a function that opens a tab, and stops at the first that fails."""
     with contextlib.ExitStack() as cleanup:
         chromium = Chromium(cleanup.enter_context(tempfile.TemporaryDirectory(ignore_cleanup_errors=True)))
         cleanup.callback(chromium.close)
-        files = functools.partial(Files, directory=os.environ["SITE"])
-        server = http.server.ThreadingHTTPServer(("127.0.0.1", 0), files)
-        threading.Thread(target=server.serve_forever, daemon=True).start()
+        port = serve_site()
         for test in tests:
             print(test.__name__.replace("_", " "), flush=True)
             tabs = []
 
             def open_tab(**options):
-                tabs.append(Tab(chromium, server.server_port, **options))
+                tabs.append(Tab(chromium, port, **options))
                 return tabs[-1]
 
             test(open_tab)
