@@ -86,3 +86,17 @@ test "another tab's move calls off a stroke that's under way" with test_tabs {
   tab.pointer_up()
   expect text_of(tab, "aside h2") == "17 Mill Lane" and tab.count(css(".fresh-wood")) == 0
 }
+
+// A browser that's killed can lose a minute of what's in any other area.
+test "whatever the player does, all that's saved is kept where it outlasts a crash" with test_tabs {
+  set_time_limit(120s)
+  tab = open_tab("/")
+  helpers.plane_first_door(tab)
+  for label in ["Call it done", "Put away", "Show the score", "Next door"] { tab.click(label) }
+  tab.run_random_steps(30)
+  for area in [test_tabs.TabStorageArea.local, :session, :device, :tab] {
+    expect tab.stored_keys(area) == []
+  }
+
+  expect tab.stored_keys(:unsent) == ["progress"]
+}
