@@ -1,4 +1,4 @@
-import test_tabs { BrowserTab, css, open_blank_tab, open_tab, wait }
+import test_tabs { BrowserTab, css, open_tab, wait }
 import ./helpers { click_at, door_shape, plane, plane_first_door, text_of }
 
 with test_tabs
@@ -95,9 +95,9 @@ test "choosing the job in hand carries on with it, and starting again gives a ne
 }
 
 test "the game goes on when storage is damaged, or full" {
-  tab = open_blank_tab()
-  tab.store(:local, "progress", "not a door")
-  tab.visit("/")
+  tab = open_tab("/")
+  tab.store(:unsent, "progress", "not a door", is_heard: false)
+  tab.reload()
   tab.set_storage_full(true)
   for _ in 0..2 { tab.click("Add upper shim") }
   expect tab.texts(css("output")) == ["2", "0"]

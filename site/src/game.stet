@@ -1,4 +1,5 @@
 // The job in hand. Every change to it goes through `make` or `begin`.
+import json
 import storage
 import widgets/dialog
 import ./fitting { Move }
@@ -9,7 +10,12 @@ import ./rim { Stretch }
 import ./soundtrack
 import ./welcome
 
-live saved = storage.slot("progress", Progress(), on.outside_change: hand.put_down_tools())
+// Earlier versions saved in `:local`. What they left there stands in until the first move.
+var earlier = json.try_decode<Progress>(Storage.get(:local, "progress") else "") else Progress()
+
+// `:unsent` is the one area that outlasts a crash of the browser.
+live saved =
+  storage.slot("progress", @earlier, area: :unsent, on.outside_change: hand.put_down_tools())
 
 pub live job = @saved.value.job
 pub live work = @saved.value.work()

@@ -115,7 +115,7 @@ fn along(edge: Edge, spots: F64) -> (F64, F64) {
 }
 
 fn saved_moves(tab: BrowserTab) -> List<Move> {
-  json.decode<Progress>(tab.stored(:local, "progress") else panic("nothing saved")).moves
+  json.decode<Progress>(tab.stored(:unsent, "progress") else panic("nothing saved")).moves
 }
 
 // Each window gets one stroke that's finished, and one that the change to the next window

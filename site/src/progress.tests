@@ -1,11 +1,11 @@
-import test_tabs { BrowserTab, css, open_blank_tab, open_tab }
+import test_tabs { BrowserTab, TabStorageArea, css, open_tab }
 import ./helpers { door_shape, plane, text_of }
 import ./rim { Edge, Stretch }
 
-fn open_saved(saved: Str) -> BrowserTab {
-  tab = open_blank_tab()
-  tab.store(:local, "progress", saved)
-  tab.visit("/")
+fn open_saved(saved: Str, area: TabStorageArea = :unsent) -> BrowserTab {
+  tab = open_tab("/")
+  tab.store(area, "progress", saved, is_heard: false)
+  tab.reload()
   tab
 }
 
@@ -17,8 +17,21 @@ test "a game that an earlier version saved loads as it was left" with test_tabs 
     `{"plane":{"first":18,"last":21}},{"plane":{"first":25,"last":28}}`,
     `"hang",{"lay_felt":34},{"lay_felt":3},{"peel_felt":35},"sign_off"`,
   ]
-  tab = open_saved(`{"job":{"house":"alder"},"best":{"mill":88},"moves":[` + moves.join(",") + "]}")
+  saved = `{"job":{"house":"alder"},"best":{"mill":88},"moves":[` + moves.join(",") + "]}"
+  tab = open_saved(saved, area: each(TabStorageArea.local, :unsent))
   expect text_of(tab, "#score") == "91" and tab.texts(css("dd")) == ["2", "6", "2", "1"]
+  tab.click("Jobs")
+  expect tab.texts(css(".badge")) == ["Best 88"]
+}
+
+test "play goes on from an earlier version's save, which then never comes back" with test_tabs {
+  saved = `{"best":{"mill":88},"moves":["take_down",{"plane":{"first":1,"last":2}}]}`
+  tab = open_saved(saved, area: :local)
+  other = open_tab("/")
+  plane(tab, 2, 3)
+  plane(other, 3, 3)
+  tab.reload()
+  expect door_shape(tab).starts_with("M 0 0 L 20 0 L 60 4 L 100 8 L 140 8 L 180 0")
   tab.click("Jobs")
   expect tab.texts(css(".badge")) == ["Best 88"]
 }
@@ -49,7 +62,10 @@ test "a save with an impossible move gives a new game" with test_tabs {
     `{"plane":{"first":6,"last":7}}`,
     `{"plane":{"first":3,"last":2}}`,
   )
-  tab = open_saved(`{"job":{"house":"mill"},"moves":[` + move + "]}")
+  tab = open_saved(
+    `{"job":{"house":"mill"},"moves":[` + move + "]}",
+    area: each(TabStorageArea.local, :unsent),
+  )
   expect text_of(tab, "aside h2") == "4 Alder Close" and text_of(tab, "#quietness") == "26"
 }
 
@@ -71,7 +87,7 @@ test "call-outs follow the last house, and one another" with test_tabs {
 test "a tab that missed another's shaving doesn't put the wood back" with test_tabs {
   tab = open_saved(`{"moves":["take_down"]}`)
   elsewhere = `{"moves":["take_down",{"plane":{"first":1,"last":2}}]}`
-  tab.store(:local, "progress", elsewhere, is_heard: false)
+  tab.store(:unsent, "progress", elsewhere, is_heard: false)
   plane(tab, 2, 3)
   for _ in 0..2 {
     expect door_shape(tab).starts_with("M 0 0 L 20 0 L 60 4 L 100 8 L 140 4 L 180 0")
@@ -82,7 +98,7 @@ test "a tab that missed another's shaving doesn't put the wood back" with test_t
 test "another tab's move calls off a stroke that's under way" with test_tabs {
   tab = open_saved(`{"moves":["take_down"]}`)
   helpers.begin_stroke(tab, 2, 3)
-  tab.store(:local, "progress", `{"job":{"house":"mill"},"moves":["take_down"]}`)
+  tab.store(:unsent, "progress", `{"job":{"house":"mill"},"moves":["take_down"]}`)
   tab.pointer_up()
   expect text_of(tab, "aside h2") == "17 Mill Lane" and tab.count(css(".fresh-wood")) == 0
 }
@@ -94,9 +110,7 @@ test "whatever the player does, all that's saved is kept where it outlasts a cra
   helpers.plane_first_door(tab)
   for label in ["Call it done", "Put away", "Show the score", "Next door"] { tab.click(label) }
   tab.run_random_steps(30)
-  for area in [test_tabs.TabStorageArea.local, :session, :device, :tab] {
-    expect tab.stored_keys(area) == []
-  }
+  for area in [TabStorageArea.local, :session, :device, :tab] { expect tab.stored_keys(area) == [] }
 
   expect tab.stored_keys(:unsent) == ["progress"]
 }

@@ -67,7 +67,7 @@ test "in any window, the welcome note spares the buttons too" {
 }
 
 fn all_saved(tab: BrowserTab) -> List<(Text, Text?)> {
-  tab.stored_keys(:local).map(key => (key, tab.stored(:local, key)))
+  tab.stored_keys(:unsent).map(key => (key, tab.stored(:unsent, key)))
 }
 
 test "putting the card away saves nothing, and the next door's card starts out showing" {

@@ -172,7 +172,7 @@ test "after each step, the speakers, the meters and the score all follow the doo
   tab = open_tab("/")
   tab.click("Start with sound")
   plane_first_door(tab)
-  var work = json.decode<Progress>(tab.stored(:local, "progress") else panic("no save")).work()
+  var work = json.decode<Progress>(tab.stored(:unsent, "progress") else panic("no save")).work()
   follow_steps(tab, edit work, any_steps(edit rng, 4))
 
   while work.door.shims.lower > 0 { follow_steps(tab, edit work, [:shim(:lower, false)]) }

@@ -106,6 +106,7 @@ class Tab:
         target = self.open_blank()
         self.session = chromium.call("Target.attachToTarget", targetId=target, flatten=True)["sessionId"]
         if saved:
+            # The page takes this up as it would an earlier version's save.
             setup += f"\nlocalStorage.progress ??= {json.dumps(json.dumps(saved))}"
         self.call("Page.enable")
         self.call("Page.addScriptToEvaluateOnNewDocument", source=setup)
