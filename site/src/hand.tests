@@ -69,6 +69,16 @@ test "a click takes nothing, and says what to do" {
   expect tab.texts(role(:alert)) == ["Nothing came off. Drag along one edge, and stay close to it."]
 }
 
+test "a click that wobbles across the middle of a spot takes nothing either" {
+  tab = at_bench()
+  tab.point_at(css("#scene"), 729, 84)
+  tab.pointer_down()
+  tab.point_at(css("#scene"), 731, 84)
+  tab.pointer_up()
+  expect is_uncut(tab)
+  expect tab.texts(role(:alert)) == ["Nothing came off. Drag along one edge, and stay close to it."]
+}
+
 test "the plane stops after twelve shavings, and says so" {
   tab = at_bench()
   for _ in 0..13 { plane(tab, 3, 3) }
