@@ -1,3 +1,5 @@
+import math
+
 fn new_door() -> Outline { Outline.of_door(Door()) }
 
 fn at(x: F64, y: F64) -> Point { Point { x, y } }
@@ -30,6 +32,31 @@ test "a tap, a drag across the middle and a drag that wanders off take nothing" 
   expect new_door().stroke(at(20, 0), at(20, 0)) is none
   expect new_door().stroke(at(140, 100), at(140, 500)) is none
   expect new_door().stroke(at(280, 100), at(380, 500)) is none
+}
+
+// In tenths of the scene's units.
+type Wobble = Int where 0 <= it < 120
+
+test "on any door, a wobble across a spot takes nothing, whichever way it goes" (
+  leaf: Door,
+  spot: Spot,
+  heading: u8,
+  length: Wobble,
+) {
+  edges = Outline.of_door(leaf)
+  angle = F64(heading) * math.pi / 128.0
+  way = at(angle.cos(), angle.sin())
+  half = F64(length) / 20.0
+  middle = edges.point(spot)
+  expect edges.stroke(middle.plus(way, times: -half), middle.plus(way, times: half)) is none
+}
+
+test "on any door, the shortest drag across a spot takes just that spot" (leaf: Door, spot: Spot) {
+  edges = Outline.of_door(leaf)
+  way = if rim.edge_of(spot).is_upright() { at(0, 1) } else { at(1, 0) }
+  middle = edges.point(spot)
+  expect edges.stroke(middle.plus(way, times: -6.5), middle.plus(way, times: 6.5))
+    == Stretch { first: spot, last: spot }
 }
 
 test "the nearest spot is found only from close to the rim" {
