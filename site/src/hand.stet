@@ -27,9 +27,6 @@ fn Placement.is_near(self, other: Placement) -> Bool {
   @corner.distance(other.corner) < 1.0 and (@width - other.width).abs() < 1.0
 }
 
-// How far a click may wander before it counts as a drag.
-const click_slack = 12.0
-
 var press: Press? = none
 
 // Where the keyboard has set the plane down.
@@ -108,7 +105,7 @@ pub fn follow(event: PointerEvent) {
     @press = Press {
       ..held,
       to: point,
-      is_click: held.is_click and held.from.distance(point) <= click_slack,
+      is_click: held.is_click and not outline.is_drag(held.from, point),
     }
   }
 
