@@ -30,6 +30,15 @@ test "a drag shows its stroke, and takes the shaving when it lifts" {
   expect tab.count(css(".shaving")) == 2
 }
 
+test "a stroke that runs on past the corner still shows" {
+  tab = at_bench()
+  begin_stroke(tab, 5, 6)
+  tab.point_at(css("#scene"), 990, 84)
+  expect tab.count(css(".stroke")) == 1
+  tab.pointer_up()
+  expect tab.count(css(".fresh-wood")) == 2
+}
+
 test "Escape calls a stroke off" {
   tab = at_bench()
   begin_stroke(tab, 2, 3)
