@@ -2,6 +2,7 @@ import json
 import random
 import test_tabs { BrowserTab, css, open_tab, role }
 import ./helpers { begin_stroke, door_shape, plane }
+import ./outline { Outline }
 import ./phone
 import ./progress { Progress }
 
@@ -133,8 +134,39 @@ fn along(edge: Edge, spots: F64) -> (F64, F64) {
   }
 }
 
-fn saved_moves(tab: BrowserTab) -> List<Move> {
-  json.decode<Progress>(tab.stored(:unsent, "progress") else panic("nothing saved")).moves
+fn saved_game(tab: BrowserTab) -> Progress {
+  json.decode<Progress>(tab.stored(:unsent, "progress") else panic("nothing saved"))
+}
+
+fn saved_moves(tab: BrowserTab) -> List<Move> { saved_game(tab).moves }
+
+// The drags begin on the rim. They end beside the edge, past its corners or well away from it.
+test "wherever a drag ends, letting go cuts the stroke that was showing, or else nothing" {
+  set_time_limit(120s)
+  tab = at_bench()
+  var rng = random.new(3), cuts = 0
+  for i in 0..24 {
+    edge = Edge.all[i % 4]
+    wood = Outline.of_door(saved_game(tab).work().door)
+    from = layout.bench.plus(wood.point(edge.first + rng.below(edge.last - edge.first + 1)))
+    (ahead, aside) = (F64(rng.below(701) - 350), F64(rng.below(201) - 100))
+    (dx, dy) = if edge.is_upright() { (aside, ahead) } else { (ahead, aside) }
+    tab.point_at(css("#scene"), from.x, from.y)
+    tab.pointer_down()
+    tab.point_at(css("#scene"), min(from.x + dx, 1100.0), (from.y + dy).clamp(0.0, 800.0))
+    shown = if tab.count(css(".stroke")) == 0 { none } else { tab.attribute(css(".stroke"), "d") }
+
+    before = saved_moves(tab).size
+    tab.pointer_up()
+    if saved_moves(tab)[before..] is [:plane(taken)] {
+      expect shown == wood.line(taken)
+      cuts += 1
+    } else {
+      expect shown is none and saved_moves(tab).size == before
+    }
+  }
+
+  expect 8 <= cuts <= 20
 }
 
 // Each window gets one stroke that's finished, and one that the change to the next window
