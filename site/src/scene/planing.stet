@@ -11,6 +11,11 @@ table turn(edge: Edge) -> Int {
   :hinge  => 270
 }
 
+// What would come off if the hand lifted now, even if it has run on past the corner.
+pub view Stroke(edges: Outline, stroke: Stretch) {
+  <path class="stroke" d={edges.line(stroke)}/>
+}
+
 pub view Plane(edges: Outline, spot: Spot, stroke: Stretch?) {
   // During a stroke the plane keeps to that edge, even if the pointer is nearer to another.
   live place = if stroke is some(taken) and not taken.covers(spot) {
@@ -25,7 +30,6 @@ pub view Plane(edges: Outline, spot: Spot, stroke: Stretch?) {
 
   live at = edges.point(@place)
 
-  if stroke is some(taken) { <path class="stroke" d={edges.line(taken)}/> }
   <g
     class="plane"
     style.translate="{@at.x}px {@at.y}px"

@@ -11,7 +11,7 @@ import ./household { Cat, Picture }
 import ./leaf { Leaf }
 import ./listening { Crack, Ear, FoundLeaks, Strip }
 import ./marks { Marks }
-import ./planing { Plane, Shavings }
+import ./planing { Plane, Shavings, Stroke }
 
 live frame = Outline.of_frame(game.work.frame)
 live beat = (60.0 / songs.song_at(game.job.theme()).beats_a_minute).round_to(3)
@@ -50,10 +50,8 @@ pub view Scene(children: view()) {
       <g transform="translate({layout.doorway.svg()})"><AroundRim/></g>
       <Cat quietness={game.leaks.quietness()}/>
       <Shavings strokes={game.strokes}/>
-      if hand.spot is some(spot) and game.is_on_bench {
-        <g transform="translate({layout.bench.svg()})">
-          <Plane edges={hand.edges} spot={spot} stroke={hand.stroke}/>
-        </g>
+      if game.is_on_bench {
+        <g transform="translate({layout.bench.svg()})"><AtBench/></g>
       }
     </svg>
     children()
@@ -81,5 +79,12 @@ view AroundRim() {
       <Strip frame={@frame} strip={felt.strip_at(spot)} is_planned={true}/>
     }
     <Ear edges={hand.edges} spot={spot} heard={hand.heard}/>
+  }
+}
+
+view AtBench() {
+  if hand.stroke is some(stroke) { <Stroke edges={hand.edges} stroke={stroke}/> }
+  if hand.spot is some(spot) {
+    <Plane edges={hand.edges} spot={spot} stroke={hand.stroke}/>
   }
 }
