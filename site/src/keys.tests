@@ -43,6 +43,15 @@ test "carrying the door off in the middle of a stroke takes nothing" {
   expect tab.count(css(".stroke, .shaving")) == 0
 }
 
+test "opening the help in the middle of a stroke takes nothing" {
+  tab = open_tab("/")
+  tab.press("t")
+  begin_stroke(tab, 1, 4)
+  tab.press("?")
+  tab.pointer_up()
+  expect tab.count(role(:dialog)) == 1 and tab.count(css(".stroke, .shaving")) == 0
+}
+
 test "the help opens and closes, and the keys rest while it's open" {
   tab = open_tab("/")
   press_all(tab, "? w")
