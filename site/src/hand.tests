@@ -105,6 +105,64 @@ test "switching tabs calls a stroke off" {
   expect is_uncut(tab)
 }
 
+type Grip = mouse | finger | keys
+
+fn hold_stroke(tab: BrowserTab, grip: Grip) {
+  match grip {
+    :mouse => begin_stroke(tab, 0, 1)
+    :finger => {
+      tab.finger_down(css("#scene"), 631, 84)
+      tab.finger_move(css("#scene"), 709, 84)
+    }
+    :keys => for key in ["up", "space", "right"] { tab.press(key) }
+  }
+
+  expect tab.count(css(".stroke")) == 1
+}
+
+fn finish_stroke(tab: BrowserTab, grip: Grip) {
+  match grip {
+    :mouse => tab.pointer_up()
+    :finger => tab.finger_up()
+    :keys => tab.press_in(css("#scene"), "space")
+  }
+}
+
+// It tries whatever buttons the corner has, so it covers a dialog that's added there later.
+test "however the plane is held, any dialog calls the stroke off" {
+  set_time_limit(120s)
+  grip = each(Grip.mouse, :finger, :keys)
+  var dialogs = 0
+  tab = at_bench()
+  for i in 1..=tab.count(css(".corner > button")) {
+    hold_stroke(tab, grip)
+    before = saved_moves(tab)
+    tab.press_in(css(".corner > button:nth-of-type({i})"), "enter")
+    has_dialog = tab.count(role(:dialog)) == 1
+    if has_dialog {
+      dialogs += 1
+      tab.press("escape")
+    }
+
+    finish_stroke(tab, grip)
+    expect (saved_moves(tab) == before) == has_dialog
+    tab.press("escape")
+    for _ in 0..2 { tab.press("t") }
+  }
+
+  expect dialogs >= 2
+}
+
+// Some phones ask for the menu whenever a finger rests, though there's none to show.
+test "the browser's own menu calls a stroke off too, unless a finger holds it" {
+  grip = each(Grip.mouse, :finger, :keys)
+  tab = at_bench()
+  hold_stroke(tab, grip)
+  tab.fire_event(css("#scene"), "contextmenu")
+  finish_stroke(tab, grip)
+  expect is_uncut(tab) == (grip != :finger)
+}
+
 test "a drag that wanders away from the edge takes nothing" {
   tab = at_bench()
   begin_stroke(tab, 0, 5)
