@@ -1,5 +1,6 @@
 // The buttons in the corner of the scene, which stay in sight on any screen.
 import icons { Icon }
+import ./hand
 import ./help
 import ./job_list { JobList }
 import ./speakers { Status }
@@ -13,6 +14,11 @@ table sound_label(status: Status) -> Str {
 pub view Corner() {
   var shows_jobs = false
 
+  fn show_jobs() {
+    hand.let_go()
+    @shows_jobs = true
+  }
+
   <div class="corner">
     <button
       aria-label={sound_label(speakers.status)}
@@ -22,7 +28,7 @@ pub view Corner() {
       <Icon name={if speakers.status == :on { icons.volume_2 } else { icons.volume_x }}/>
       <span>{sound_label(speakers.status)}</span>
     </button>
-    <button aria-label="Jobs" on.click={@shows_jobs = true}>
+    <button aria-label="Jobs" on.click={show_jobs()}>
       <Icon name={icons.clipboard_list}/> <span>"Jobs"</span>
     </button>
     <button class="icon" aria-label="How to play" on.click={help.show()}>

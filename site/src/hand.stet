@@ -10,7 +10,7 @@ import ./rim { Edge, Spot, Stretch }
 
 // A pointer that is down. It's a click if it was pressed where the ear already was, and has stayed
 // put. So a finger's first tap only moves the ear.
-data Press { id: Int, from: Point, to: Point, is_click: Bool, scene: Placement }
+data Press { id: Int, from: Point, to: Point, is_click: Bool, is_finger: Bool, scene: Placement }
 
 // Where the scene is in the window, in pixels.
 data Placement { corner: Point, width: F64 }
@@ -85,7 +85,15 @@ pub fn press_down(event: PointerEvent) {
   @anchor = none
   pressed = @edges.spot_near(point)
   scene = Placement.of_scene(event)
-  @press = Press { id: event.id, from: point, to: point, is_click: pressed == @spot, scene }
+  @press = Press {
+    id: event.id,
+    from: point,
+    to: point,
+    is_click: pressed == @spot,
+    is_finger: event.touch,
+    scene,
+  }
+
   move_to(pressed)
 }
 
@@ -128,6 +136,11 @@ pub fn leave(event: PointerEvent) {
 pub fn let_go() {
   @press = none
   @anchor = none
+}
+
+// The browser's menu can swallow a button's release. A finger that only rests asks for it too.
+pub fn give_way_to_menu() {
+  if not (@press?.is_finger else false) { let_go() }
 }
 
 // A button that's let go in another window is never reported.

@@ -2,11 +2,15 @@
 import widgets/dialog
 import widgets/shortcuts
 import ./felt
+import ./hand
 import ./keys
 
 var is_open = false
 
-pub fn show() { @is_open = true }
+pub fn show() {
+  hand.let_go()
+  @is_open = true
+}
 
 pub view Help() {
   if @is_open {

@@ -32,6 +32,7 @@ pub view Scene(children: view()) {
       on.pointermove={hand.follow(event)}
       on.pointerup={hand.lift(event)}
       on.pointercancel={hand.let_go()}
+      on.contextmenu={hand.give_way_to_menu()}
       on.pointerleave={hand.leave(event)}
     >
       <Hall/>
