@@ -16,6 +16,16 @@ test "the keys shim, chalk, listen and lay felt" {
   expect tab.texts(css("#chalk-left, #felt-left")) == ["3 left", "3 left"]
 }
 
+test "the keys can go back to the hallway from a door that's signed off" {
+  tab = open_tab("/")
+  helpers.plane_first_door(tab)
+  tab.click("Call it done")
+  tab.press("left")
+  expect text_of(tab, "#reading") == "At your ear: no gap"
+  tab.press("escape")
+  expect text_of(tab, "#reading") == "Heard from the hallway"
+}
+
 test "a stroke by keyboard stops at the corner" {
   tab = open_tab("/")
   press_all(tab, "t up right right right right right space right right right down space")
