@@ -156,11 +156,13 @@ fn any_steps(edit rng: random.Rng, times: Int) -> List<Step> {
 }
 
 fn follow_steps(tab: BrowserTab, edit work: Fitting, steps: [Step]) {
-  for step in steps {
+  for i, step in steps {
     listener = take_step(tab, edit work, step)
     expect_page_follows(tab, work, listener)
-    tab.fire_event(css("#scene"), "pointerleave")
+    found = tab.count(css(".leak"))
+    if i % 2 == 0 { tab.press("escape") } else { tab.fire_event(css("#scene"), "pointerleave") }
     expect_page_follows(tab, work, :hallway)
+    expect tab.count(css(".leak")) == found
   }
 }
 
