@@ -138,6 +138,12 @@ pub fn let_go() {
   @anchor = none
 }
 
+// The plane stays at its spot for another try, but the ear goes back to the hallway.
+pub fn step_back() {
+  let_go()
+  if not game.is_on_bench { @spot = none }
+}
+
 // The browser's menu can swallow a button's release. A finger that only rests asks for it too.
 pub fn give_way_to_menu() {
   if not (@press?.is_finger else false) { let_go() }

@@ -44,7 +44,7 @@ pub view Help() {
         <shortcuts.KeyCaps keys="space"/>
         " lays or peels felt. On the bench it sets the plane down, and then lifts it to finish the stroke. "
         <shortcuts.KeyCaps keys="escape"/>
-        " calls a stroke off."
+        " calls a stroke off, or takes your ear back to the hallway."
       </p>
       <shortcuts.Sheet commands={keys.commands}/>
       <footer><button class="primary" on.click={@is_open = false}>"Close"</button></footer>

@@ -28,7 +28,7 @@ pub const commands: List<Command<Action>> = [
 var listener = Listener()
 
 pub fn press(event: KeyEvent) {
-  if event.key == "Escape" { hand.let_go() }
+  if event.key == "Escape" { hand.step_back() }
   action = @listener.press(event, commands) else return
   if event.repeat and action is not :step(_) { return }
   match action {
