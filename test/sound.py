@@ -21,10 +21,13 @@ PLANED_DOOR_ON_BENCH = {
     + [{"plane": {"first": first, "last": last}} for first, last in STROKES]
 }
 
+# With this strip of felt it's sealed, as soon as it's hung.
+SEALING_DOOR_ON_BENCH = {"moves": [{"lay_felt": 34}] + PLANED_DOOR_ON_BENCH["moves"]}
 
-def play_for(tab, seconds):
+
+def play_for(tab, seconds, start=None):
     """Gives the mean power of each range. It goes by the audio's clock, in case the machine is busy."""
-    start = tab.run("tap.total")
+    start = start or tab.run("tap.total")
     tab.until(f"tap.total.seconds >= {start['seconds'] + seconds}")
     end = tab.run("tap.total")
     return {name: (end[name] - start[name]) / (end["seconds"] - start["seconds"]) for name in TOLERANCE}
@@ -116,6 +119,24 @@ def the_band_stops_in_a_hidden_tab_and_a_muted_one_stays_muted(open_tab):
     expect_silence(tab)
 
 
+def expect_quiet_return(tab, full, bring_back):
+    """The door is sealed, so there should be no treble even in the first half second."""
+    start = tab.run("tap.total")
+    bring_back()
+    change = 10 * math.log10(play_for(tab, 0.5, start)["treble"] + 1e-20) - full["treble"]
+    assert change < -25, f"the treble comes back at {change:.1f} dB"
+
+
+def a_door_that_was_sealed_while_muted_lets_no_blast_through(open_tab):
+    tab = open_tab(setup=TAP, saved=SEALING_DOOR_ON_BENCH)
+    full = start_band(tab)
+    tab.click("Mute")
+    expect_silence(tab)
+    tab.click("Try it in the frame")
+    tab.until_text("#quietness", "100")
+    expect_quiet_return(tab, full, lambda: tab.click("Turn sound on"))
+
+
 # Some speakers take a while to wake. These don't finish until the test calls `wake`.
 SLOW_SPEAKERS = """
 const resume = AudioContext.prototype.resume
@@ -166,6 +187,7 @@ run_tests(
     the_band_is_as_loud_as_the_leaks_measure,
     mute_stops_the_band_and_it_comes_back_behind_the_door_as_it_is_by_then,
     the_band_stops_in_a_hidden_tab_and_a_muted_one_stays_muted,
+    a_door_that_was_sealed_while_muted_lets_no_blast_through,
     the_band_stops_in_a_tab_that_was_hidden_while_the_speakers_woke,
     a_browser_with_no_web_audio_says_so_and_the_game_goes_on,
     so_does_a_page_that_has_no_https,

@@ -1,13 +1,12 @@
 // Adds up the energy of two inputs, on the audio thread.
 registerProcessor("energy", class extends AudioWorkletProcessor {
   total = { seconds: 0, bass: 0, treble: 0 }
-  blocks = 0
 
   process([[bass = []], [treble = []]]) {
     for (const sample of bass) this.total.bass += sample * sample / sampleRate
     for (const sample of treble) this.total.treble += sample * sample / sampleRate
     this.total.seconds += 128 / sampleRate
-    if (++this.blocks % 8 == 0) this.port.postMessage(this.total)
+    this.port.postMessage(this.total)
     return true
   }
 })
