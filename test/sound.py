@@ -3,7 +3,7 @@
 import math
 import time
 
-from support.browser import INSECURE_HOST, SUPPORT, button, run_tests
+from support.browser import INSECURE_HOST, SUPPORT, Tab, button, run_tests
 
 TAP = (SUPPORT / "tap.js").read_text()
 
@@ -119,10 +119,14 @@ def the_band_stops_in_a_hidden_tab_and_a_muted_one_stays_muted(open_tab):
     expect_silence(tab)
 
 
+def toggle_sound(tab):
+    tab.press("m")
+
+
 def expect_quiet_return(tab, full, bring_back):
     """The door is sealed, so there should be no treble even in the first half second."""
     start = tab.run("tap.total")
-    bring_back()
+    bring_back(tab)
     change = 10 * math.log10(play_for(tab, 0.5, start)["treble"] + 1e-20) - full["treble"]
     assert change < -25, f"the treble comes back at {change:.1f} dB"
 
@@ -134,7 +138,19 @@ def a_door_that_was_sealed_while_muted_lets_no_blast_through(open_tab):
     expect_silence(tab)
     tab.click("Try it in the frame")
     tab.until_text("#quietness", "100")
-    expect_quiet_return(tab, full, lambda: tab.click("Turn sound on"))
+    expect_quiet_return(tab, full, toggle_sound)
+
+
+def nothing_from_before_a_pause_is_heard_after_it(open_tab):
+    for pause, bring_back in [(toggle_sound, toggle_sound), (Tab.hide, Tab.show)]:
+        tab = open_tab(setup=TAP, saved=SEALING_DOOR_ON_BENCH)
+        full = start_band(tab)
+
+        # The pause comes while the band is still fading, and before the latch has clicked.
+        tab.click("Try it in the frame")
+        pause(tab)
+        expect_silence(tab)
+        expect_quiet_return(tab, full, bring_back)
 
 
 # Some speakers take a while to wake. These don't finish until the test calls `wake`.
@@ -188,6 +204,7 @@ run_tests(
     mute_stops_the_band_and_it_comes_back_behind_the_door_as_it_is_by_then,
     the_band_stops_in_a_hidden_tab_and_a_muted_one_stays_muted,
     a_door_that_was_sealed_while_muted_lets_no_blast_through,
+    nothing_from_before_a_pause_is_heard_after_it,
     the_band_stops_in_a_tab_that_was_hidden_while_the_speakers_woke,
     a_browser_with_no_web_audio_says_so_and_the_game_goes_on,
     so_does_a_page_that_has_no_https,
