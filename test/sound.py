@@ -125,8 +125,12 @@ def toggle_sound(tab):
 
 def expect_quiet_return(tab, full, bring_back):
     """The door is sealed, so there should be no treble even in the first half second."""
-    start = tab.run("tap.total")
+    tab.run("delete tap.first")
     bring_back(tab)
+
+    # In the first 3 ms, the tap's own filters still ring with what they heard before the pause.
+    tab.until("tap.first")
+    start = tab.run("tap.first")
     change = 10 * math.log10(play_for(tab, 0.5, start)["treble"] + 1e-20) - full["treble"]
     assert change < -25, f"the treble comes back at {change:.1f} dB"
 

@@ -69,6 +69,8 @@ task pause_when_unheard {
       @status = :unavailable
     }
 
+    if not is_heard { post(:paused) }
+
     // Speakers can be slow to wake, and the tab may have been hidden or shown meanwhile.
     if Window.is_visible() == was_visible { await Window.wait_for(["visibilitychange"]) }
   }

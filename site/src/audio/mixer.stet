@@ -7,7 +7,7 @@ import ./effects { Effect, Effects }
 import ./muffler { Muffler }
 import ./songs
 
-pub type Signal = band(House) | leaks(Sound) | effect(Effect)
+pub type Signal = band(House) | leaks(Sound) | effect(Effect) | paused
 
 pub type Mixer { rate: F64, muffler: Muffler, effects: Effects, band: Band? = none }
 
@@ -20,6 +20,11 @@ pub fn Mixer.receive(edit self, signal: Signal) {
     :band(house) => @band = Band(songs.song_at(house), @rate)
     :leaks(sound) => @muffler.let_through(sound)
     :effect(effect) => @effects.play(effect)
+    :paused => {
+      // The door may have changed by the time that the speakers wake.
+      @muffler.fade_in()
+      @effects = Effects(@rate)
+    }
   }
 }
 

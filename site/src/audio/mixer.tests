@@ -28,3 +28,20 @@ test "each effect is heard with the door sealed, and then ends" {
   powers = listen([:leaks(Sound {}), :effect(effect)])
   expect powers[0] > 1.0 and powers[1] < powers[0] / 100.0
 }
+
+test "after a pause, a door sounds just as it does when the sound first starts" {
+  door = Job.house(:alder).start().leaks().heard(:hallway)
+  var mixer = Mixer(12_000.0), block = List.filled(12_000, F32(0.0))
+  for signal in [Signal.band(:alder), :leaks(leaks.doorless.heard(:hallway))] {
+    mixer.receive(signal)
+  }
+
+  mixer.fill(edit block)
+  for signal in [Signal.effect(:chime), :paused, :band(:alder), :leaks(door)] {
+    mixer.receive(signal)
+  }
+
+  mixer.fill(edit block)
+  fresh = listen([:band(:alder), :leaks(door)])[0]
+  expect F64(math.dot(block, block)).is_near(fresh, fresh / 1000.0)
+}

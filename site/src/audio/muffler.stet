@@ -57,6 +57,13 @@ pub fn Muffler.let_through(edit self, sound: Sound) {
   @treble.target = volume.amplitude(sound.treble + through_floor.treble)
 }
 
+// Each range rises from silence, and not from the level that it had reached.
+pub fn Muffler.fade_in(edit self) {
+  @bass.level = 0.0
+  @middle.level = 0.0
+  @treble.level = 0.0
+}
+
 pub fn Muffler.next(edit self, sample: F64) -> F64 {
   (bass, rest) = @lower.split(sample)
   (middle, treble) = @upper.split(rest)
