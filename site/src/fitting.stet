@@ -70,6 +70,14 @@ pub fn Fitting.allows(self, move: Move) -> Bool {
   claim if move is :take_down { result == (@stage == :in_frame) }
   claim if move is :plane(_) | :hang { result == (@stage == :on_bench) }
 
+  // In the frame, no shim is refused, and nor is felt for a bare spot while a strip is left.
+  spec is_hung = @stage == :in_frame
+  claim if is_hung and move is :shim(hinge, count) { result or @door.shims.behind(hinge) == count }
+  claim if is_hung and move is :peel_felt(spot) { result == @felt.covers(spot) }
+  claim if is_hung and move is :lay_felt(spot) {
+    result == (@felt.strips.size < @felt.supply and not @felt.covers(spot))
+  }
+
   if @stage == :signed_off { return false }
   if @stage == :on_bench { return move is :hang | :plane(_) }
   match move {
@@ -103,6 +111,7 @@ pub fn Fitting.make(edit self, move: Move) -> Bool {
   claim if result and move is :lay_felt(spot) { @felt.covers(spot) }
   claim if result and move is :peel_felt(spot) { not @felt.covers(spot) }
   claim @felt.supply == old @felt.supply
+  claim @chalk_left == old @chalk_left - if result and move is :chalk { 1 } else { 0 }
   claim if result {
     @stage == match move {
       :take_down => :on_bench
