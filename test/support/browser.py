@@ -144,11 +144,15 @@ class Tab:
     def until_text(self, selector, text):
         self.until(f"document.querySelector({json.dumps(selector)})?.textContent == {json.dumps(text)}")
 
+    def in_window(self, x, y):
+        """Where a point in the scene's own coordinates is."""
+        matrix = "document.querySelector('#scene').getScreenCTM()"
+        point = self.run(f"new DOMPoint({x}, {y}).matrixTransform({matrix}).toJSON()")
+        return {"x": point["x"], "y": point["y"]}
+
     def point_at(self, x, y):
         """Moves the mouse to a point in the scene's own coordinates."""
-        self.mouse = self.run(
-            f"new DOMPoint({x}, {y}).matrixTransform(document.querySelector('#scene').getScreenCTM()).toJSON()"
-        )
+        self.mouse = self.in_window(x, y)
         self.send_mouse("mouseMoved")
 
     def click(self, label=None):
