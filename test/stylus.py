@@ -1,5 +1,7 @@
 #!/usr/bin/env -S python3 -B
 """Plays with a simulated stylus, which a page test doesn't have."""
+import random
+
 from support.browser import run_tests
 
 # 4 Alder Close, fitted. Its one leak is at the hinge side's ninth and tenth spots from the top.
@@ -11,26 +13,54 @@ FITTED = [
 LEAK = (150, 464)
 MIDDLE_OF_DOOR = (290, 384)
 
+# All that a gesture can change.
+MARKUP = "document.querySelector('main').outerHTML"
+
 
 class Stylus:
-    """One that can't hover. Its points are in the scene's own coordinates."""
+    """Its points are in the scene's own coordinates."""
 
-    def __init__(self, tab):
-        self.tab = tab
+    def __init__(self, tab, can_hover=False):
+        self.tab, self.can_hover = tab, can_hover
 
     def send(self, kind, point, **params):
         self.point = point
         at = self.tab.in_window(*point)
         self.tab.call("Input.dispatchMouseEvent", type=kind, pointerType="pen", **at, **params)
 
+    def hover(self, point):
+        self.send("mouseMoved", point)
+
     def down(self, point):
         self.send("mousePressed", point, button="left", clickCount=1)
+
+    def slide(self, point):
+        self.send("mouseMoved", point, button="left")
 
     def up(self):
         self.send("mouseReleased", self.point, button="left", clickCount=1)
 
         # A browser sends this as such a stylus lifts, but Chromium's simulated one always hovers.
-        fire(self.tab, "pointerleave", "pen")
+        if not self.can_hover:
+            fire(self.tab, "pointerleave", "pen")
+
+
+class Finger:
+    def __init__(self, tab):
+        self.tab = tab
+
+    def send(self, kind, *points):
+        touches = [self.tab.in_window(*point) for point in points]
+        self.tab.call("Input.dispatchTouchEvent", type=kind, touchPoints=touches)
+
+    def down(self, point):
+        self.send("touchStart", point)
+
+    def slide(self, point):
+        self.send("touchMove", point)
+
+    def up(self):
+        self.send("touchEnd")
 
 
 def fire(tab, event, pointer):
@@ -53,6 +83,10 @@ def once_drawn(tab, code):
     return tab.run(f"new Promise(requestAnimationFrame).then(() => {code})")
 
 
+def count(tab, selector):
+    return once_drawn(tab, f"document.querySelectorAll('{selector}').length")
+
+
 def expect_shown(tab, *expected):
     texts = "['reading', 'felt-left', 'quietness'].map(id => document.getElementById(id).textContent)"
     shown = tuple(once_drawn(tab, texts))
@@ -72,4 +106,89 @@ def a_stylus_that_cannot_hover_listens_and_then_lays_and_peels_felt(open_tab):
         expect_shown(tab, *shown)
 
 
-run_tests(a_stylus_that_cannot_hover_listens_and_then_lays_and_peels_felt)
+def a_stylus_that_hovers_moves_the_ear_so_that_one_tap_lays_felt(open_tab):
+    tab = start(open_tab, FITTED)
+    stylus = Stylus(tab, can_hover=True)
+    stylus.hover(LEAK)
+    expect_shown(tab, "At your ear: 2 mm gap", "4 left", "91")
+    tap(stylus, LEAK)
+    expect_shown(tab, "At your ear: sealed with felt", "3 left", "100")
+
+
+def so_does_a_mouse_which_takes_the_ear_with_it_when_it_leaves(open_tab):
+    tab = start(open_tab, FITTED)
+    tab.point_at(*LEAK)
+    expect_shown(tab, "At your ear: 2 mm gap", "4 left", "91")
+    tab.click()
+    expect_shown(tab, "At your ear: sealed with felt", "3 left", "100")
+    tab.point_at(1200, 400)
+    expect_shown(tab, "Heard from the hallway", "3 left", "100")
+
+
+def on_the_bench_a_tap_takes_nothing_and_a_drag_takes_one_shaving(open_tab):
+    for can_hover in [False, True]:
+        tab = start(open_tab, ["take_down"])
+        stylus = Stylus(tab, can_hover)
+        for _ in range(2):
+            tap(stylus, (910, 384))
+        assert count(tab, ".shaving, .fresh-wood") == 0
+
+        stylus.down((910, 84))
+        stylus.slide((910, 684))
+        stylus.up()
+        assert count(tab, ".shaving") == 1 and count(tab, ".fresh-wood") == 15
+
+
+def play(tab, pointer, seed):
+    """Makes the gestures that are drawn from the seed, in the frame and then on the bench. Gives
+    each one, with the page that it leaves."""
+    draw = random.Random(seed)
+    pages = []
+    for left in [150, 630]:
+        point = (left, 384)
+        for gesture in draw.sample(4 * ["tap", "tap again", "wobble", "drag", "tap away"], 20):
+            if gesture == "tap away":
+                point = (left + draw.randrange(80, 200), draw.randrange(180, 600))
+            elif gesture != "tap again":
+                point = (left + draw.choice([0, 280]), 104 + 40 * draw.randrange(15))
+
+            shavings = count(tab, ".shaving")
+            pointer.down(point)
+
+            # A pointer that rests asks for the browser's menu, though there's none to show.
+            if draw.random() < 0.3:
+                gesture += ", resting"
+                fire(tab, "contextmenu", "")
+            if gesture.startswith("wobble"):
+                pointer.slide((point[0] + draw.randint(-8, 8), point[1] + draw.randint(-8, 8)))
+            if gesture.startswith("drag"):
+                point = (point[0], point[1] + (90 if point[1] < 384 else -90))
+                pointer.slide(point)
+            pointer.up()
+
+            is_stroke = left == 630 and gesture.startswith("drag")
+            pages.append((f"{gesture} at {point}", once_drawn(tab, MARKUP)))
+            assert count(tab, ".shaving") == shavings + is_stroke, f"wrong shavings after {pages[-1][0]}"
+        tab.press("t")
+
+    assert len({page.count('class="felt') for _, page in pages}) > 1, "no felt was laid"
+    return pages
+
+
+def whatever_the_gesture_a_stylus_does_what_a_finger_does(open_tab):
+    for seed in range(2):
+        games = []
+        for pointer in [Finger, Stylus]:
+            tab = start(open_tab, FITTED)
+            games.append(play(tab, pointer(tab), seed))
+        for (gesture, by_finger), (_, by_stylus) in zip(*games):
+            assert by_stylus == by_finger, f"the pages differ after {gesture}"
+
+
+run_tests(
+    whatever_the_gesture_a_stylus_does_what_a_finger_does,
+    a_stylus_that_cannot_hover_listens_and_then_lays_and_peels_felt,
+    a_stylus_that_hovers_moves_the_ear_so_that_one_tap_lays_felt,
+    so_does_a_mouse_which_takes_the_ear_with_it_when_it_leaves,
+    on_the_bench_a_tap_takes_nothing_and_a_drag_takes_one_shaving,
+)
