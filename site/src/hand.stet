@@ -10,7 +10,10 @@ import ./rim { Edge, Spot, Stretch }
 
 // A pointer that is down. It's a click if it was pressed where the ear already was, and has stayed
 // put. So a finger's first tap only moves the ear.
-data Press { id: Int, from: Point, to: Point, is_click: Bool, is_finger: Bool, scene: Placement }
+data Press { id: Int, from: Point, to: Point, is_click: Bool, is_mouse: Bool, scene: Placement }
+
+// Anything else is a finger or a stylus, and those two work alike.
+fn is_from_mouse(event: PointerEvent) -> Bool { not event.touch and not event.pen }
 
 // Where the scene is in the window, in pixels.
 data Placement { corner: Point, width: F64 }
@@ -90,7 +93,7 @@ pub fn press_down(event: PointerEvent) {
     from: point,
     to: point,
     is_click: pressed == @spot,
-    is_finger: event.touch,
+    is_mouse: is_from_mouse(event),
     scene,
   }
 
@@ -128,9 +131,9 @@ pub fn lift(event: PointerEvent) {
   @press = none
 }
 
-// A finger leaves whenever it lifts, so only a mouse takes the tool away with it.
+// A finger leaves whenever it lifts, as a stylus may, so only a mouse takes the tool away with it.
 pub fn leave(event: PointerEvent) {
-  if not event.touch and @press is none and @anchor is none { @spot = none }
+  if is_from_mouse(event) and @press is none and @anchor is none { @spot = none }
 }
 
 pub fn let_go() {
@@ -144,9 +147,9 @@ pub fn step_back() {
   if not game.is_on_bench { @spot = none }
 }
 
-// The browser's menu can swallow a button's release. A finger that only rests asks for it too.
+// The browser's menu can swallow a button's release. A resting finger or stylus asks for it too.
 pub fn give_way_to_menu() {
-  if not (@press?.is_finger else false) { let_go() }
+  if @press?.is_mouse else true { let_go() }
 }
 
 // A button that's let go in another window is never reported.
