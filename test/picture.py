@@ -1,20 +1,32 @@
 #!/usr/bin/env -S python3 -B
 """Checks that the marks a player goes by can really be seen. A page test finds them in the markup,
-even if a style blanks them or something else is painted over them."""
+even if a style blanks them or something else is painted over them. For the same reason, this is
+where a shut door is checked against its frame."""
+import math
+import re
+
 from support.browser import run_tests
 
-HOLD_STILL = """
-document.head.appendChild(document.createElement("style")).textContent =
-  "* { animation: none !important; transition: none !important }"
-"""
+HOLD_STILL = "* { animation: none !important; transition: none !important }"
 
-# Counts the pixels that plainly differ between two pictures.
+# Hinges, shims and a shadow aren't wood.
+ONLY_WOOD = ".shim, .brass, .knuckle { display: none } .door { filter: none !important }"
+
+# Counts the pixels that plainly differ between two pictures, leaving out any that are in the shape
+# that `except` selects, or on a thin line around it.
 COUNT_CHANGES = """
-async (...pictures) => {
+async (pictures, except) => {
   const [a, b] = await Promise.all(pictures.map(async base64 => {
     const image = await createImageBitmap(new Blob([Uint8Array.from(atob(base64), it => it.charCodeAt(0))]))
     const pen = new OffscreenCanvas(image.width, image.height).getContext("2d")
     pen.drawImage(image, 0, 0)
+    for (const shape of document.querySelectorAll(except)) {
+      const path = new Path2D(shape.getAttribute("d"))
+      pen.setTransform(new DOMMatrix().scale(devicePixelRatio).multiply(shape.getScreenCTM()))
+      pen.lineWidth = 1.5
+      pen.fill(path)
+      pen.stroke(path)
+    }
     return pen.getImageData(0, 0, image.width, image.height).data
   }))
   let changes = 0
@@ -26,13 +38,17 @@ async (...pictures) => {
 """
 
 
-def pixels_of(tab, selector):
+def add_style(tab, style):
+    tab.run(f"document.head.appendChild(document.createElement('style')).textContent = '{style}'")
+
+
+def pixels_of(tab, selector, outside=".nothing"):
     """How many pixels change when these elements are hidden."""
     pictures = []
     for visibility in ["hidden", ""]:
         tab.run(f"document.querySelectorAll('{selector}').forEach(it => it.style.visibility = '{visibility}')")
-        pictures.append(tab.call("Page.captureScreenshot")["data"])
-    return tab.run(f"({COUNT_CHANGES})(...{pictures})")
+        pictures.append(tab.call("Page.captureScreenshot", optimizeForSpeed=True)["data"])
+    return tab.run(f"({COUNT_CHANGES})({pictures}, '{outside}')")
 
 
 def expect_seen(tab, selector, least):
@@ -43,7 +59,7 @@ def expect_seen(tab, selector, least):
 
 def the_crack_the_chalk_a_leak_the_felt_and_a_stroke_all_show(open_tab):
     tab = open_tab(saved={"moves": ["chalk"]})
-    tab.run(HOLD_STILL)
+    add_style(tab, HOLD_STILL)
     tab.click("Play in silence")
     tab.point_at(290, 384)
     assert pixels_of(tab, ".nothing") == 0, "the picture doesn't hold still"
@@ -62,4 +78,62 @@ def the_crack_the_chalk_a_leak_the_felt_and_a_stroke_all_show(open_tab):
     expect_seen(tab, ".stroke", 300)
 
 
-run_tests(the_crack_the_chalk_a_leak_the_felt_and_a_stroke_all_show)
+# Each edge's first and last spots, and the direction that's outward from it.
+TOP, LATCH, BOTTOM, HINGE = EDGES = [(0, 6, -1j), (7, 21, 1), (22, 28, 1j), (29, 43, -1)]
+
+
+def spots_of(tab, selector):
+    """Where an outline's 44 spots are drawn. In its path, each edge's spots follow its corner."""
+    path = tab.run(f"document.querySelector('{selector}').getAttribute('d')")
+    points = [complex(float(x), float(y)) for x, y in re.findall(r"[ML] (\S+) (\S+)", path)]
+    return [point for i, point in enumerate(points) if i not in (0, 8, 24, 32)]
+
+
+def strokes(first, last, count):
+    return count * [{"plane": {"first": first, "last": last}}]
+
+
+def fit(open_tab, job, upper, lower):
+    """The moves that shim a door, and plane off just what binds. A shaving is drawn as 4 units."""
+    moves = [{"shim": ["upper", upper]}, {"shim": ["lower", lower]}]
+    tab = open_tab(saved={"job": job, "moves": moves})
+    wood, jamb = spots_of(tab, ".wood"), spots_of(tab, ".jamb")
+    moves.append("take_down")
+    for first, last, outward in EDGES:
+        for spot in range(first, last + 1):
+            excess = ((wood[spot] - jamb[spot]) / outward).real
+            moves += strokes(spot, spot, math.ceil(round(excess / 4, 3)))
+    return moves
+
+
+def show_wood(open_tab, job, moves):
+    tab = open_tab(saved={"job": job, "moves": moves})
+    add_style(tab, HOLD_STILL + ONLY_WOOD)
+
+    # A millimeter is then seven pixels.
+    tab.call("Emulation.setDeviceMetricsOverride", width=0, height=0, deviceScaleFactor=2, mobile=False)
+    return tab
+
+
+def expect_inside_frame(tab):
+    assert tab.run("document.querySelector('#verdict').textContent").startswith("It shuts")
+    over = pixels_of(tab, ".door", outside=".jamb")
+    assert over == 0, f"{over} pixels of wood show over the frame"
+
+
+def a_fitted_door_stays_inside_its_frame_when_a_side_is_planed_too_far(open_tab):
+    for house, shims, (first, last, _), count, score in [
+        ("harbor", (4, 1), HINGE, 12, "11"),
+        ("mill", (0, 3), LATCH, 3, "36"),
+    ]:
+        job = {"house": house}
+        tab = show_wood(open_tab, job, fit(open_tab, job, *shims) + strokes(first, last, count) + ["hang"])
+        tab.until_text("#quietness", score)
+        expect_inside_frame(tab)
+        expect_seen(tab, ".door", 350_000)
+
+
+run_tests(
+    the_crack_the_chalk_a_leak_the_felt_and_a_stroke_all_show,
+    a_fitted_door_stays_inside_its_frame_when_a_side_is_planed_too_far,
+)
