@@ -3,6 +3,7 @@
 even if a style blanks them or something else is painted over them. For the same reason, this is
 where a shut door is checked against its frame."""
 import math
+import random
 import re
 
 from support.browser import run_tests
@@ -97,6 +98,7 @@ def fit(open_tab, job, upper, lower):
     """The moves that shim a door, and plane off just what binds. A shaving is drawn as 4 units."""
     moves = [{"shim": ["upper", upper]}, {"shim": ["lower", lower]}]
     tab = open_tab(saved={"job": job, "moves": moves})
+    add_style(tab, HOLD_STILL)
     wood, jamb = spots_of(tab, ".wood"), spots_of(tab, ".jamb")
     moves.append("take_down")
     for first, last, outward in EDGES:
@@ -110,8 +112,8 @@ def show_wood(open_tab, job, moves):
     tab = open_tab(saved={"job": job, "moves": moves})
     add_style(tab, HOLD_STILL + ONLY_WOOD)
 
-    # A millimeter is then seven pixels.
-    tab.call("Emulation.setDeviceMetricsOverride", width=0, height=0, deviceScaleFactor=2, mobile=False)
+    # A millimeter is then about six pixels.
+    tab.call("Emulation.setDeviceMetricsOverride", width=1100, height=650, deviceScaleFactor=2, mobile=False)
     return tab
 
 
@@ -130,10 +132,32 @@ def a_fitted_door_stays_inside_its_frame_when_a_side_is_planed_too_far(open_tab)
         tab = show_wood(open_tab, job, fit(open_tab, job, *shims) + strokes(first, last, count) + ["hang"])
         tab.until_text("#quietness", score)
         expect_inside_frame(tab)
-        expect_seen(tab, ".door", 350_000)
+        expect_seen(tab, ".door", 250_000)
+
+
+def in_any_job_and_however_it_was_planed_a_shut_door_is_inside_its_frame(open_tab):
+    draw = random.Random(1)
+    houses = [{"house": name} for name in ["alder", "mill", "harbor", "foundry", "chapel"]]
+    for i, job in enumerate(houses + [{"call_out": draw.randint(1, 9999)} for _ in range(5)]):
+        # Each edge has its turn to be gouged, and all of them get stray strokes.
+        moves = fit(open_tab, job, draw.randint(0, 4), draw.randint(0, 4))
+        moves += strokes(*EDGES[i % 4][:2], draw.randint(3, 12))
+        for first, last, _ in EDGES:
+            moves += strokes(*sorted(draw.choices(range(first, last + 1), k=2)), draw.randint(0, 6))
+        expect_inside_frame(show_wood(open_tab, job, moves + ["hang"] + i % 2 * ["sign_off"]))
+
+
+def a_door_that_binds_by_one_shaving_still_lies_over_its_frame(open_tab):
+    job = {"house": "alder"}
+    moves = [move for move in fit(open_tab, job, 2, 0) if move not in strokes(28, 28, 1)]
+    tab = show_wood(open_tab, job, moves + ["hang"])
+    tab.until_text("#verdict", "It won't shut. It binds on the bottom.")
+    assert pixels_of(tab, ".door", outside=".jamb") >= 100
 
 
 run_tests(
     the_crack_the_chalk_a_leak_the_felt_and_a_stroke_all_show,
     a_fitted_door_stays_inside_its_frame_when_a_side_is_planed_too_far,
+    in_any_job_and_however_it_was_planed_a_shut_door_is_inside_its_frame,
+    a_door_that_binds_by_one_shaving_still_lies_over_its_frame,
 )

@@ -1,6 +1,9 @@
 // That the picture shows the door as the rules have it. A millimeter is drawn as 4 units.
+import json
 import test_tabs { BrowserTab, css, open_tab }
-import ../helpers { door_shape, listen_at, plane_first_door }
+import ../helpers { door_shape, listen_at, plane_first_door, text_of }
+import ../progress { Progress }
+import ../rim { Stretch }
 
 with test_tabs
 
@@ -52,6 +55,44 @@ test "the door is drawn inside its frame once it shuts, and not before" {
   helpers.plane(tab, 25, 28)
   tab.click("Try it in the frame")
   expect points_outside_frame(tab) == 0 and tab.count(css(".door.is-shut")) == 1
+}
+
+// 2 Harbor View is fitted, and then its hinge side is planed to the limit.
+fn gouged_at_harbor() -> Progress {
+  var saved = Progress()
+  saved.begin(:house(:harbor))
+  expect saved.make(:shim(:upper, 4)) and saved.make(:shim(:lower, 1)) and saved.make(:take_down)
+  work = saved.work()
+  for spot in rim.spots {
+    for _ in 0..work.door.excess(work.frame, spot) {
+      expect saved.make(:plane(Stretch { first: spot, last: spot }))
+    }
+  }
+
+  for _ in 0..12 { expect saved.make(:plane(Stretch { first: 29, last: 43 })) }
+  expect saved.make(:hang)
+  saved
+}
+
+test "every spot of a gouged door can still be listened to and felted" {
+  set_time_limit(120s)
+  tab = open_tab("/")
+  tab.store(:unsent, "progress", json.encode(gouged_at_harbor()))
+  expect text_of(tab, "#verdict") == "It shuts, but music still gets out."
+  expect text_of(tab, "#quietness") == "11"
+  edges = layout.door_outline(gouged_at_harbor().work())
+  for spot in rim.spots {
+    at = layout.doorway.plus(edges.point(spot))
+    tab.point_at(css("#scene"), at.x, at.y)
+    if spot == 0 { expect text_of(tab, "#reading") == "At your ear: 2 mm gap" }
+    for _ in 0..2 {
+      tab.pointer_down()
+      tab.pointer_up()
+    }
+
+    saved = json.decode<Progress>(tab.stored(:unsent, "progress") else panic("nothing saved"))
+    expect saved.moves[saved.moves.size - 2..] == [:lay_felt(spot), :peel_felt(spot)]
+  }
 }
 
 // The frame is 2.3 mm out at spot 8, and the door's latch side is 280 across.
