@@ -1,9 +1,7 @@
 // What shows through the frame while the door is off: the stairs, and the band at the foot of them.
-import ../outline { Outline }
 
-pub view Basement(frame: Outline, band: Str) {
+pub view Basement(band: Str) {
   <defs>
-    <clipPath id="opening"><path d={frame.shape()}/></clipPath>
     <pattern id="bricks" width="40" height="28" patternUnits="userSpaceOnUse">
       <path class="mortar" d="M 0 0 H 40 M 0 14 H 40 M 10 0 V 14 M 30 14 V 28"/>
     </pattern>

@@ -75,7 +75,9 @@ fn molding(frame: Outline, breadth: F64) -> Text {
     + " L {frame.corner(:bottom).x + breadth} {foot} Z"
 }
 
+// Whatever has to stay inside the frame is clipped to `#opening`.
 pub view Casing(frame: Outline) {
+  <defs><clipPath id="opening"><path d={frame.shape()}/></clipPath></defs>
   <path class="casing" d={molding(frame, 44.0)}/>
   <path class="beading" d={molding(frame, 33.0)}/>
   <path class="jamb" d={frame.shape()}/>

@@ -11,7 +11,7 @@ fn tilt(leaf: Door) -> Text {
   "matrix(1 {slope} {-slope} 1 {sideways} {-per_spot / 2.0})"
 }
 
-pub view Leaf(leaf: Door) {
+pub view Leaf(leaf: Door, is_shut: Bool) {
   live edges = Outline.of_door(leaf)
 
   <defs>
@@ -23,20 +23,25 @@ pub view Leaf(leaf: Door) {
       />
     </pattern>
   </defs>
-  <path class="wood" d={@edges.shape()}/>
-  <g clip-path="url(#leaf)">
-    <g transform={tilt(leaf)}>
-      <rect fill="url(#grain)" width={outline.width} height={outline.height}/>
-      for x in [58, 148] {
-        <Panel x={x} y={70} height={200}/>
-        <Panel x={x} y={350} height={180}/>
+
+  // Planing one edge slides the spots of the next along it, so even a door that fits can have an
+  // outline that crosses the frame's. A door that binds is meant to show its wood there.
+  <g clip-path={if is_shut { "url(#opening)" } else { "none" }}>
+    <path class="wood" d={@edges.shape()}/>
+    <g clip-path="url(#leaf)">
+      <g transform={tilt(leaf)}>
+        <rect fill="url(#grain)" width={outline.width} height={outline.height}/>
+        for x in [58, 148] {
+          <Panel x={x} y={70} height={200}/>
+          <Panel x={x} y={350} height={180}/>
+        }
+        <circle class="brass" cx="226" cy="310" r="15"/>
+        <circle class="knob" cx="226" cy="310" r="10"/>
+      </g>
+      for spot in rim.spots if leaf.cuts[spot] > 0 {
+        <path class="fresh-wood" d={@edges.line(Stretch { first: spot, last: spot })}/>
       }
-      <circle class="brass" cx="226" cy="310" r="15"/>
-      <circle class="knob" cx="226" cy="310" r="10"/>
     </g>
-    for spot in rim.spots if leaf.cuts[spot] > 0 {
-      <path class="fresh-wood" d={@edges.line(Stretch { first: spot, last: spot })}/>
-    }
   </g>
   for hinge in Hinge.all {
     at = @edges.point(rim.Edge.hinge.last - hinge.row)

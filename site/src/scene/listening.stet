@@ -40,7 +40,7 @@ view Leak(spot: Spot, width: Int, edges: Outline, frame: Outline) {
   live drift = outline.outward(rim.edge_of(spot))
 
   <g class="leak" id="leak-{spot}">
-    <path class="slit" d="{@slit} Z"/>
+    <path class="slit" d="{@slit} Z" clip-path="url(#opening)"/>
     <g transform="translate({@middle.svg()}) scale({0.6 + 0.15 * F64(min(width, 6))})">
       <path
         class="note"

@@ -43,7 +43,7 @@ pub view Scene(children: view()) {
         class.is-shut={game.work.is_shut()}
         style.translate="{@origin.x}px {@origin.y}px"
       >
-        <Leaf leaf={layout.door_as_seen(game.work)}/>
+        <Leaf leaf={layout.door_as_seen(game.work)} is_shut={game.work.is_shut()}/>
         if game.work.chalk is some(chalk) and not game.work.is_shut() {
           <Marks chalk={chalk} leaf={game.work.door} edges={hand.edges}/>
         }
@@ -65,7 +65,7 @@ pub view Scene(children: view()) {
 view BehindDoor() {
   <Casing frame={@frame}/>
   <g class="downstairs" class.is-seen={game.is_on_bench}>
-    <Basement frame={@frame} band={game.job.theme().band}/>
+    <Basement band={game.job.theme().band}/>
   </g>
   if not game.is_on_bench and not game.work.is_shut() {
     <Crack edges={hand.edges} crack={game.leaks.crack}/>
