@@ -1,5 +1,6 @@
-import test_tabs { BrowserTab, TabStorageArea, css, open_tab }
+import test_tabs { BrowserTab, TabStorageArea, css, open_tab, role }
 import ./helpers { door_shape, plane, text_of }
+import ./phone
 import ./rim { Edge, Stretch }
 
 fn open_saved(saved: Str, area: TabStorageArea = :unsent) -> BrowserTab {
@@ -67,6 +68,30 @@ test "a save with an impossible move gives a new game" with test_tabs {
     area: each(TabStorageArea.local, :unsent),
   )
   expect text_of(tab, "aside h2") == "4 Alder Close" and text_of(tab, "#quietness") == "26"
+}
+
+const unreadable = "Your saved game couldn't be read."
+const at_mill = `{"job":{"house":"mill"},"moves":[{"shim":["lower",3]}],"best":{"alder":91}}`
+
+test "a save that can't be read is announced, until the first move replaces it" with test_tabs {
+  tab = open_saved(
+    each(
+      at_mill.first_bytes(at_mill.size / 2),
+      `{"job":{"house":"mill"},"moves":[{"lay_felt":44}]}`,
+    ),
+    area: each(TabStorageArea.local, :unsent),
+  )
+  tab.resize(360, 640)
+  expect text_of(tab, "aside h2") == "4 Alder Close" and text_of(tab, "#quietness") == "26"
+  expect tab.texts(role(:alert)) == [unreadable]
+  expect phone.is_inside(tab.bounding_box(role(:alert)), phone.window_box((360, 640)))
+
+  tab.click("Add upper shim")
+  for _ in 0..2 {
+    expect tab.texts(css("output")) == ["1", "0"] and text_of(tab, "#quietness") == "31"
+    expect tab.texts(role(:alert)) == []
+    tab.reload()
+  }
 }
 
 // No frame is too tight for a door that has lost twelve shavings all around.
