@@ -94,6 +94,94 @@ test "a save that can't be read is announced, until the first move replaces it" 
   }
 }
 
+type Kept = nothing | readable | damaged
+
+fn keep(tab: BrowserTab, area: TabStorageArea, kept: Kept, is_heard: Bool = false) {
+  text: Text? = match kept {
+    :nothing => none
+    :readable => at_mill
+    :damaged => "\{"
+  }
+
+  tab.store(area, "progress", text, is_heard: is_heard)
+}
+
+test "whatever each version left, the page speaks up just if the newest can't be read"
+    with test_tabs {
+  (newer, older) = (Kept.all[each(0..3)], Kept.all[each(0..3)])
+  tab = open_tab("/")
+  keep(tab, :unsent, newer)
+  keep(tab, :local, older)
+  tab.reload()
+  newest = if newer == :nothing { older } else { newer }
+  expect tab.is_visible(unreadable) == (newest == :damaged)
+  expect (text_of(tab, "aside h2") == "17 Mill Lane") == [newer, older].has(:readable)
+}
+
+test "a save is announced wherever it was cut off, even at its start" with test_tabs {
+  set_time_limit(120s)
+  area = each(TabStorageArea.local, :unsent)
+  tab = open_tab("/")
+  for length in 0..at_mill.size by 5 {
+    tab.store(area, "progress", at_mill.first_bytes(length), is_heard: false)
+    tab.reload()
+    expect tab.is_visible(unreadable)
+  }
+}
+
+test "the message stays until a move is made, even one that can't be saved" with test_tabs {
+  tab = open_saved("\{", area: each(TabStorageArea.local, :unsent))
+  tab.reload()
+  for label in ["Play in silence", "How to play", "Close"] { tab.click(label) }
+  for key in ["up", "right", "escape"] { tab.press(key) }
+  expect tab.is_visible(unreadable)
+  tab.set_storage_full(true)
+  tab.click("Add upper shim")
+  expect not tab.is_visible(unreadable)
+}
+
+// A tab that wasn't told first meets the save as it writes over it.
+test "a save that turns unreadable while the page is open is announced too" with test_tabs {
+  tab = open_saved(at_mill)
+  is_heard = each(true, false)
+  keep(tab, :unsent, :damaged, is_heard: is_heard)
+  expect tab.is_visible(unreadable) == is_heard
+  if each(true, false) { tab.click("Add upper shim") } else { phone.go_to(tab, "The Old Chapel") }
+  expect tab.is_visible(unreadable) == not is_heard
+  tab.click("Add lower shim")
+  expect not tab.is_visible(unreadable)
+}
+
+// An earlier version's save stands in for the unreadable one, and may be of a finished door.
+test "in any window, the message shows whole, and clear of the rim and of any card" with test_tabs {
+  set_time_limit(120s)
+  tab = open_saved("\{")
+  if each(false, true) {
+    var moves: List<Move> = [:take_down]
+    for edge in Edge.all {
+      for _ in 0..6 {
+        moves.push(:plane(Stretch { first: edge.first, last: edge.last }))
+      }
+    }
+
+    tab.store(:local, "progress", json.encode(Progress { moves: moves + [Move.hang, :sign_off] }))
+    tab.reload()
+    expect tab.is_visible(css("#score"))
+  }
+
+  for size in phone.any_windows(6) {
+    tab.resize(size.0, size.1)
+    expect tab.texts(role(:alert)) == [unreadable]
+    message = tab.bounding_box(role(:alert))
+    expect phone.is_inside(message, phone.window_box(size))
+    expect not message.overlaps(tab.bounding_box(css(".wood")))
+    phone.expect_apart(
+      [message, tab.bounding_box(css(".paper-note"))],
+      tab.bounding_box(css(".stage")),
+    )
+  }
+}
+
 // No frame is too tight for a door that has lost twelve shavings all around.
 test "call-outs follow the last house, and one another" with test_tabs {
   all_around = Edge.all.map(edge => Move.plane(Stretch { first: edge.first, last: edge.last }))
