@@ -88,6 +88,9 @@ main {
   }
 
   .paper-note h2 { font-size: 1.4em; }
+
+  /* It leaves the floor to the notice of a lost save, which shows at the same time. */
+  .stage:has(.lost-save) .paper-note { bottom: 1.4rem; max-height: calc(100% - 1.8rem); }
 }
 
 dialog ol li + li { margin-top: 0.4rem; }

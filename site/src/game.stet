@@ -11,11 +11,34 @@ import ./soundtrack
 import ./welcome
 
 // Earlier versions saved in `:local`. What they left there stands in until the first move.
-var earlier = json.try_decode<Progress>(Storage.get(:local, "progress") else "") else Progress()
+// It's none if that can't be read.
+var earlier: Progress? = if Storage.get(:local, "progress") is some(text) {
+  json.try_decode<Progress>(text)
+} else {
+  Progress()
+}
 
 // `:unsent` is the one area that outlasts a crash of the browser.
 live saved =
-  storage.slot("progress", @earlier, area: :unsent, on.outside_change: hand.put_down_tools())
+  storage.slot("progress", @earlier else Progress(), area: :unsent, on.outside_change: hand.put_down_tools())
+
+live is_unreadable = @saved.is_unreadable or (@saved.found is none and @earlier is none)
+
+// This lasts from finding the save unreadable until the next move, even one that can't be saved.
+pub var has_lost_save = false
+
+task watch_the_save {
+  restart on @is_unreadable
+
+  @has_lost_save = @is_unreadable
+}
+
+// A tab that missed another's write is about to save over it, and has to tell the player afterward.
+fn look_before_saving() {
+  was_known = @is_unreadable
+  @saved.read_again()
+  @has_lost_save = @is_unreadable and not was_known
+}
 
 pub live job = @saved.value.job
 pub live work = @saved.value.work()
@@ -30,6 +53,7 @@ pub fn best_at(house: House) -> Int? { @saved.value.best_at(house) }
 
 // Returns false if the rules don't allow the move.
 pub fn make(move: Move) -> ignorable Bool {
+  look_before_saving()
   if not @saved.change(it => it.make(move)) { return false }
   soundtrack.sound_out(move, @work)
   welcome.dismiss()
@@ -51,6 +75,7 @@ pub action begin(next: Job) {
     if not is_sure { return }
   }
 
+  look_before_saving()
   @saved.change(it => it.begin(next))
   hand.put_down_tools()
   welcome.dismiss()

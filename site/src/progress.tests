@@ -140,9 +140,16 @@ test "the message stays until a move is made, even one that can't be saved" with
   expect not tab.is_visible(unreadable)
 }
 
+test "the message goes if a good save turns up, as one may after a crash" with test_tabs {
+  tab = open_saved("\{", area: each(TabStorageArea.local, :unsent))
+  expect tab.is_visible(unreadable)
+  keep(tab, :unsent, :readable, is_heard: true)
+  expect not tab.is_visible(unreadable) and text_of(tab, "aside h2") == "17 Mill Lane"
+}
+
 // A tab that wasn't told first meets the save as it writes over it.
 test "a save that turns unreadable while the page is open is announced too" with test_tabs {
-  tab = open_saved(at_mill)
+  tab = if each(true, false) { open_saved(at_mill) } else { open_tab("/") }
   is_heard = each(true, false)
   keep(tab, :unsent, :damaged, is_heard: is_heard)
   expect tab.is_visible(unreadable) == is_heard

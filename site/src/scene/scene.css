@@ -49,6 +49,9 @@
   pointer-events: none;
 }
 
+/* Nothing that the player did brought this one up, so it has to catch the eye. */
+.notice.lost-save { background: #ffd84d; }
+
 /* How far the close-up has followed the door to the bench, from 0 to 1. Only this is animated, so
    that the scene is in its place at once when the window changes. */
 @property --carried { syntax: "<number>"; inherits: false; initial-value: 0; }

@@ -56,7 +56,9 @@ pub view Scene(children: view()) {
       }
     </svg>
     children()
-    if hand.notice is some(notice) and not game.is_over {
+    if game.has_lost_save {
+      <p class="notice lost-save" role="alert">"Your saved game couldn't be read."</p>
+    } else if hand.notice is some(notice) and not game.is_over {
       <p class="notice" role="alert">{notice}</p>
     }
   </div>
