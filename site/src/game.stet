@@ -19,8 +19,12 @@ var earlier: Progress? = if Storage.get(:local, "progress") is some(text) {
 }
 
 // `:unsent` is the one area that outlasts a crash of the browser.
-live saved =
-  storage.slot("progress", @earlier else Progress(), area: :unsent, on.outside_change: hand.put_down_tools())
+live saved = storage.slot(
+  "progress",
+  @earlier else Progress(),
+  area: :unsent,
+  on.outside_change: hand.put_down_tools(),
+)
 
 live is_unreadable = @saved.is_unreadable or (@saved.found is none and @earlier is none)
 
