@@ -91,6 +91,13 @@ pub fn Door.new() -> Door {
   Door { cuts: [0; spot_count], shims: Shims {} }
 }
 
+// Whether this stroke would take anything off.
+pub fn Door.has_wood_under(self, stroke: Stretch) -> Bool {
+  claim result == any spot in stroke.first..=stroke.last { @cuts[spot] < 12 }
+
+  @cuts[stroke.first..stroke.last + 1].any(depth => depth < deepest_cut)
+}
+
 // Takes one shaving off the stretch, except where the door is already as thin as it can go.
 pub fn Door.plane(edit self, stroke: Stretch) {
   claim every spot in 0..spot_count {
@@ -99,6 +106,7 @@ pub fn Door.plane(edit self, stroke: Stretch) {
   }
 
   claim @shims == old @shims
+  claim @cuts.sum() >= old @cuts.sum() + if old @has_wood_under(stroke) { 1 } else { 0 }
 
   // The edge never moves outward, and it moves inward by a whole millimeter or not at all.
   claim every spot in 0..44 { old @reach(spot) - @reach(spot) is 0 | 10 }

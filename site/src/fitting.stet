@@ -24,11 +24,14 @@ pub type Fitting {
   pub readonly felt: Felt,
   pub readonly chalk: Chalk?,
   pub readonly chalk_left: Size,
+  pub readonly stroke_count: Size = 0,
 }
   // Only a door that fits gets a final score.
   claim if @stage == :signed_off { @door.fits(@frame) }
   claim if @chalk is some(marks) { marks.is_honest(@door, @frame) }
-  // Nor can a later method of a fitting bring wood back, as it could by swapping the door.
+  // Each stroke that was counted took some wood, so the count can't overflow.
+  claim @stroke_count <= @door.cuts.sum()
+  // No later method of a fitting can bring wood back, as it could by swapping the door.
   claim every method { has_no_more_wood(self, old self) }
 
 // Whether it's the same frame, with a door that's been cut at least as deep at every spot.
@@ -46,7 +49,7 @@ pub spec fn is_planed_once(after: Door, before: Door, stroke: Stretch) -> Bool {
 }
 
 pub fn Fitting.new(frame: Frame, chalk_left: Size, strips: Size) -> Fitting {
-  claim result.frame == frame and result.stage == :in_frame
+  claim result.frame == frame and result.stage == :in_frame and result.stroke_count == 0
   claim every spot in 0..44 { result.door.cuts[spot] == 0 }
 
   Fitting { frame, door: Door(), stage: :in_frame, felt: Felt(strips), chalk: none, chalk_left }
@@ -128,11 +131,17 @@ pub fn Fitting.make(edit self, move: Move) -> Bool {
     @door.cuts == old @door.cuts
   }
 
+  // A stroke counts as one if it takes any wood off, and nothing else counts.
+  claim @stroke_count == old @stroke_count + if @door.cuts == old @door.cuts { 0 } else { 1 }
+
   if not @allows(move) { return false }
   match move {
     :take_down => @stage = :on_bench
     :hang => @stage = :in_frame
-    :plane(stroke) => @door.plane(stroke)
+    :plane(stroke) => {
+      if @door.has_wood_under(stroke) { @stroke_count += 1 }
+      @door.plane(stroke)
+    }
     :shim(hinge, count) => {
       // Fresh chalk marks the door again as it tilts. Older marks would now be wrong, so they go.
       was_fresh = @has_fresh_chalk()

@@ -54,3 +54,11 @@ test "a shim redraws fresh chalk, and wipes off old chalk" {
   expect tilted.chalk?.lines_left(tilted.door, 9) == 1
   expect played([:chalk, :take_down, shaving, :hang, :shim(:upper, 1)]).chalk is none
 }
+
+test "a stroke counts as one if it takes any wood off, and nothing else counts" {
+  var fitting = played([:shim(:upper, 1), :chalk, :lay_felt(10), :peel_felt(10)])
+  expect not fitting.make(shaving) and fitting.make(:take_down) and fitting.stroke_count == 0
+  for _ in 0..13 { expect fitting.make(shaving) }
+  expect fitting.stroke_count == 12
+  expect fitting.make(:plane(Stretch { first: 1, last: 4 })) and fitting.stroke_count == 13
+}

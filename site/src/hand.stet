@@ -1,6 +1,5 @@
 // What the player's hand is doing at the rim. A cut can't be undone, so it's made only when the
 // hand lifts, and anything that interrupts it leaves the door alone.
-import ./door
 import ./fitting { Move }
 import ./game
 import ./layout
@@ -184,11 +183,10 @@ pub fn use_tool() {
 
 fn cut() {
   if @stroke is some(stroke) {
-    cuts = game.work.door.cuts[stroke.first..stroke.last + 1]
-    if cuts.all(depth => depth == door.deepest_cut) {
-      @notice = "The plane can't go any deeper there."
-    } else {
+    if game.work.door.has_wood_under(stroke) {
       game.make(:plane(stroke))
+    } else {
+      @notice = "The plane can't go any deeper there."
     }
   } else {
     @notice = "Nothing came off. Drag along one edge, and stay close to it."
