@@ -2,6 +2,7 @@
 import ./crooked { Crookedness, Dent, Overhang }
 import ./door { Shims }
 import ./fitting { Fitting }
+import ./par { Par }
 import ./rim { Stretch }
 
 pub table House | address: Str     | band: Str                | chalk: Size | felt: Size | story: Str {
@@ -47,6 +48,11 @@ pub fn Job.start(self) -> Fitting {
     :house(house) => Fitting(frame, house.chalk, house.felt)
     :call_out(_) => Fitting(frame, 2, 3)
   }
+}
+
+pub fn Job.par(self) -> Par {
+  work = @start()
+  par.of(work.frame, work.felt.supply) else panic("every frame is built from its answer")
 }
 
 fn Job.crookedness(self) -> Crookedness {
