@@ -45,6 +45,7 @@ fn look_before_saving() {
 }
 
 pub live job = @saved.value.job
+pub live par = @job.par()
 pub live work = @saved.value.work()
 pub live leaks = @work.leaks()
 pub live is_on_bench = @work.stage == :on_bench

@@ -19,6 +19,20 @@ test "on a small phone, the tools all show without scrolling" {
   expect_tools_whole(tab, size)
 }
 
+test "the strokes and par, the rim and the tools show together, in the frame and on the bench" {
+  set_time_limit(120s)
+  size = each((360, 640), (667, 375))
+  tab = open_phone(size)
+  tab.tap("Take it to the bench")
+  for _ in 0..10 { plane(tab, 0, 2) }
+  for carry in ["Try it in the frame", "Take it to the bench"] {
+    tab.tap(carry)
+    expect text_of(tab, ".tool > #strokes") == "Strokes 10, par 6"
+    expect_tools_whole(tab, size)
+    phone.expect_rim_clear(tab, size)
+  }
+}
+
 // The added ones lie around the sizes at which the panel is laid out differently.
 fn ordinary_windows(seed: Int) -> List<Viewport> {
   phone.windows_from((360, 640), (667, 375), seed)
@@ -66,13 +80,14 @@ test "so it is with the narrowest door that a house needs, and the longest verdi
   expect_room_in_ordinary_windows(tab, 4)
 }
 
-test "in any window, no tool lies over another or off to the side" {
+test "in any window, the strokes and par show without scrolling, and no tool lies over another" {
   set_time_limit(120s)
   tab = open_phone((1280, 800))
   for size in phone.any_windows(5) {
     tab.resize(size.0, size.1)
     column = BoundingBox { ..tab.bounding_box(css("aside")), height: 1000.0 }
     phone.expect_apart(tab.bounding_boxes(css(tools)), column)
+    expect phone.is_inside(tab.bounding_box(css("#strokes")), phone.window_box(size))
   }
 }
 

@@ -5,6 +5,8 @@
 .tool small { margin-left: 0.5rem; color: var(--muted-foreground); }
 .tool output { width: 2rem; text-align: center; font-variant-numeric: tabular-nums; }
 
+#strokes { font-weight: bold; font-variant-numeric: tabular-nums; }
+
 .key {
   display: flex;
   justify-content: space-between;
@@ -30,4 +32,7 @@
   .tool small { margin-left: 0.25rem; }
   .strip { width: 1rem; }
   .key { order: 1; grid-column: 1 / -1; }
+
+  /* The felt and the strokes share the height of the chalk's button, so the panel is no taller. */
+  .chalk { grid-row: span 2; }
 }

@@ -1,4 +1,4 @@
-// The controls for the shims and the chalk, and the felt that is left.
+// The controls for the shims and the chalk, the felt that is left, and the strokes so far.
 import icons { Icon }
 import ./chalk { Mark }
 import ./door { Hinge, ShimCount }
@@ -7,7 +7,7 @@ import ./game
 pub view Toolbox() {
   <div class="toolbox">
     for hinge in Hinge.all { <ShimStack hinge={hinge}/> }
-    <div class="tool">
+    <div class="tool chalk">
       <span>"Chalk" <small id="chalk-left">"{game.work.chalk_left} left"</small></span>
       <button disabled={not game.work.allows(:chalk)} on.click={game.make(:chalk)}>
         "Chalk it"
@@ -24,6 +24,9 @@ pub view Toolbox() {
       for strip in 0..game.work.felt.supply {
         <i class="strip" class.is-used={strip >= game.work.felt.spare()}></i>
       }
+    </div>
+    <div class="tool" role="status">
+      <span id="strokes">"Strokes {game.work.stroke_count}, par {game.par.strokes}"</span>
     </div>
   </div>
 }

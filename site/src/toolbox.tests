@@ -51,3 +51,29 @@ test "a shimmed door stands straight on the bench, and tilts again in the frame"
   tab.click("Try it in the frame")
   expect door_shape(tab) == tilted
 }
+
+test "only a stroke that takes wood off is counted, and the count outlasts a reload" {
+  set_time_limit(120s)
+  tab = open_tab("/")
+  expect tab.is_visible("Strokes 0, par 6")
+  for label in ["Add upper shim", "Chalk it"] { tab.click(label) }
+  helpers.click_at(tab, 34)
+  tab.click("Take it to the bench")
+  tab.point_at(css("#scene"), 730, 84)
+  tab.pointer_down()
+  tab.pointer_up()
+  helpers.begin_stroke(tab, 0, 2)
+  tab.press("escape")
+  tab.pointer_up()
+  expect tab.count(css(".felt")) == 1 and tab.is_visible("Strokes 0, par 6")
+
+  for _ in 0..13 { plane(tab, 0, 2) }
+  expect tab.is_visible("Strokes 12, par 6")
+  plane(tab, 0, 3)
+  expect tab.is_visible("Strokes 13, par 6")
+  tab.reload()
+  expect tab.is_visible("Strokes 13, par 6")
+
+  for label in ["Jobs", "Go to 17 Mill Lane", "Scrap it"] { tab.click(label) }
+  expect tab.is_visible("Strokes 0, par 11")
+}
