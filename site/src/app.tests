@@ -21,7 +21,7 @@ test "a door shuts only after its last shaving, and felt then seals it" {
   click_at(tab, 34)
   tab.click("Call it done")
   expect text_of(tab, "#score") == "100" and tab.is_visible("Band? What band?")
-  expect tab.texts(css("dd")) == ["0", "6", "2", "1"]
+  expect tab.texts(css("dd")) == ["0", "6, par 6", "2", "1"]
   tab.click("Next door")
   expect text_of(tab, "aside h2") == "17 Mill Lane" and tab.count(css(".shaving, .felt")) == 0
 }
@@ -32,7 +32,7 @@ test "the final score counts what still leaks, and a finished door can't be chan
   plane_first_door(tab)
   tab.click("Call it done")
   expect text_of(tab, "#score") == "91" and text_of(tab, "#quietness") == "91"
-  expect tab.texts(css("dd")) == ["2", "6", "2", "0"] and tab.count(css(".leak")) == 2
+  expect tab.texts(css("dd")) == ["2", "6, par 6", "2", "0"] and tab.count(css(".leak")) == 2
   click_at(tab, 34)
   expect text_of(tab, "#reading") == "At your ear: 2 mm gap" and tab.count(css(".notice")) == 0
   expect tab.is_disabled("Take it to the bench") and tab.is_disabled("Add upper shim")

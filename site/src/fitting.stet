@@ -3,6 +3,7 @@ import ./chalk { Chalk }
 import ./door { Door, Frame, Hinge, ShimCount, Shims }
 import ./felt { Felt }
 import ./leaks { Leaks, Listener, Width }
+import ./rating { Rating }
 import ./rim { Spot, Stretch, spot_count }
 
 pub type Stage = in_frame | on_bench | signed_off
@@ -183,6 +184,10 @@ pub fn Fitting.leaks(self) -> Leaks {
   var gaps: [Width; spot_count] = [0; spot_count]
   for spot in 0..spot_count { gaps[spot] = @felt.narrow(spot, @door.gap(@frame, spot)) }
   Leaks { gaps, crack: crack_for(@door.worst_excess(@frame)) }
+}
+
+pub fn Fitting.rating(self) -> Rating {
+  Rating { score: @leaks().quietness(), strokes: @stroke_count }
 }
 
 // The fitting as it would be after this move, or none if the move isn't allowed.

@@ -47,6 +47,14 @@ pub fn click_at(tab: BrowserTab, spot: Int) {
 
 pub fn text_of(tab: BrowserTab, selector: Str) -> Text { tab.texts(css(selector)).join("|") }
 
+// The stars inside this element, which have to be drawn as a screen reader is told them.
+pub fn stars_in(tab: BrowserTab, selector: Str) -> Int {
+  earned = tab.count(css("{selector} .stars .is-earned svg"))
+  expect tab.count(css("{selector} .stars svg")) == 3
+  expect tab.attribute(css("{selector} [role=img]"), "aria-label") == "{earned} of 3 stars"
+  earned
+}
+
 pub fn door_shape(tab: BrowserTab) -> Text {
   tab.attribute(css(".wood"), "d") else panic("no door")
 }

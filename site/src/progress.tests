@@ -20,7 +20,7 @@ test "a game that an earlier version saved loads as it was left" with test_tabs 
   ]
   saved = `{"job":{"house":"alder"},"best":{"mill":88},"moves":[` + moves.join(",") + "]}"
   tab = open_saved(saved, area: each(TabStorageArea.local, :unsent))
-  expect text_of(tab, "#score") == "91" and tab.texts(css("dd")) == ["2", "6", "2", "1"]
+  expect text_of(tab, "#score") == "91" and tab.texts(css("dd")) == ["2", "6, par 6", "2", "1"]
   tab.click("Jobs")
   expect tab.texts(css(".badge")) == ["Best 88"]
 }

@@ -4,6 +4,12 @@
 
 #score { font: bold 4.5rem/1 var(--font-heading); }
 
+.awards { display: flex; align-items: center; justify-content: space-between; font-size: 1.9em; }
+
+.next-star { display: grid; grid-template-columns: 1fr auto; align-items: center; gap: 0.3em 0.5em; }
+.next-star p { margin: 0; }
+#hint { grid-column: 1 / -1; outline: none; font-style: italic; }
+
 dl {
   display: grid;
   grid-template-columns: 1fr auto;
@@ -33,6 +39,7 @@ dd { font-weight: bold; text-align: right; }
   }
 
   #score { font-size: 2rem; }
+  .awards { font-size: 1.4em; }
   dl { row-gap: 0; padding-block: 0.3rem; line-height: 1.15; }
   .stub { flex-direction: column; gap: 0; width: 2.5rem; height: 3rem; padding: 0; font-size: 0.7rem; }
 }

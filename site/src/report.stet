@@ -1,6 +1,9 @@
 // The final score, once a door has been signed off.
 import icons { Icon }
 import ./game
+import ./par { Par }
+import ./rating { StarCount, most_stars }
+import ./stars { Stars }
 
 table remark(score: Int) -> Str {
   100     => "Band? What band?"
@@ -26,6 +29,7 @@ pub view Report() {
 view Card(on.put_away) {
   live score = game.leaks.quietness()
   live shims = game.work.door.shims
+  live earned = game.work.rating().stars(game.par.strokes)
 
   <section class="paper-note light" aria-label="Final score" tabindex="-1" autofocus>
     <div class="heading">
@@ -34,9 +38,13 @@ view Card(on.put_away) {
     </div>
     <p class="total"><b id="score">{@score}</b> " out of 100 for quietness"</p>
     <h2>{remark(@score)}</h2>
+    <p class="awards"><Stars earned={@earned}/></p>
+    if @earned < most_stars {
+      <NextStar earned={@earned} goal={game.par} key={game.job.address()}/>
+    }
     <dl>
       <dt>"Spots still leaking"</dt> <dd>{game.leaks.gaps.count(gap => gap > 0)}</dd>
-      <dt>"Shavings"</dt> <dd>{game.strokes.size}</dd>
+      <dt>"Strokes"</dt> <dd>"{game.work.stroke_count}, par {game.par.strokes}"</dd>
       <dt>"Shims"</dt> <dd>{@shims.upper + @shims.lower}</dd>
       <dt>"Strips of felt"</dt> <dd>{game.work.felt.strips.size}</dd>
     </dl>
@@ -45,4 +53,25 @@ view Card(on.put_away) {
     </button>
     <button class="link" on.click={game.begin(game.job)}>"Try this frame again"</button>
   </section>
+}
+
+view NextStar(earned: StarCount, goal: Par) {
+  var shows_hint = false
+
+  <div class="next-star">
+    <p id="next-star">
+      match earned {
+        0 => "Score 90 for one star."
+        1 => "Score 100 for two stars."
+        else => "Score 100 in {goal.strokes} strokes for three stars."
+      }
+    </p>
+    <button class="small" aria-expanded={@shows_hint} on.click={@shows_hint = true}>"Hint"</button>
+    // Taking the focus has it read out, and scrolls a short card to it.
+    if @shows_hint {
+      <p id="hint" tabindex="-1" autofocus>
+        "Par can be made with {goal.shims.upper} upper and {goal.shims.lower} lower shims."
+      </p>
+    }
+  </div>
 }

@@ -1,5 +1,6 @@
-import test_tabs { BrowserTab, css }
-import ./helpers { plane_first_door, text_of }
+import test_tabs { BrowserTab, css, open_tab }
+import ./doors
+import ./helpers { plane_first_door, stars_in, text_of }
 import ./phone { Viewport, open_phone, touch_door }
 
 with test_tabs
@@ -97,4 +98,58 @@ test "a notice from before the door was signed off doesn't lie over the card" {
   expect tab.count(css(".notice")) == 1
   tab.tap("Call it done")
   expect tab.count(css(".notice")) == 0
+}
+
+test "the card gives a door's stars, and says what the next one takes" {
+  set_time_limit(120s)
+  (recipe, score, strokes, stars, next) = each(
+    (doors.alder_88_in_6, "88", 6, 0, "Score 90 for one star."),
+    (doors.alder_90_in_6, "90", 6, 1, "Score 100 for two stars."),
+    (doors.alder_91_in_6, "91", 6, 1, "Score 100 for two stars."),
+    (doors.alder_100_in_7, "100", 7, 2, "Score 100 in 6 strokes for three stars."),
+    (doors.alder_100_in_6, "100", 6, 3, ""),
+  )
+  tab = open_tab("/")
+  doors.fit(tab, recipe)
+  expect text_of(tab, "#score") == score and stars_in(tab, card) == stars
+  expect text_of(tab, "#strokes") == "Strokes {strokes}, par 6"
+  expect tab.texts(css("dt"))[1] == "Strokes" and tab.texts(css("dd"))[1] == "{strokes}, par 6"
+  expect text_of(tab, "#next-star") == next and tab.is_visible("Hint") == (stars < 3)
+}
+
+test "being under par earns nothing by itself, and the hint leads to three stars" {
+  set_time_limit(120s)
+  tab = open_tab("/")
+  for label in ["Jobs", "Go to 17 Mill Lane"] { tab.click(label) }
+  for (recipe, score, strokes, stars) in [
+    (doors.mill_87_in_10, "87", 10, 0),
+    (doors.mill_100_in_12, "100", 12, 2),
+    (doors.mill_100_in_11, "100", 11, 3),
+  ] {
+    doors.fit(tab, recipe)
+    expect text_of(tab, "#score") == score and stars_in(tab, card) == stars
+    expect text_of(tab, "#strokes") == "Strokes {strokes}, par 11" and text_of(tab, "#hint") == ""
+    if stars < 3 {
+      saved = all_saved(tab)
+      tab.click("Hint")
+      expect text_of(tab, "#hint") == "Par can be made with 0 upper and 4 lower shims."
+      expect all_saved(tab) == saved and stars_in(tab, card) == stars
+    }
+
+    tab.click("Try this frame again")
+  }
+}
+
+test "in the smallest windows, a finger or the keys bring the hint into sight" {
+  set_time_limit(120s)
+  tab = signed_off(each((320, 550), (568, 320)))
+  if each(true, false) {
+    tab.tap("Hint")
+  } else {
+    for key in ["tab", "tab", "enter"] { tab.press(key) }
+  }
+
+  expect text_of(tab, "#hint") == "Par can be made with 2 upper and 0 lower shims."
+  expect phone.is_inside(tab.bounding_box(css("#hint")), tab.bounding_box(css(card)))
+  expect not tab.overflows_horizontally(css(card))
 }

@@ -1,0 +1,69 @@
+// Doors that the page tests fit from start to finish. Their spots are counted from 1, down from the
+// top on the two sides, and from the hinge side on the top and the bottom.
+import test_tabs { BrowserTab }
+import ./helpers
+import ./rim { Edge }
+
+pub data Recipe {
+  upper: Int = 0,
+  lower: Int = 0,
+  top: List<(Int, Int)> = [],
+  latch: List<(Int, Int)> = [],
+  bottom: List<(Int, Int)> = [],
+  hinge: List<(Int, Int)> = [],
+  felt: List<(Edge, Int)> = [],
+}
+
+pub const alder_91_in_6 = Recipe {
+  upper: 2,
+  top: [(1, 7), (2, 6)],
+  latch: [(4, 15), (8, 15), (12, 15)],
+  bottom: [(1, 4)],
+}
+
+pub const alder_100_in_6 = Recipe { ..alder_91_in_6, felt: [(:hinge, 10)] }
+pub const alder_100_in_7 = Recipe { ..alder_100_in_6, bottom: [(1, 2), (3, 4)] }
+pub const alder_90_in_6 = Recipe { ..alder_91_in_6, top: [(1, 7), (1, 6)] }
+pub const alder_88_in_6 = Recipe { ..alder_91_in_6, top: [(1, 7), (1, 7)] }
+
+pub const mill_87_in_10 = Recipe {
+  lower: 3,
+  top: [(1, 6), (2, 6), (2, 6), (3, 5), (3, 4)],
+  latch: [(1, 14), (1, 11), (1, 8)],
+  bottom: [(1, 7), (1, 7)],
+  felt: [(:bottom, 4)],
+}
+
+pub const mill_100_in_12 = Recipe { ..mill_87_in_10, bottom: [(1, 2), (1, 2), (6, 7), (6, 7)] }
+
+pub const mill_100_in_11 = Recipe {
+  lower: 4,
+  top: [(1, 7), (2, 6), (2, 6), (2, 5), (3, 5)],
+  latch: [(1, 15), (1, 14), (1, 10)],
+  bottom: [(1, 2), (1, 2), (6, 7)],
+  felt: [(:bottom, 4), (:hinge, 10), (:hinge, 13), (:hinge, 15)],
+}
+
+table spot_at(edge: Edge, place: Int) -> Int {
+  :top    | _ => place - 1
+  :latch  | _ => place + 6
+  :bottom | _ => 29 - place
+  :hinge  | _ => 44 - place
+}
+
+// Fits the new door that's in the frame, and signs it off.
+pub fn fit(tab: BrowserTab, recipe: Recipe) {
+  for _ in 0..recipe.upper { tab.click("Add upper shim") }
+  for _ in 0..recipe.lower { tab.click("Add lower shim") }
+  tab.click("Take it to the bench")
+  for i, strokes in [recipe.top, recipe.latch, recipe.bottom, recipe.hinge] {
+    for (from, to) in strokes {
+      (start, end) = (spot_at(Edge.all[i], from), spot_at(Edge.all[i], to))
+      helpers.plane(tab, min(start, end), max(start, end))
+    }
+  }
+
+  tab.click("Try it in the frame")
+  for (edge, place) in recipe.felt { helpers.click_at(tab, spot_at(edge, place)) }
+  tab.click("Call it done")
+}
