@@ -48,7 +48,7 @@ test "a worse try doesn't replace the best score" {
   tab.click("Call it done")
   tab.reload()
   tab.click("Jobs")
-  expect text_of(tab, "#score") == "91" and tab.texts(css(".badge")) == ["Best 100"]
+  expect text_of(tab, "#score") == "91" and tab.texts(css(".badge")) == ["Best 100 in 6"]
 }
 
 fn with_one_shaving() -> BrowserTab {

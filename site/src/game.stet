@@ -6,6 +6,7 @@ import ./fitting { Move }
 import ./hand
 import ./jobs { House, Job }
 import ./progress { Progress }
+import ./rating { Rating }
 import ./rim { Stretch }
 import ./soundtrack
 import ./welcome
@@ -23,8 +24,16 @@ live saved = storage.slot(
   "progress",
   @earlier else Progress(),
   area: :unsent,
-  on.outside_change: hand.put_down_tools(),
+  on.outside_change: take_up_door(),
 )
+
+// Whether the door in hand became its job's best, as it was signed off in this tab.
+pub var is_new_best = false
+
+fn take_up_door() {
+  @is_new_best = false
+  hand.put_down_tools()
+}
 
 live is_unreadable = @saved.is_unreadable or (@saved.found is none and @earlier is none)
 
@@ -54,12 +63,14 @@ pub live is_over = @work.stage == :signed_off
 pub live strokes: List<Stretch> =
   @saved.value.moves.filter_map(move => if move is :plane(stroke) { some(stroke) } else { none })
 
-pub fn best_at(house: House) -> Int? { @saved.value.best_at(house) }
+pub fn best_at(place: Job) -> Rating? { @saved.value.best_at(place) }
 
 // Returns false if the rules don't allow the move.
 pub fn make(move: Move) -> ignorable Bool {
   look_before_saving()
+  best_before = best_at(@job)
   if not @saved.change(it => it.make(move)) { return false }
+  @is_new_best = best_at(@job) != best_before
   soundtrack.sound_out(move, @work)
   welcome.dismiss()
   true
@@ -82,7 +93,7 @@ pub action begin(next: Job) {
 
   look_before_saving()
   @saved.change(it => it.begin(next))
-  hand.put_down_tools()
+  take_up_door()
   welcome.dismiss()
 }
 

@@ -2,6 +2,8 @@
 import widgets/dialog
 import ./game
 import ./jobs { House, Job }
+import ./rating { Rating }
+import ./stars { Stars }
 
 pub view JobList(on.close) {
   fn choose(job: Job) {
@@ -13,13 +15,7 @@ pub view JobList(on.close) {
     <h2>"Jobs"</h2>
     <ul class="list">
       for house in House.all {
-        <li>
-          <div>{house.address} <small>{house.band}</small></div>
-          if game.best_at(house) is some(best) {
-            <span class="badge" class.success={best == 100}>"Best {best}"</span>
-          }
-          <button aria-label="Go to {house.address}" on.click={choose(:house(house))}>"Go"</button>
-        </li>
+        <Row job={:house(house)} on.go={choose(:house(house))}/>
       }
       <li>
         <div>"A call-out" <small>"A frame at random"</small></div>
@@ -38,4 +34,24 @@ pub view JobList(on.close) {
       <button class="primary" on.click={on.close()}>"Close"</button>
     </footer>
   </dialog.Dialog>
+}
+
+view Row(job: Job, on.go) {
+  live par = job.par().strokes
+
+  <li>
+    <div>{job.address()} <small><b>"Par {@par}"</b> " · {job.theme().band}"</small></div>
+    if game.best_at(job) is some(best) {
+      <span class="best">
+        <span class="badge" class.success={best.score == 100}>{described(best)}</span>
+        <Stars earned={best.stars(@par)}/>
+      </span>
+    }
+    <button aria-label="Go to {job.address()}" on.click={on.go()}>"Go"</button>
+  </li>
+}
+
+fn described(best: Rating) -> Text {
+  strokes = best.strokes else return "Best {best.score}"
+  "Best {best.score} in {strokes}"
 }

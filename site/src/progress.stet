@@ -2,17 +2,32 @@
 // is in storage, loading it can only give a door that the rules allow.
 import json { Json }
 import ./fitting { Fitting, Move }
-import ./jobs { House, Job }
+import ./jobs { Job }
+import ./rating { Rating }
 
 pub type Progress {
   pub readonly job: Job = :house(:alder),
   pub readonly moves: List<Move> = [],
-  best: Map<Text, Int> = Map(),
+  bests: Map<Job, Rating> = Map(),
+  // The scores that earlier versions kept, by the house's name. Each stands until it's beaten.
+  old_bests: Map<Text, Int> = Map(),
 }
   // Only starting a new door brings wood back, whatever methods are added later.
   claim every method except [begin] { fitting.has_no_more_wood(@work(), old @work()) }
+  // No best is ever lost, or gets worse.
+  claim every method {
+    every job: Job { is_no_worse(@best_at(job), old @best_at(job)) }
+  }
 
-pub Progress is Json
+pub Progress is Json { old_bests as "best" }
+
+spec fn is_no_worse(later: Rating?, earlier: Rating?) -> Bool {
+  was = earlier else return true
+  now = later else return false
+  if now.score != was.score { return now.score > was.score }
+  most = was.strokes else return true
+  now.strokes is some(strokes) and strokes <= most
+}
 
 pub fn Progress.new() -> Progress { Progress {} }
 
@@ -37,7 +52,11 @@ pub fn Progress.work(self) -> Fitting {
   work
 }
 
-pub fn Progress.best_at(self, house: House) -> Int? { @best.get(house.name) }
+pub fn Progress.best_at(self, job: Job) -> Rating? {
+  if @bests.get(job) is some(best) { return best }
+  :house(house) = job else return none
+  Rating { score: try @old_bests.get(house.name), strokes: none }
+}
 
 // Returns false if the rules don't allow the move.
 pub fn Progress.make(edit self, move: Move) -> Bool {
@@ -51,20 +70,24 @@ pub fn Progress.make(edit self, move: Move) -> Bool {
     @work().door.cuts == old @work().door.cuts
   }
 
-  // Signing off a house's door is the only thing that changes its best score.
-  claim every house: House {
-    @best_at(house)
-      == if result and move is :sign_off and @job == :house(house) {
-        some(max(@work().leaks().quietness(), old @best_at(house) else 0))
-      } else {
-        old @best_at(house)
-      }
+  // Only signing off changes a best. That job's is then this door's score and strokes together,
+  // unless the earlier best was as good.
+  spec signed = Rating {
+    score: (old @work()).leaks().quietness(),
+    strokes: (old @work()).stroke_count,
+  }
+
+  claim every job: Job {
+    earlier = old @best_at(job)
+    is_new = result and move is :sign_off and job == @job and not is_no_worse(earlier, signed)
+    @best_at(job) == if is_new { some(signed) } else { earlier }
   }
 
   after = @work().after(move) else return false
   @moves.push(move)
-  if move is :sign_off and @job is :house(house) {
-    @best[house.name] = max(after.leaks().quietness(), @best_at(house) else 0)
+  if move is :sign_off {
+    signed_off = after.rating()
+    if @best_at(@job).map(best => signed_off.beats(best)) else true { @bests[@job] = signed_off }
   }
 
   true
@@ -73,7 +96,7 @@ pub fn Progress.make(edit self, move: Move) -> Bool {
 // Starts on a new door.
 pub fn Progress.begin(edit self, job: Job) {
   claim @job == job and @work() == job.start()
-  claim every house: House { @best_at(house) == old @best_at(house) }
+  claim every other: Job { @best_at(other) == old @best_at(other) }
 
   @job = job
   @moves = []

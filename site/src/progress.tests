@@ -1,5 +1,6 @@
 import test_tabs { BrowserTab, TabStorageArea, css, open_tab, role }
 import ./helpers { door_shape, plane, text_of }
+import ./jobs { House }
 import ./phone
 import ./rim { Edge, Stretch }
 

@@ -5,6 +5,7 @@
 #score { font: bold 4.5rem/1 var(--font-heading); }
 
 .awards { display: flex; align-items: center; justify-content: space-between; font-size: 1.9em; }
+#new-best { padding: 0.1em 0.6em; border: 2px solid; border-radius: 0.3em; color: #a3262e; font-size: 0.6em; rotate: -3deg; }
 
 .next-star { display: grid; grid-template-columns: 1fr auto; align-items: center; gap: 0.3em 0.5em; }
 .next-star p { margin: 0; }

@@ -38,7 +38,10 @@ view Card(on.put_away) {
     </div>
     <p class="total"><b id="score">{@score}</b> " out of 100 for quietness"</p>
     <h2>{remark(@score)}</h2>
-    <p class="awards"><Stars earned={@earned}/></p>
+    <p class="awards">
+      <Stars earned={@earned}/>
+      if game.is_new_best { <b id="new-best">"New best"</b> }
+    </p>
     if @earned < most_stars {
       <NextStar earned={@earned} goal={game.par} key={game.job.address()}/>
     }
