@@ -65,6 +65,8 @@ pub live strokes: List<Stretch> =
 
 pub fn best_at(place: Job) -> Rating? { @saved.value.best_at(place) }
 
+pub fn call_outs() -> List<u16> { @saved.value.call_outs() }
+
 // Returns false if the rules don't allow the move.
 pub fn make(move: Move) -> ignorable Bool {
   look_before_saving()

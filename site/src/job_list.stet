@@ -1,4 +1,4 @@
-// The dialog in which to choose a house.
+// The dialog in which to choose a job.
 import widgets/dialog
 import ./game
 import ./jobs { House, Job }
@@ -6,6 +6,8 @@ import ./rating { Rating }
 import ./stars { Stars }
 
 pub view JobList(on.close) {
+  live call_outs = game.call_outs()
+
   fn choose(job: Job) {
     on.close()
     if job != game.job or game.is_over { game.begin(job) }
@@ -22,6 +24,14 @@ pub view JobList(on.close) {
         <button aria-label="Go to a call-out" on.click={choose(game.any_call_out())}>"Go"</button>
       </li>
     </ul>
+    if not @call_outs.is_empty() {
+      <h3>"Your call-outs"</h3>
+      <ul class="list" id="call-outs">
+        for number in @call_outs row_height 60 {
+          <Row job={:call_out(number)} on.go={choose(:call_out(number))}/>
+        }
+      </ul>
+    }
     <footer>
       <button
         on.click={

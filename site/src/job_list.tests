@@ -1,12 +1,15 @@
 import test_tabs { BrowserTab, css, open_tab }
 import ./doors
 import ./helpers { stars_in, text_of }
+import ./phone
 
 with test_tabs
 
 const card = "[aria-label='Final score']"
-const alder = "li:has([aria-label='Go to 4 Alder Close'])"
-const mill = "li:has([aria-label='Go to 17 Mill Lane'])"
+const alder = row_of("4 Alder Close")
+const mill = row_of("17 Mill Lane")
+
+fn row_of(address: Str) -> Text { "li:has([aria-label='Go to {address}'])" }
 
 // Opens Jobs to read a row's best and its stars.
 fn best_in(tab: BrowserTab, row: Str) -> (Text, Int) {
@@ -106,4 +109,38 @@ test "an old save's finished door shows its own stars, and changes no best" {
   expect best_in(tab, alder) == ("Best 100", 2)
   tab.click("Next door")
   expect best_in(tab, alder) == ("Best 100", 2)
+}
+
+fn open_with_call_outs(numbers: [Int]) -> BrowserTab {
+  bests = numbers.map(number => "[\{\"call_out\":{number}},\{\"score\":100,\"strokes\":14}]")
+  tab = open_tab("/")
+  tab.store(:unsent, "progress", `{"bests":[` + bests.join(",") + "]}", is_heard: false)
+  tab.reload()
+  tab.click("Jobs")
+  tab
+}
+
+test "call-outs that have a best are listed lowest first, each with its own par and stars" {
+  tab = open_with_call_outs([9999, 42, 7])
+  expect tab.texts(css("#call-outs button")) == ["Go", "Go", "Go"]
+  expect tab.texts(css("#call-outs small b")) == ["Par 12", "Par 14", "Par 8"]
+  expect text_of(tab, "#call-outs .badge") == "Best 100 in 14|Best 100 in 14|Best 100 in 14"
+  expect [7, 42, 9999].map(number => stars_in(tab, row_of("Call-out no. {number}"))) == [2, 3, 2]
+  tab.click("Go to Call-out no. 42")
+  expect text_of(tab, "aside h2") == "Call-out no. 42" and tab.is_visible("Strokes 0, par 14")
+}
+
+test "with a thousand call-outs, the keys go down the list, and the footer stays in sight" {
+  set_time_limit(120s)
+  tab = open_with_call_outs(List.filled_by(1000, i => 1000 - i))
+  size = each((320, 550), (568, 320))
+  tab.resize(size.0, size.1)
+  tab.focus("Go to a call-out")
+  for _ in 0..40 { tab.press("tab") }
+  footer = tab.bounding_box(css("dialog footer"))
+  expect phone.is_inside(footer, phone.window_box(size))
+  expect not footer.overlaps(tab.bounding_box(css(":focus")))
+  expect not tab.overflows_horizontally(css("dialog"))
+  tab.press("enter")
+  expect text_of(tab, "aside h2") == "Call-out no. 40"
 }

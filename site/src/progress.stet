@@ -58,6 +58,22 @@ pub fn Progress.best_at(self, job: Job) -> Rating? {
   Rating { score: try @old_bests.get(house.name), strokes: none }
 }
 
+// The numbers of the call-outs that have a best, lowest first.
+pub fn Progress.call_outs(self) -> List<u16> {
+  claim every number: u16 {
+    result.has(number) == (@best_at(:call_out(number)) is not none)
+  }
+
+  claim every i in 1..result.size { result[i - 1] <= result[i] }
+
+  var numbers = List<u16>()
+  for job, _ in @bests {
+    if job is :call_out(number) { numbers.push(number) }
+  }
+
+  numbers.sorted()
+}
+
 // Returns false if the rules don't allow the move.
 pub fn Progress.make(edit self, move: Move) -> Bool {
   claim result == old @work().allows(move)

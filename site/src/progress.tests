@@ -201,7 +201,7 @@ test "call-outs follow the last house, and one another" with test_tabs {
   address = text_of(tab, "aside h2")
   expect address.starts_with("Call-out no. ") and address != job.address()
   tab.click("Jobs")
-  expect tab.count(css(".badge")) == if job is :house(_) { 1 } else { 0 }
+  expect tab.count(css(".badge")) == 1
 }
 
 // A tab that's frozen in the background isn't told of another tab's saves.
