@@ -30,7 +30,7 @@ def jobs_opens_within_a_second_and_scrolls_to_the_last_call_out(open_tab):
         assert tab.run(f"Boolean({button('Go to Call-out no. 1')})") and took < 1000
 
         last = button(f"Go to Call-out no. {count}")
-        tab.until(f"(document.querySelector('dialog').scrollTop = 1e7, {last})")
+        tab.until(f"(document.querySelector('#call-outs').scrollTop = 1e7, {last})")
         tab.run(f"{last}.click()")
         tab.until_text("aside h2", f"Call-out no. {count}")
 

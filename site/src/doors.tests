@@ -44,6 +44,16 @@ pub const mill_100_in_11 = Recipe {
   felt: [(:bottom, 4), (:hinge, 10), (:hinge, 13), (:hinge, 15)],
 }
 
+pub const call_out_7_100_in_12 = Recipe {
+  upper: 1,
+  lower: 1,
+  top: [(2, 7), (2, 7), (2, 7), (3, 7), (3, 7), (4, 6), (4, 5)],
+  latch: [(1, 15)],
+  bottom: [(2, 6)],
+  hinge: [(1, 15), (1, 12), (1, 8)],
+  felt: [(:latch, 13)],
+}
+
 table spot_at(edge: Edge, place: Int) -> Int {
   :top    | _ => place - 1
   :latch  | _ => place + 6

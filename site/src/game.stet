@@ -99,7 +99,7 @@ pub action begin(next: Job) {
   welcome.dismiss()
 }
 
-pub fn any_call_out() -> Job { :call_out(u16(1 + Random.below(9999))) }
+pub fn any_call_out() -> Job { :call_out(u16(1 + Random.below(jobs.last_call_out))) }
 
 pub fn next_job() -> Job {
   :house(house) = @job else return any_call_out()

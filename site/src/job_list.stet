@@ -24,6 +24,7 @@ pub view JobList(on.close) {
         <button aria-label="Go to a call-out" on.click={choose(game.any_call_out())}>"Go"</button>
       </li>
     </ul>
+    <ByNumber on.go={choose(value)}/>
     if not @call_outs.is_empty() {
       <h3>"Your call-outs"</h3>
       <ul class="list" id="call-outs">
@@ -44,6 +45,34 @@ pub view JobList(on.close) {
       <button class="primary" on.click={on.close()}>"Close"</button>
     </footer>
   </dialog.Dialog>
+}
+
+view ByNumber(on.go: Job) {
+  var typed = ""
+  var is_refused = false
+
+  fn go() {
+    if jobs.typed_call_out(@typed) is some(job) { return on.go(job) }
+    @is_refused = true
+    Window.scroll_into_view("refusal")
+  }
+
+  <form on.submit={go()}>
+    <label for="number">"Call-out number"</label>
+    <input
+      id="number"
+      inputmode="numeric"
+      autocomplete="off"
+      aria-invalid={@is_refused}
+      aria-describedby="refusal"
+      value={edit @typed}
+      on.input={@is_refused = false}
+    />
+    <button aria-label="Go to that call-out">"Go"</button>
+    <p id="refusal" class="danger" role="alert">
+      if @is_refused { "Enter a number from 1 to {jobs.last_call_out}." }
+    </p>
+  </form>
 }
 
 view Row(job: Job, on.go) {

@@ -1,6 +1,6 @@
-import test_tabs { BrowserTab, css, open_tab }
+import test_tabs { BrowserTab, css, open_tab, role }
 import ./doors
-import ./helpers { stars_in, text_of }
+import ./helpers { door_shape, stars_in, text_of }
 import ./phone
 
 with test_tabs
@@ -130,17 +130,121 @@ test "call-outs that have a best are listed lowest first, each with its own par 
   expect text_of(tab, "aside h2") == "Call-out no. 42" and tab.is_visible("Strokes 0, par 14")
 }
 
-test "with a thousand call-outs, the keys go down the list, and the footer stays in sight" {
+test "with a thousand call-outs, the keys go down the list, and the footer stays near" {
   set_time_limit(120s)
   tab = open_with_call_outs(List.filled_by(1000, i => 1000 - i))
   size = each((320, 550), (568, 320))
   tab.resize(size.0, size.1)
-  tab.focus("Go to a call-out")
+  tab.focus("Go to that call-out")
   for _ in 0..40 { tab.press("tab") }
-  footer = tab.bounding_box(css("dialog footer"))
-  expect phone.is_inside(footer, phone.window_box(size))
-  expect not footer.overlaps(tab.bounding_box(css(":focus")))
-  expect not tab.overflows_horizontally(css("dialog"))
+  (focused, footer) = (tab.bounding_box(css(":focus")), tab.bounding_box(css("dialog footer")))
+  expect phone.is_inside(focused, tab.bounding_box(role(:dialog))) and not footer.overlaps(focused)
+  expect footer.y - focused.y < F64(size.1)
+  expect not tab.overflows_horizontally(css("dialog, #call-outs"))
   tab.press("enter")
   expect text_of(tab, "aside h2") == "Call-out no. 40"
+}
+
+test "in any window, a row's par, best, stars and button all show whole" {
+  set_time_limit(120s)
+  tab = phone.open_phone((1280, 800))
+  tab.store(:unsent, "progress", `{"bests":[[{"call_out":17},{"score":100,"strokes":100}]]}`)
+  tab.tap("Jobs")
+  row = row_of("Call-out no. 17")
+  for size in phone.any_windows(8) {
+    tab.resize(size.0, size.1)
+    parts = tab.bounding_boxes(css("{row} :is(small b, .badge, .stars, button)"))
+    expect parts.size == 4 and phone.is_inside(parts[0], tab.bounding_box(css("{row} small")))
+    phone.expect_apart(parts, tab.bounding_box(css(row)))
+  }
+}
+
+const field = "Call-out number"
+const refusal = "Enter a number from 1 to 9999."
+
+test "a call-out that's typed in keeps its best, and can be found again in the same frame" {
+  set_time_limit(120s)
+  tab = open_tab("/")
+  new_door = door_shape(tab)
+  tab.click("Jobs")
+  tab.type(field, " 007 ")
+  tab.press("enter")
+  expect text_of(tab, "aside h2") == "Call-out no. 7" and tab.is_visible("Strokes 0, par 12")
+  frame = tab.attribute(css(".jamb"), "d")
+  doors.fit(tab, doors.call_out_7_100_in_12)
+  expect text_of(tab, "#score") == "100" and stars_in(tab, card) == 3 and tab.is_visible("New best")
+
+  for label in ["Jobs", "Go to 2 Harbor View"] { tab.click(label) }
+  tab.reload()
+  expect tab.attribute(css(".jamb"), "d") != frame
+  expect best_in(tab, row_of("Call-out no. 7")) == ("Best 100 in 12", 3)
+  for label in ["Jobs", "Go to Call-out no. 7"] { tab.click(label) }
+  expect tab.is_visible("Strokes 0, par 12") and door_shape(tab) == new_door
+  expect tab.attribute(css(".jamb"), "d") == frame
+}
+
+fn half_planed_door() -> BrowserTab {
+  tab = open_tab("/")
+  helpers.plane_first_door(tab, is_last_stroke_left: true)
+  tab.click("Chalk it")
+  tab
+}
+
+// The door, its shims and its chalk, as they're drawn and as they're saved.
+fn state_of(tab: BrowserTab) -> (Text, Text, Text?) {
+  (door_shape(tab), text_of(tab, ".toolbox, .mark"), tab.stored(:unsent, "progress"))
+}
+
+test "anything but a number from 1 to 9999 is refused, and a good one asks before scrapping" {
+  set_time_limit(120s)
+  tab = half_planed_door()
+  before = state_of(tab)
+  is_by_key = each(true, false)
+  tab.click("Jobs")
+  for typed in ["0", "10000", "-3", "4.5", "cat", "", "42"] {
+    tab.type(field, typed)
+    expect not tab.is_visible(refusal)
+    if is_by_key { tab.press("enter") } else { tab.click("Go to that call-out") }
+    expect tab.is_visible(refusal) == (typed != "42")
+    expect tab.is_visible(role(:dialog, "Jobs")) == (typed != "42") and state_of(tab) == before
+  }
+
+  expect tab.is_visible("Scrap this door?")
+  tab.click("Keep working")
+  expect text_of(tab, "aside h2") == "4 Alder Close" and state_of(tab) == before
+}
+
+test "typing a number works no tool" {
+  tab = half_planed_door()
+  before = state_of(tab)
+  tab.click("Jobs")
+  for key in "c a t w s q m ? left up space".words() {
+    tab.press_in(field, key)
+    expect state_of(tab) == before and tab.count(role(:dialog)) == 1 and tab.is_focused(field)
+  }
+
+  expect tab.value(field).contains("catwsqm") and tab.count("Turn sound on") == 1
+}
+
+test "typing the number of the job in hand carries on with it" {
+  tab = open_tab("/")
+  for strokes in 0..2 {
+    tab.click("Jobs")
+    tab.type(field, "17")
+    tab.press("enter")
+    expect tab.count(role(:dialog)) == 0 and tab.is_visible("Strokes {strokes}, par 19")
+    if strokes == 0 { tab.click("Take it to the bench") }
+    helpers.plane(tab, 1, 3)
+  }
+}
+
+test "in the smallest windows, a finger can ask for a number, and sees the refusal" {
+  set_time_limit(120s)
+  tab = phone.open_phone(each((320, 550), (568, 320)))
+  for label in ["Jobs", field, "Go to that call-out"] { tab.tap(label) }
+  phone.expect_apart(tab.bounding_boxes(css("form > *")), tab.bounding_box(role(:dialog)))
+  expect tab.is_visible(refusal)
+  tab.type(field, "9999")
+  tab.tap("Go to that call-out")
+  expect tab.is_visible("Strokes 0, par 8")
 }

@@ -1,4 +1,5 @@
 // The houses that need a door fitted.
+import unicode
 import ./crooked { Crookedness, Dent, Overhang }
 import ./door { Shims }
 import ./fitting { Fitting }
@@ -15,6 +16,16 @@ pub table House | address: Str     | band: Str                | chalk: Size | fe
 
 // After the five houses there are any number of call-outs, each with a frame of its own.
 pub type Job = house(House) | call_out(number: u16)
+
+pub const last_call_out = 9999
+
+// The call-out that the player means by this, which may have leading zeros and spaces around it.
+pub fn typed_call_out(typed: Str) -> Job? {
+  claim if result is some(job) { job is :call_out(number) and 1 <= number <= 9999 }
+
+  number = try unicode.trim(typed).parse_digits(10)
+  if 1 <= number <= last_call_out { :call_out(u16(number)) } else { none }
+}
 
 pub fn Job.address(self) -> Text {
   match self {

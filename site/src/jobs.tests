@@ -70,3 +70,21 @@ test "so can every call-out that a player can be sent on" {
   thousand = each(0..10)
   for number in 1000 * thousand..1000 * (thousand + 1) { expect_winnable(:call_out(u16(number))) }
 }
+
+test "a call-out's number can be typed with leading zeros, and spaces around it" {
+  for number in 1..=9999 {
+    for typed in ["{number}", " 00{number} ", "\t{"0".repeat(30)}{number}\u{a0}"] {
+      expect typed_call_out(typed) == Job.call_out(u16(number))
+    }
+  }
+}
+
+// The last two are 7 more than 2^16 and 2^64.
+test "anything else is refused" {
+  for typed in [
+    "", " ", "0", "000", "10000", "-3", "+3", "4.5", "4.0", "cat", "7a", "1 2", "1,000", "1_0",
+    "1e3", "0x10", "65543", "18446744073709551623",
+  ] {
+    expect typed_call_out(typed) is none
+  }
+}
