@@ -2,7 +2,7 @@
 """Plays with a simulated stylus, which a page test doesn't have."""
 import random
 
-from support.browser import run_tests
+from support.browser import button, run_tests
 
 # 4 Alder Close, fitted. Its one leak is at the hinge side's ninth and tenth spots from the top.
 STROKES = [(0, 6), (1, 5), (10, 21), (14, 21), (18, 21), (25, 28)]
@@ -137,6 +137,28 @@ def on_the_bench_a_tap_takes_nothing_and_a_drag_takes_one_shaving(open_tab):
         stylus.slide((910, 684))
         stylus.up()
         assert count(tab, ".shaving") == 1 and count(tab, ".fresh-wood") == 15
+        tab.until_text("#strokes", "Strokes 1, par 6")
+
+
+def tap_control(tab, control):
+    tab.until(control)
+    box = tab.run(f"({control}.scrollIntoView(), {control}.getBoundingClientRect().toJSON())")
+    at = {"x": box["x"] + box["width"] / 2, "y": box["y"] + box["height"] / 2}
+    for kind in ["mousePressed", "mouseReleased"]:
+        tab.call("Input.dispatchMouseEvent", type=kind, pointerType="pen", button="left", clickCount=1, **at)
+
+
+def a_stylus_asks_for_the_hint_and_goes_to_a_call_out_by_number(open_tab):
+    tab = start(open_tab, FITTED)
+    for label in ["Call it done", "Hint"]:
+        tap_control(tab, button(label))
+    tab.until_text("#hint", "Par can be made with 2 upper and 0 lower shims.")
+
+    for control in [button("Jobs"), "document.querySelector('#number')"]:
+        tap_control(tab, control)
+    tab.call("Input.insertText", text="42")
+    tap_control(tab, button("Go to that call-out"))
+    tab.until_text("#strokes", "Strokes 0, par 14")
 
 
 def play(tab, pointer, seed):
@@ -191,4 +213,5 @@ run_tests(
     a_stylus_that_hovers_moves_the_ear_so_that_one_tap_lays_felt,
     so_does_a_mouse_which_takes_the_ear_with_it_when_it_leaves,
     on_the_bench_a_tap_takes_nothing_and_a_drag_takes_one_shaving,
+    a_stylus_asks_for_the_hint_and_goes_to_a_call_out_by_number,
 )

@@ -38,6 +38,13 @@ pub view Help() {
           "Click a leak to lay a strip, which fills up to {felt.thickness} mm. On a touch screen, tap once to listen and again for felt."
         </li>
       </ol>
+      <h3>"Par and stars"</h3>
+      <p>
+        "Par is the fewest strokes that can score 100 in this frame, with the right shims and the job's felt. A stroke counts as one, however long, if it takes any wood off. It's fair to plane across a hollow and felt it afterward, and going over par stops nothing."
+      </p>
+      <p>
+        "A finished door earns one star for 90 to 99, two for 100, and three for 100 in par strokes. Jobs keeps your best at each, and takes a call-out's number if you want it again."
+      </p>
       <h3>"Keys"</h3>
       <p>
         "After the arrows, "

@@ -70,6 +70,13 @@ test "the help opens and closes, and the keys rest while it's open" {
   expect tab.count(role(:dialog)) == 0 and tab.texts(css("output")) == ["0", "0"]
 }
 
+test "the help explains par and stars" {
+  tab = open_tab("/")
+  tab.press("?")
+  expect tab.has_text(role(:dialog), "Par is the fewest strokes that can score 100")
+  expect tab.has_text(role(:dialog), "one star for 90 to 99, two for 100, and three for 100 in par")
+}
+
 test "the mouse doesn't steer a stroke that the keys began" {
   tab = open_tab("/")
   press_all(tab, "t up right space right")
