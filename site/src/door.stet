@@ -114,6 +114,14 @@ pub fn Door.plane(edit self, stroke: Stretch) {
   for spot in stroke.first..=stroke.last { @cuts[spot] = min(@cuts[spot] + 1, deepest_cut) }
 }
 
+// Wherever a cut is deeper than the one before it on its edge, that many strokes must have begun.
+// This adds up those steps, clockwise from `spot`.
+pub spec fn steps_from(cuts: [Depth; spot_count], spot: Size) -> Int {
+  if spot >= 44 { return 0 }
+  before = if spot is 0 | 7 | 22 | 29 { 0 } else { cuts[spot - 1] }
+  max(0, cuts[spot] - before) + steps_from(cuts, spot + 1)
+}
+
 // Where the door's edge is at this spot.
 pub fn Door.reach(self, spot: Spot) -> Int {
   // Putting the shavings back would give the edge of a new door with the same shims.

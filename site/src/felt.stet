@@ -15,6 +15,7 @@ pub fn strip_at(spot: Spot) -> Stretch {
 
 pub type Felt { pub readonly strips: List<Stretch>, pub readonly supply: Size }
   claim @strips.size <= @supply
+  claim every strip in @strips { strip.last - strip.first == 2 }
 
 pub fn Felt.new(supply: Size) -> Felt { Felt { strips: [], supply } }
 

@@ -32,6 +32,8 @@ pub type Fitting {
   claim if @chalk is some(marks) { marks.is_honest(@door, @frame) }
   // Each stroke that was counted took some wood, so the count can't overflow.
   claim @stroke_count <= @door.cuts.sum()
+  // The cuts couldn't have been made in fewer strokes than were counted.
+  claim @stroke_count >= door.steps_from(@door.cuts, 0)
   // No later method of a fitting can bring wood back, as it could by swapping the door.
   claim every method { has_no_more_wood(self, old self) }
 
@@ -47,6 +49,17 @@ pub spec fn is_planed_once(after: Door, before: Door, stroke: Stretch) -> Bool {
     is_shaved = stroke.first <= spot <= stroke.last and before.cuts[spot] < 12
     after.cuts[spot] == before.cuts[spot] + if is_shaved { 1 } else { 0 }
   }
+}
+
+// A stroke adds at most one step down, where it begins.
+proof fn stroke_adds_one_step(after: Door, before: Door, stroke: Stretch, spot: Size) {
+  require is_planed_once(after, before, stroke), spot <= 44
+  decreases 44 - spot
+
+  claim door.steps_from(after.cuts, spot)
+    <= door.steps_from(before.cuts, spot) + if spot <= stroke.first { 1 } else { 0 }
+
+  if spot < 44 { stroke_adds_one_step(after, before, stroke, spot + 1) }
 }
 
 pub fn Fitting.new(frame: Frame, chalk_left: Size, strips: Size) -> Fitting {
@@ -142,6 +155,7 @@ pub fn Fitting.make(edit self, move: Move) -> Bool {
     :plane(stroke) => {
       if @door.has_wood_under(stroke) { @stroke_count += 1 }
       @door.plane(stroke)
+      proof stroke_adds_one_step(@door, old @door, stroke, 0)
     }
     :shim(hinge, count) => {
       // Fresh chalk marks the door again as it tilts. Older marks would now be wrong, so they go.

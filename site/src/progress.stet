@@ -3,6 +3,7 @@
 import json { Json }
 import ./fitting { Fitting, Move }
 import ./jobs { Job }
+import ./par
 import ./rating { Rating }
 
 pub type Progress {
@@ -33,6 +34,8 @@ pub fn Progress.new() -> Progress { Progress {} }
 
 // The door that these moves leave. A move that isn't allowed does nothing.
 spec fn replayed(start: Fitting, moves: [Move]) -> Fitting {
+  claim result.frame == start.frame and result.felt.supply == start.felt.supply
+
   last = moves.last() else return start
   before = replayed(start, moves[..moves.size - 1])
   before.after(last) else before
@@ -68,6 +71,10 @@ pub fn Progress.call_outs(self) -> List<u16> {
 
   var numbers = List<u16>()
   for job, _ in @bests {
+    invariant every number: u16 {
+      numbers.has(number) == (@bests.has(:call_out(number)) and not _rest.has(:call_out(number)))
+    }
+
     if job is :call_out(number) { numbers.push(number) }
   }
 
@@ -107,6 +114,15 @@ pub fn Progress.make(edit self, move: Move) -> Bool {
   }
 
   true
+}
+
+// Whatever moves are made at a job, the door that they leave doesn't score 100 in fewer strokes
+// than that job's par.
+pub proof fn no_game_beats_par(game: Progress) {
+  require game.work().leaks().quietness() == 100
+  claim game.work().stroke_count >= game.job.par().strokes
+
+  par.is_never_beaten(game.work())
 }
 
 // Starts on a new door.
