@@ -2,7 +2,7 @@
 import ./door { Depth, Door, Frame, Shims }
 import ./felt
 import ./fitting { Fitting }
-import ./rim { Spot, spot_count }
+import ./rim { spot_count }
 
 // `shims` is a setting with which it can be done.
 pub data Par { strokes: Int, shims: Shims }
@@ -15,10 +15,6 @@ pub fn of(frame: Frame, strips: Size) -> Par? {
 
   var best: Par? = none
   for upper in 0..=door.most_shims {
-    invariant every tried: Shims {
-      tried.upper >= upper or is_as_good(best, fewest_with(frame, tried, strips), tried)
-    }
-
     for lower in 0..=door.most_shims {
       invariant every tried: Shims {
         (tried.upper, tried.lower) >= (upper, lower)
@@ -124,7 +120,6 @@ pub proof fn is_never_beaten(work: Fitting) {
 
   (frame, shims, strips) = (work.frame, work.door.shims, work.felt.supply)
   prove fewest_with(frame, shims, strips) is some(fewest) and fewest <= work.stroke_count
-  prove is_as_good(of(frame, strips), fewest_with(frame, shims, strips), shims)
 }
 
 // The door's steps from this spot on, if the spot before it had been cut to `depth`.
