@@ -111,6 +111,15 @@ test "an old save's finished door shows its own stars, and changes no best" {
   expect best_in(tab, alder) == ("Best 100", 2)
 }
 
+test "a house's best score outlasts a save by an earlier version, which drops what it doesn't know" {
+  set_time_limit(120s)
+  tab = open_tab("/")
+  doors.fit(tab, doors.alder_100_in_6)
+  saved = tab.stored(:unsent, "progress") else panic("nothing was saved")
+  tab.store(:unsent, "progress", saved.replace(`"bests":`, `"dropped":`))
+  expect best_in(tab, alder) == ("Best 100", 2)
+}
+
 fn open_with_call_outs(numbers: [Int]) -> BrowserTab {
   bests = numbers.map(number => "[\{\"call_out\":{number}},\{\"score\":100,\"strokes\":14}]")
   tab = open_tab("/")

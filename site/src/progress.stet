@@ -10,7 +10,8 @@ pub type Progress {
   pub readonly job: Job = :house(:alder),
   pub readonly moves: List<Move> = [],
   bests: Map<Job, Rating> = Map(),
-  // The scores that earlier versions kept, by the house's name. Each stands until it's beaten.
+  // The scores as earlier versions keep them, by the house's name. They're kept up to date, since a
+  // tab that still has such a version drops `bests` when it saves.
   old_bests: Map<Text, Int> = Map(),
 }
   // Only starting a new door brings wood back, whatever methods are added later.
@@ -110,7 +111,10 @@ pub fn Progress.make(edit self, move: Move) -> Bool {
   @moves.push(move)
   if move is :sign_off {
     signed_off = after.rating()
-    if @best_at(@job).map(best => signed_off.beats(best)) else true { @bests[@job] = signed_off }
+    if @best_at(@job).map(best => signed_off.beats(best)) else true {
+      @bests[@job] = signed_off
+      if @job is :house(house) { @old_bests[house.name] = signed_off.score }
+    }
   }
 
   true
