@@ -26,9 +26,12 @@ pub type Fitting {
   pub readonly chalk: Chalk?,
   pub readonly chalk_left: Size,
   pub readonly stroke_count: Size = 0,
+  // Whether there's a last move, which Undo may take back.
+  pub readonly can_undo: Bool = false,
 }
   // Only a door that fits gets a final score.
   claim if @stage == :signed_off { @door.fits(@frame) }
+  claim if @stage == :signed_off { not @can_undo }
   claim if @chalk is some(marks) { marks.is_honest(@door, @frame) }
   // Each stroke that was counted took some wood, so the count can't overflow.
   claim @stroke_count <= @door.cuts.sum()
@@ -65,6 +68,7 @@ proof fn stroke_adds_one_step(after: Door, before: Door, stroke: Stretch, spot: 
 pub fn Fitting.new(frame: Frame, chalk_left: Size, strips: Size) -> Fitting {
   claim result.frame == frame and result.stage == :in_frame and result.stroke_count == 0
   claim every spot in 0..44 { result.door.cuts[spot] == 0 }
+  claim not result.can_undo
 
   Fitting { frame, door: Door(), stage: :in_frame, felt: Felt(strips), chalk: none, chalk_left }
 }
@@ -148,7 +152,20 @@ pub fn Fitting.make(edit self, move: Move) -> Bool {
   // A stroke counts as one if it takes any wood off, and nothing else counts.
   claim @stroke_count == old @stroke_count + if @door.cuts == old @door.cuts { 0 } else { 1 }
 
+  // Any move can be taken back, unless it used wood or chalk, or finished the door.
+  claim if result {
+    is_spent = @door.cuts != old @door.cuts or @chalk_left != old @chalk_left
+    @can_undo == (not is_spent and @stage != :signed_off)
+  }
+
   if not @allows(move) { return false }
+  @can_undo = match move {
+    // Shavings never grow back, and chalk marks can't be unseen.
+    :plane(stroke) => not @door.has_wood_under(stroke)
+    :chalk | :sign_off => false
+    :shim(_, _) | :lay_felt(_) | :peel_felt(_) | :take_down | :hang => true
+  }
+
   match move {
     :take_down => @stage = :on_bench
     :hang => @stage = :in_frame

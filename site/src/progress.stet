@@ -120,6 +120,41 @@ pub fn Progress.make(edit self, move: Move) -> Bool {
   true
 }
 
+// Takes back the last move, and returns it. Returns none if there's none that can be taken back.
+pub fn Progress.undo(edit self) -> Move? {
+  claim (result is not none) == (old @work()).can_undo
+  claim if result is some(move) { old @moves == @moves + [move] } else { identical(self, old self) }
+  claim @job == old @job
+  claim if (old @moves).is_empty() or (old @work()).stage == :signed_off { result is none }
+
+  // It gives back no wood, stroke or chalking, and changes no best.
+  claim @work().door.cuts == old @work().door.cuts
+  claim @work().stroke_count == old @work().stroke_count
+  claim @work().chalk_left == old @work().chalk_left
+  claim every job: Job { @best_at(job) == old @best_at(job) }
+
+  if not @work().can_undo { return none }
+  @moves.pop()
+}
+
+// Undo takes back any move but a chalking, signing off or a stroke that took wood, and leaves the
+// whole game just as it was before. So it can be pressed again for the move before that. Nothing
+// calls this. It's a function and not a lemma because a lemma can't make moves.
+pub fn make_and_undo(take game: Progress, move: Move) -> Progress {
+  require game.work().allows(move)
+  spec before = (old game).work()
+  spec takes_wood = move is :plane(stroke) and before.door.has_wood_under(stroke)
+  claim if takes_wood or move is :chalk | :sign_off {
+    some(result.work()) == before.after(move)
+  } else {
+    result == old game and result.work() == before
+  }
+
+  _ = game.make(move)
+  _ = game.undo()
+  game
+}
+
 // Whatever moves are made at a job, the door that they leave doesn't score 100 in fewer strokes
 // than that job's par.
 pub proof fn no_game_beats_par(game: Progress) {

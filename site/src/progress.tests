@@ -1,4 +1,6 @@
+import random
 import test_tabs { BrowserTab, TabStorageArea, css, open_tab, role }
+import ./door { Hinge }
 import ./helpers { door_shape, plane, text_of }
 import ./jobs { House }
 import ./phone
@@ -234,4 +236,60 @@ test "whatever the player does, all that's saved is kept where it outlasts a cra
   for area in [TabStorageArea.local, :session, :device, :tab] { expect tab.stored_keys(area) == [] }
 
   expect tab.stored_keys(:unsent) == ["progress"]
+}
+
+fn any_move(edit rng: random.Rng) -> Move {
+  edge = Edge.all[rng.below(4)]
+  moves: List<Move> = [
+    :take_down,
+    :hang,
+    :plane(Stretch { first: edge.first, last: edge.last }),
+    :shim(Hinge.all[rng.below(2)], rng.below(5)),
+    :chalk,
+    :lay_felt(rng.below(7)),
+    :peel_felt(rng.below(7)),
+    :sign_off,
+  ]
+
+  moves[rng.below(moves.size)]
+}
+
+// The model keeps a copy of the door from before each move, and throws them all away whenever wood
+// or chalk is used, or the door is signed off or replaced.
+test "Undo goes back through the doors since the last stroke or chalking, and no further" {
+  var rng = random.new(each(0..4))
+  var game = Progress(), earlier = List<Fitting>(), undone = 0, finished = 0
+  for _ in 0..1500 {
+    (before, bests) = (game.work(), game.bests)
+    if rng.chance(0.2) {
+      expected = earlier.pop()
+      expect (game.undo() is none) == (expected is none)
+      expect game.work() == (expected else before) and game.bests == bests
+      if expected is not none { undone += 1 }
+    } else if before.stage == :signed_off and rng.chance(0.2) {
+      game.begin(:house(House.all[rng.below(5)]))
+      finished += 1
+    } else if game.make(any_move(edit rng)) {
+      now = game.work()
+      is_spent = now.door.cuts != before.door.cuts or now.chalk_left != before.chalk_left
+      if is_spent or now.stage == :signed_off { earlier.clear() } else { earlier.push(before) }
+    }
+  }
+
+  expect undone >= 50 and finished >= 1
+}
+
+test "a save that was edited by hand can't make Undo reopen a door that's signed off" {
+  all_around = Edge.all.map(edge => Move.plane(Stretch { first: edge.first, last: edge.last }))
+  var moves: List<Move> = [:take_down]
+  for _ in 0..6 { moves.extend(all_around) }
+  var game = Progress { moves: moves + [Move.hang, :sign_off, :shim(:upper, 1)] }
+  expect game.work().stage == :signed_off and game.undo() is none
+}
+
+// The page refuses such a stroke, but a tab that missed another's shavings can still save one.
+test "Undo takes back a stroke that took no wood, and stops at one that did" {
+  stroke = Move.plane(Stretch { first: 1, last: 2 })
+  var game = Progress { moves: [Move.take_down] + List.filled(13, stroke) }
+  expect game.undo() == stroke and game.undo() is none and game.moves.size == 13
 }
