@@ -12,8 +12,8 @@ import ./welcome { Welcome }
 
 with Speakers = AudioThread {}
 
-// No handler goes around the two functions that save the game, or scraps a door in any other way.
-claim never uses Storage.set except [game.make, game.begin]
+// No handler goes around the three functions that save the game, or scraps a door in any other way.
+claim never uses Storage.set except [game.make, game.undo, game.begin]
 claim never uses progress.Progress.begin except [game.begin]
 
 view Page() {

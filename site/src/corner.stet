@@ -1,5 +1,6 @@
 // The buttons in the corner of the scene, which stay in sight on any screen.
 import icons { Icon }
+import ./game
 import ./hand
 import ./help
 import ./job_list { JobList }
@@ -33,6 +34,9 @@ pub view Corner() {
     </button>
     <button class="icon" aria-label="How to play" on.click={help.show()}>
       <Icon name={icons.circle_question_mark}/>
+    </button>
+    <button aria-label="Undo" disabled={not game.work.can_undo} on.click={hand.undo()}>
+      <Icon name={icons.undo_2}/> <span>"Undo"</span>
     </button>
   </div>
   if @shows_jobs { <JobList on.close={@shows_jobs = false}/> }

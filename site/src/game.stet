@@ -1,4 +1,4 @@
-// The job in hand. Every change to it goes through `make` or `begin`.
+// The job in hand. Every change to it goes through `make`, `undo` or `begin`.
 import json
 import storage
 import widgets/dialog
@@ -76,6 +76,15 @@ pub fn make(move: Move) -> ignorable Bool {
   soundtrack.sound_out(move, @work)
   welcome.dismiss()
   true
+}
+
+// Returns the move that it took back, if any.
+pub fn undo() -> Move? {
+  if not @work.can_undo { return none }
+  look_before_saving()
+  move = try @saved.change(it => it.undo())
+  welcome.dismiss()
+  move
 }
 
 // Asks first, if that would throw away a half-planed door.

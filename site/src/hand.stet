@@ -212,3 +212,10 @@ pub fn put_down_tools() {
 pub fn carry_door() {
   if game.make(if game.is_on_bench { :hang } else { :take_down }) { put_down_tools() }
 }
+
+pub fn undo() {
+  move = game.undo() else return
+  let_go()
+  @notice = none
+  if move is :take_down | :hang { put_down_tools() }
+}

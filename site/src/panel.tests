@@ -112,3 +112,14 @@ test "in the smallest windows, every tool and dialog can be worked" {
   tab.tap("Scrap it")
   expect text_of(tab, "aside h2").starts_with("Call-out no. ")
 }
+
+test "on a small phone, Undo shows with the rim and the tools, and a tap takes a shim out" {
+  size = each((360, 640), (667, 375))
+  tab = open_phone(size)
+  tab.tap("Add upper shim")
+  expect phone.is_inside(tab.bounding_box("Undo"), phone.window_box(size))
+  expect_tools_whole(tab, size)
+  phone.expect_rim_clear(tab, size)
+  tab.tap("Undo")
+  expect text_of(tab, "output") == "0|0" and tab.is_disabled("Undo")
+}

@@ -1,0 +1,200 @@
+// The Undo button, on the door at 4 Alder Close.
+import test_tabs { BrowserTab, TabStorageArea, css, open_tab, role }
+import ./helpers { click_at, door_shape, listen_at, plane, plane_first_door, text_of }
+
+with test_tabs
+
+// The upper shims, the lower shims and the quietness.
+fn shims_and_score(tab: BrowserTab) -> Text {
+  "{text_of(tab, "output")} at {text_of(tab, "#quietness")}"
+}
+
+// The lines at each spot, clockwise from the top left corner, with a word for each edge.
+fn chalk_lines(tab: BrowserTab) -> Text {
+  var lines = ""
+  for spot in 0..44 {
+    if spot is 7 | 22 | 29 { lines += " " }
+    lines += "{tab.count(css("#mark-{spot} path"))}"
+  }
+
+  lines
+}
+
+const no_lines = "0000000 000000000000000 0000000 000000000000000"
+
+test "Undo takes out the shims one by one, and moving the ear isn't a move" {
+  tab = open_tab("/")
+  expect tab.is_disabled("Undo") and shims_and_score(tab) == "0|0 at 26"
+  for (hinge, shown) in [("upper", "1|0 at 31"), ("upper", "2|0 at 32"), ("lower", "2|1 at 26")] {
+    tab.click("Add {hinge} shim")
+    expect shims_and_score(tab) == shown
+  }
+
+  for spot in [3, 15, 25, 35] { listen_at(tab, spot) }
+  for shown in ["2|0 at 32", "1|0 at 31", "0|0 at 26"] {
+    tab.click("Undo")
+    expect shims_and_score(tab) == shown
+  }
+
+  expect tab.is_disabled("Undo")
+}
+
+test "Undo brings back the chalk that a shim wiped, even after a reload" {
+  set_time_limit(120s)
+  lines = "0111110 000111122222222 0001111 000000000000000"
+  tab = open_tab("/")
+  for _ in 0..2 { tab.click("Add upper shim") }
+  for label in ["Chalk it", "Take it to the bench"] { tab.click(label) }
+  plane(tab, 0, 6)
+  tab.click("Try it in the frame")
+  expect chalk_lines(tab) == lines
+  tab.click("Add lower shim")
+  expect chalk_lines(tab) == no_lines
+
+  tab.reload()
+  tab.click("Undo")
+  for _ in 0..2 {
+    expect chalk_lines(tab) == lines and shims_and_score(tab) == "2|0 at 32"
+    expect text_of(tab, "#chalk-left") == "3 left"
+    tab.reload()
+  }
+}
+
+fn felt_and_score(tab: BrowserTab) -> Text {
+  "{text_of(tab, "#felt-left")} at {text_of(tab, "#quietness")}"
+}
+
+fn where_felt_lies(tab: BrowserTab) -> List<Text?> {
+  List.filled_by(
+    tab.count(css(".felt")),
+    i => tab.attribute(css("g:nth-child({i + 1} of .felt) .pile"), "d"),
+  )
+}
+
+test "Undo puts peeled felt back where it lay, and leaves a finished door and its best alone" {
+  set_time_limit(120s)
+  tab = open_tab("/")
+  plane_first_door(tab)
+  expect felt_and_score(tab) == "4 left at 91"
+  click_at(tab, 33)
+  expect felt_and_score(tab) == "3 left at 95"
+  click_at(tab, 35)
+  strips = where_felt_lies(tab)
+  expect felt_and_score(tab) == "2 left at 100" and strips.size == 2
+  click_at(tab, 34)
+  expect felt_and_score(tab) == "4 left at 91"
+
+  tab.click("Undo")
+  expect felt_and_score(tab) == "2 left at 100" and where_felt_lies(tab) == strips
+  tab.click("Undo")
+  expect felt_and_score(tab) == "3 left at 95" and where_felt_lies(tab) == strips[..1]
+
+  tab.click("Call it done")
+  expect tab.is_disabled("Undo") and text_of(tab, "#score") == "95"
+  tab.click("Jobs")
+  expect tab.texts(css(".badge")) == ["Best 95 in 6"]
+  for label in ["Close", "Try this frame again"] { tab.click(label) }
+  expect tab.is_disabled("Undo")
+}
+
+test "Undo stops at a chalking" {
+  tab = open_tab("/")
+  for label in ["Add upper shim", "Chalk it"] { tab.click(label) }
+  lines = chalk_lines(tab)
+  expect tab.is_disabled("Undo") and lines.ends_with(" 000000011111111")
+  tab.click("Add upper shim")
+  expect chalk_lines(tab).ends_with(" 000000000000000")
+  tab.click("Undo")
+  expect tab.is_disabled("Undo") and chalk_lines(tab) == lines
+  expect shims_and_score(tab) == "1|0 at 31" and text_of(tab, "#chalk-left") == "3 left"
+}
+
+test "Undo stops at a stroke, since shavings never grow back" {
+  tab = open_tab("/")
+  for label in ["Add upper shim", "Take it to the bench"] { tab.click(label) }
+  plane(tab, 1, 3)
+  planed = door_shape(tab)
+  expect tab.is_disabled("Undo")
+  for label in ["Try it in the frame", "Add lower shim", "Undo", "Undo"] { tab.click(label) }
+  expect tab.is_disabled("Undo") and tab.is_visible("Try it in the frame")
+  expect door_shape(tab) == planed and text_of(tab, "output") == "1|0"
+  expect tab.is_visible("Strokes 1, par 6")
+}
+
+test "a try that was refused isn't a move, and its notice goes with Undo" {
+  tab = open_tab("/")
+  for spot in [3, 15, 25, 35, 40] { click_at(tab, spot) }
+  expect tab.count(role(:alert)) == 1 and text_of(tab, "#felt-left") == "0 left"
+  tab.click("Undo")
+  expect tab.count(role(:alert)) == 0 and text_of(tab, "#felt-left") == "1 left"
+
+  tab.click("Take it to the bench")
+  tab.point_at(css("#scene"), 690, 84)
+  tab.pointer_down()
+  tab.pointer_up()
+  expect tab.count(role(:alert)) == 1
+  tab.click("Undo")
+  expect tab.count(role(:alert)) == 0 and tab.is_visible("Take it to the bench")
+}
+
+test "Undo never goes back to a door that was left unfinished" {
+  tab = open_tab("/")
+  for label in ["Add upper shim", "Jobs", "Go to 17 Mill Lane"] { tab.click(label) }
+  expect tab.is_disabled("Undo")
+  for label in ["Add lower shim", "Undo"] { tab.click(label) }
+  expect tab.is_disabled("Undo") and text_of(tab, "aside h2") == "17 Mill Lane"
+}
+
+test "Undo works on an earlier version's door, and what was undone stays undone" {
+  tab = open_tab("/")
+  saved = `{"job":{"house":"alder"},"moves":[{"shim":["upper",1]},"take_down"],"best":{}}`
+  tab.store(each(TabStorageArea.local, :unsent), "progress", saved, is_heard: false)
+  for shown in ["1|0 at 31", "0|0 at 26"] {
+    tab.reload()
+    tab.click("Undo")
+    expect shims_and_score(tab) == shown and not tab.is_visible("Play in silence")
+  }
+
+  tab.reload()
+  expect shims_and_score(tab) == "0|0 at 26" and tab.is_disabled("Undo")
+}
+
+test "Undo works when the browser won't save" {
+  tab = open_tab("/")
+  tab.click("Add upper shim")
+  tab.set_storage_full(true)
+  tab.click("Add upper shim")
+  for shown in ["1|0 at 31", "0|0 at 26"] {
+    tab.click("Undo")
+    expect shims_and_score(tab) == shown
+  }
+}
+
+test "with two tabs, Undo takes back the last move that was made in either" {
+  (tab, other) = (open_tab("/"), open_tab("/"))
+  tab.click("Add upper shim")
+  other.click("Add lower shim")
+  tab.click("Undo")
+  expect shims_and_score(tab) == "1|0 at 31" and shims_and_score(other) == "1|0 at 31"
+  other.click("Undo")
+  expect shims_and_score(tab) == "0|0 at 26" and tab.is_disabled("Undo")
+}
+
+test "a tab that missed another's stroke, chalking or new door doesn't undo it" {
+  elsewhere = each(
+    `{"moves":["take_down",{"plane":{"first":1,"last":2}}]}`,
+    `{"moves":["take_down","hang","chalk"]}`,
+    `{"job":{"house":"mill"},"moves":[]}`,
+  )
+  tab = open_tab("/")
+  tab.click("Take it to the bench")
+  tab.store(:unsent, "progress", elsewhere, is_heard: false)
+  tab.click("Undo")
+  shown = text_of(tab, "aside")
+  expect tab.is_disabled("Undo")
+
+  // That's what the other tab's save shows when nothing has touched it.
+  tab.store(:unsent, "progress", elsewhere, is_heard: false)
+  tab.reload()
+  expect text_of(tab, "aside") == shown
+}
