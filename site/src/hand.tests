@@ -153,6 +153,29 @@ test "however the plane is held, any dialog calls the stroke off" {
   expect dialogs >= 2
 }
 
+test "however the plane is held, Undo calls the stroke off, and puts the door back in its frame" {
+  grip = each(Grip.mouse, :finger, :keys)
+  tab = open_tab("/")
+  for label in ["Add upper shim", "Take it to the bench"] { tab.click(label) }
+  hold_stroke(tab, grip)
+  tab.press("z")
+  expect tab.is_visible("Take it to the bench") and tab.count(css(".stroke")) == 0
+  finish_stroke(tab, grip)
+  expect saved_moves(tab) == [Move.shim(:upper, 1)] and tab.is_visible("Strokes 0, par 6")
+  expect tab.texts(css("output, #felt-left")) == ["1", "0", "4 left"]
+}
+
+test "Undo calls off a click for felt too, unless it has nothing to take back" {
+  has_move = each(true, false)
+  tab = open_tab("/")
+  tab.click(if has_move { "Add upper shim" } else { "Chalk it" })
+  helpers.listen_at(tab, 34)
+  tab.pointer_down()
+  tab.press("z")
+  tab.pointer_up()
+  expect tab.count(css(".felt")) == if has_move { 0 } else { 1 }
+}
+
 // Some phones ask for the menu whenever a finger rests, though there's none to show.
 test "the browser's own menu calls a stroke off too, unless a finger holds it" {
   grip = each(Grip.mouse, :finger, :keys)

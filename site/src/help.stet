@@ -38,6 +38,13 @@ pub view Help() {
           "Click a leak to lay a strip, which fills up to {felt.thickness} mm. On a touch screen, tap once to listen and again for felt."
         </li>
       </ol>
+      <h3>"Undo"</h3>
+      <p>
+        "Undo takes back your last move: a shim, felt, or carrying the door to the bench or the frame. Press it again for the move before that. Its keys are Z, and Ctrl+Z or Cmd+Z, and there's no redo."
+      </p>
+      <p>
+        "It stops at a stroke of the plane, since shavings don't grow back, and at a chalking, since you've seen the marks. A door that's signed off stays as it is."
+      </p>
       <h3>"Par and stars"</h3>
       <p>
         "Par is the fewest strokes that can score 100 in this frame, with the right shims and the job's felt. A stroke counts as one, however long, if it takes any wood off. It's fair to plane across a hollow and felt it afterward, and going over par stops nothing."

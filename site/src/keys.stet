@@ -8,7 +8,7 @@ import ./rim { Edge }
 import ./speakers
 import ./toolbox
 
-pub type Action = step(Edge) | shim(hinge: Hinge, change: Int) | carry | chalk | sound | help
+pub type Action = step(Edge) | shim(hinge: Hinge, change: Int) | carry | chalk | undo | sound | help
 
 pub const commands: List<Command<Action>> = [
   Command { id: :step(:top), label: "Move the ear or plane up", keys: "up" },
@@ -21,6 +21,8 @@ pub const commands: List<Command<Action>> = [
   Command { id: :shim(:upper, -1), label: "Remove an upper shim", keys: "q" },
   Command { id: :shim(:lower, 1), label: "Add a lower shim", keys: "s" },
   Command { id: :shim(:lower, -1), label: "Remove a lower shim", keys: "a" },
+  Command { id: :undo, label: "Undo the last move", keys: "z" },
+  Command { id: :undo, label: "Undo the last move", keys: "mod+z" },
   Command { id: :sound, label: "Turn the sound on or off", keys: "m" },
   Command { id: :help, label: "Show this help", keys: "?" },
 ]
@@ -40,6 +42,7 @@ pub fn press(event: KeyEvent) {
     :shim(hinge, change) => toolbox.shim(hinge, change)
     :carry => hand.carry_door()
     :chalk => game.make(:chalk)
+    :undo => hand.undo()
     :sound => speakers.toggle()
     :help => help.show()
   }

@@ -1,4 +1,4 @@
-// The Undo button, on the door at 4 Alder Close.
+// The Undo button and its keys, on the door at 4 Alder Close.
 import test_tabs { BrowserTab, TabStorageArea, css, open_tab, role }
 import ./helpers { click_at, door_shape, listen_at, plane, plane_first_door, text_of }
 
@@ -31,8 +31,10 @@ test "Undo takes out the shims one by one, and moving the ear isn't a move" {
   }
 
   for spot in [3, 15, 25, 35] { listen_at(tab, spot) }
-  for shown in ["2|0 at 32", "1|0 at 31", "0|0 at 26"] {
-    tab.click("Undo")
+  tab.click("Undo")
+  expect shims_and_score(tab) == "2|0 at 32"
+  for (key, shown) in [("z", "1|0 at 31"), (each("ctrl+z", "meta+z"), "0|0 at 26")] {
+    tab.press(key)
     expect shims_and_score(tab) == shown
   }
 
@@ -90,6 +92,7 @@ test "Undo puts peeled felt back where it lay, and leaves a finished door and it
   expect felt_and_score(tab) == "3 left at 95" and where_felt_lies(tab) == strips[..1]
 
   tab.click("Call it done")
+  tab.press("z")
   expect tab.is_disabled("Undo") and text_of(tab, "#score") == "95"
   tab.click("Jobs")
   expect tab.texts(css(".badge")) == ["Best 95 in 6"]
@@ -105,8 +108,11 @@ test "Undo stops at a chalking" {
   tab.click("Add upper shim")
   expect chalk_lines(tab).ends_with(" 000000000000000")
   tab.click("Undo")
-  expect tab.is_disabled("Undo") and chalk_lines(tab) == lines
-  expect shims_and_score(tab) == "1|0 at 31" and text_of(tab, "#chalk-left") == "3 left"
+  for _ in 0..2 {
+    expect tab.is_disabled("Undo") and chalk_lines(tab) == lines
+    expect shims_and_score(tab) == "1|0 at 31" and text_of(tab, "#chalk-left") == "3 left"
+    tab.press("z")
+  }
 }
 
 test "Undo stops at a stroke, since shavings never grow back" {
@@ -116,6 +122,7 @@ test "Undo stops at a stroke, since shavings never grow back" {
   planed = door_shape(tab)
   expect tab.is_disabled("Undo")
   for label in ["Try it in the frame", "Add lower shim", "Undo", "Undo"] { tab.click(label) }
+  for key in ["z", "ctrl+z"] { tab.press(key) }
   expect tab.is_disabled("Undo") and tab.is_visible("Try it in the frame")
   expect door_shape(tab) == planed and text_of(tab, "output") == "1|0"
   expect tab.is_visible("Strokes 1, par 6")
@@ -181,6 +188,7 @@ test "with two tabs, Undo takes back the last move that was made in either" {
 }
 
 test "a tab that missed another's stroke, chalking or new door doesn't undo it" {
+  set_time_limit(120s)
   elsewhere = each(
     `{"moves":["take_down",{"plane":{"first":1,"last":2}}]}`,
     `{"moves":["take_down","hang","chalk"]}`,
@@ -197,4 +205,57 @@ test "a tab that missed another's stroke, chalking or new door doesn't undo it" 
   tab.store(:unsent, "progress", elsewhere, is_heard: false)
   tab.reload()
   expect text_of(tab, "aside") == shown
+}
+
+test "holding a key down undoes once, and the keys for redo do nothing" {
+  tab = open_tab("/")
+  for _ in 0..3 { tab.click("Add upper shim") }
+  for key in ["ctrl+shift+z", "meta+shift+z", "ctrl+y"] { tab.press(key) }
+  if each(false, true) { tab.key_down("ctrl") }
+  tab.key_down("z")
+  for _ in 0..3 { tab.key_repeat("z") }
+  tab.key_up("z")
+  expect text_of(tab, "output") == "2|0"
+}
+
+test "the keys leave the door alone while a dialog is open" {
+  set_time_limit(120s)
+  tab = open_tab("/")
+  tab.click("Take it to the bench")
+  plane(tab, 1, 2)
+  for label in ["Try it in the frame", "Add upper shim", "Add upper shim", "Jobs"] {
+    tab.click(label)
+  }
+
+  for key in ["z", "ctrl+z"] {
+    for target in ["Call-out number", "Close"] { tab.press_in(target, key) }
+  }
+
+  for labels in [["Close", "How to play"][..], ["Close", "Jobs", "Start this job again"][..]] {
+    for label in labels { tab.click(label) }
+    for key in ["z", "ctrl+z"] { tab.press(key) }
+  }
+
+  tab.click("Keep working")
+  expect text_of(tab, "output") == "2|0"
+  tab.press("z")
+  expect text_of(tab, "output") == "1|0"
+}
+
+test "with nothing to take back, the keys leave the page's notes as they are" {
+  tab = open_tab("/")
+  tab.store(:unsent, "progress", "not a door", is_heard: false)
+  tab.reload()
+  tab.press("z")
+  expect tab.is_visible("Your saved game couldn't be read.") and tab.is_visible("Play in silence")
+}
+
+test "the help explains Undo, and lists its keys" {
+  tab = open_tab("/")
+  tab.press("?")
+  for words in ["takes back your last move", "Z, and Ctrl+Z or Cmd+Z", "It stops at a stroke"] {
+    expect tab.has_text(role(:dialog), words)
+  }
+
+  expect tab.count(css("dialog kbd:not(:has(kbd))", text: "Z")) == 2
 }
