@@ -32,7 +32,7 @@ pub var is_new_best = false
 
 fn take_up_door() {
   @is_new_best = false
-  hand.put_down_tools()
+  hand.start_afresh()
 }
 
 live is_unreadable = @saved.is_unreadable or (@saved.found is none and @earlier is none)

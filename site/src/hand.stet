@@ -40,6 +40,9 @@ pub var spot: Spot? = none
 // The spots that the ear has passed since the door was hung.
 var explored = Set<Spot>()
 
+// Carrying the door clears those two. This has them as they were before each time, for Undo.
+var before_carrying: List<(Spot?, Set<Spot>)> = []
+
 // Why the last thing that was tried did nothing.
 pub var notice: Text? = none
 
@@ -202,20 +205,32 @@ fn lay_or_peel_felt() {
   }
 }
 
-pub fn put_down_tools() {
+fn put_down_tools() {
   let_go()
   @explored = Set<Spot>()
   @spot = none
   @notice = none
 }
 
+// For a new door, or one that was changed in another tab.
+pub fn start_afresh() {
+  put_down_tools()
+  @before_carrying = []
+}
+
 pub fn carry_door() {
-  if game.make(if game.is_on_bench { :hang } else { :take_down }) { put_down_tools() }
+  if not game.make(if game.is_on_bench { :hang } else { :take_down }) { return }
+  @before_carrying.push((@spot, @explored))
+  put_down_tools()
 }
 
 pub fn undo() {
   move = game.undo() else return
   let_go()
   @notice = none
-  if move is :take_down | :hang { put_down_tools() }
+  if move is :take_down | :hang {
+    (place, found) = @before_carrying.pop() else (none, Set<Spot>())
+    @spot = place
+    @explored = found
+  }
 }

@@ -186,3 +186,27 @@ test "after each step, the speakers, the meters and the score all follow the doo
   follow_steps(tab, edit work, [Step.sign_off] + any_steps(edit rng, 1))
   expect work.stage == :signed_off
 }
+
+// The ear is on a leak, and each of these moves changes what it hears.
+test "after Undo, the speakers and the page are as they were before the move" {
+  tab = open_tab("/")
+  tab.click("Start with sound")
+  for key in ["c", "t", "up", "space", "space", "t"] { tab.press(key) }
+  walk_to(tab, 8)
+  var earlier = List<(Sound?, Text, Int)>()
+  for key in ["w", "space", "space", "s", "t", "t"] {
+    before = last_leaks()
+    earlier.push((before, text_of(tab, ".meter, output, .tool small"), tab.count(css(".mark path"))))
+    tab.press(key)
+    expect last_leaks() != before
+  }
+
+  noises = effects()
+  for (sound, readings, lines) in earlier.reversed() {
+    tab.press("z")
+    expect last_leaks() == sound and text_of(tab, ".meter, output, .tool small") == readings
+    expect tab.count(css(".mark path")) == lines
+  }
+
+  expect effects() == noises
+}

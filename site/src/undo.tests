@@ -207,6 +207,36 @@ test "a tab that missed another's stroke, chalking or new door doesn't undo it" 
   expect text_of(tab, "aside") == shown
 }
 
+fn ear_and_leaks(tab: BrowserTab) -> (Text, Int) {
+  (text_of(tab, "#reading"), tab.count(css(".leak")))
+}
+
+test "undoing a carry brings back the ear and the leaks that it had found, until a reload" {
+  tab = open_tab("/")
+  for key in ["right", "down"] { tab.press(key) }
+  expect ear_and_leaks(tab) == ("At your ear: 2 mm gap", 3)
+  for key in ["t", "up", "t", "up"] { tab.press(key) }
+  expect ear_and_leaks(tab) == ("At your ear: no gap", 0)
+  tab.press("z")
+  expect tab.count(css(".plane")) == 1
+  tab.press("z")
+  expect ear_and_leaks(tab) == ("At your ear: 2 mm gap", 3)
+
+  tab.press("t")
+  tab.reload()
+  for key in ["right", "z"] { tab.press(key) }
+  expect tab.is_visible("Take it to the bench")
+  expect ear_and_leaks(tab) == ("Heard from the hallway", 0)
+}
+
+test "the leaks that were found on one door don't light up on another tab's" {
+  tab = open_tab("/")
+  for key in ["right", "down", "t"] { tab.press(key) }
+  tab.store(:unsent, "progress", `{"moves":[{"shim":["upper",1]},"take_down"]}`)
+  tab.press("z")
+  expect shims_and_score(tab) == "1|0 at 31" and ear_and_leaks(tab) == ("Heard from the hallway", 0)
+}
+
 test "holding a key down undoes once, and the keys for redo do nothing" {
   tab = open_tab("/")
   for _ in 0..3 { tab.click("Add upper shim") }
