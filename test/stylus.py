@@ -161,6 +161,18 @@ def a_stylus_asks_for_the_hint_and_goes_to_a_call_out_by_number(open_tab):
     tab.until_text("#strokes", "Strokes 0, par 14")
 
 
+def a_stylus_undoes_the_felt_that_it_laid(open_tab):
+    tab = start(open_tab, FITTED)
+    for _ in range(2):
+        tap(Stylus(tab), LEAK)
+    expect_shown(tab, "At your ear: sealed with felt", "3 left", "100")
+    tap_control(tab, button("Undo"))
+
+    # Chromium puts a mouse under its simulated stylus, which takes the ear along to any button.
+    Stylus(tab, can_hover=True).hover(LEAK)
+    expect_shown(tab, "At your ear: 2 mm gap", "4 left", "91")
+
+
 def play(tab, pointer, seed):
     """Makes the gestures that are drawn from the seed, in the frame and then on the bench. Gives
     each one, with the page that it leaves."""
@@ -214,4 +226,5 @@ run_tests(
     so_does_a_mouse_which_takes_the_ear_with_it_when_it_leaves,
     on_the_bench_a_tap_takes_nothing_and_a_drag_takes_one_shaving,
     a_stylus_asks_for_the_hint_and_goes_to_a_call_out_by_number,
+    a_stylus_undoes_the_felt_that_it_laid,
 )
