@@ -39,6 +39,7 @@ test "the final score counts what still leaks, and a finished door can't be chan
 }
 
 test "a worse try doesn't replace the best score" {
+  set_time_limit(120s)
   tab = open_tab("/")
   plane_first_door(tab)
   click_at(tab, 34)

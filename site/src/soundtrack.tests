@@ -196,7 +196,9 @@ test "after Undo, the speakers and the page are as they were before the move" {
   var earlier = List<(Sound?, Text, Int)>()
   for key in ["w", "space", "space", "s", "t", "t"] {
     before = last_leaks()
-    earlier.push((before, text_of(tab, ".meter, output, .tool small"), tab.count(css(".mark path"))))
+    earlier.push(
+      (before, text_of(tab, ".meter, output, .tool small"), tab.count(css(".mark path")))
+    )
     tab.press(key)
     expect last_leaks() != before
   }
