@@ -64,3 +64,62 @@ I saw each of these. Limits that the owner has already settled are left out.
 - 258 window sizes from 320 to 1920 wide, with the door hung, on the bench and signed off. Once the
   door had stopped sliding, the rim, Undo and the tools were in sight as README.md says.
 - For the sound I read the code and ran test/sound.py, which passes. I didn't listen to it.
+
+## 2027-01-09, of 95b96ce (a second look)
+
+The code is as the review above found it, so its bugs and gaps still stand. I played the built page
+in Chromium, and all touches were simulated. There's one new bug.
+
+### Bug
+
+**A drag that follows the chalk around corners shaves an edge that it never ran along, for good.**
+
+- **Input.** On a new door at 4 Alder Close, add two upper shims, chalk it, and take it to the bench.
+  The top, the latch side and the bottom have chalk lines, and the hinge side has none. Follow the
+  lines in one drag: from the top left corner along the top, down the latch side, and back along the
+  bottom to its left corner. Let go. With a mouse at 1280 by 800, that's through the pixels
+  (575, 112), (830, 112), (830, 659) and (575, 659). With a finger at 360 by 640, it's (157, 20),
+  (287, 20), (287, 299) and (157, 299).
+- **Right answer.** Nothing comes off the hinge side. README.md says "A stroke cuts the spots that
+  the finger passes", and the ticket for phones gave that as a must, with "and no others". The same
+  drag, let go at the foot of the latch side, rightly takes nothing and says why.
+- **What it did.** It took a shaving off all 15 spots of the hinge side, and none off the other three
+  edges. The page reads "Strokes 1, par 6", and Undo is grayed out. The six strokes that should then
+  score 91 score 70. The only warning is the blue line, which is gone from the latch side on, and
+  comes back on the hinge side for the last spot and a half of the drag.
+- **Other paths.** Begin at the top left corner, drag halfway along the top, pull down into the
+  middle of the door to give up, and drift left to about a spot from the hinge side. That cuts hinge
+  side 1–7. A drag from one top corner to the other, by way of the middle of the door, cuts the whole
+  top.
+
+### Gaps for the owner to decide
+
+- **Pinching to zoom on the bench takes a shaving.** At 360 by 640, put two fingers on the latch
+  side, at (287, 145) and (287, 175), and spread each by 40 pixels along it. Nothing zooms, and latch
+  side 6–7 is cut. All 22 slanted pinches along that edge cut too, in that window and at 390 by 844.
+  A test has the second finger ignored on purpose, but a pinch is how people look closer on a phone.
+- **A hand that rests by the door cuts in place of the stylus.** At 1024 by 768, I held a touch just
+  outside the latch side, and let it slide 32 pixels while a stylus ran along the top. Latch side 11
+  was cut, and the top wasn't. A real tablet may filter out a palm first.
+- **A stroke that doubles back cuts only from its start to its end.** Along the whole top and back to
+  its fourth spot cuts 1–3, as the blue line shows. README.md says "the spots that it passes".
+- **With forced colors, as in Windows' high contrast, the three meters can't be seen.** Their names
+  show with no bars. README.md offers the meters as the way to play without sound. The quietness and
+  "At your ear" still show.
+- **What README.md promises in a small window needs the usual size of text.** With the browser's
+  font at 20 pixels, at 360 by 640, "Add lower shim" runs 15 pixels past the right edge. At 24 the
+  strokes and par are below the window too, and at 320 by 550 half of Undo is cut off.
+
+### Tried, with nothing found
+
+- A solver of my own, which tries every depth and every place for felt, gives the same par and hint
+  in all five houses and all 9,999 call-outs.
+- I played its answers in 31 jobs, by mouse or finger, in five sizes of window. Each made 100 in par
+  for three stars. Before the felt, the score and the gap at all 44 spots matched my own sums.
+- The level of the real sound, for all five bands, and for the first at five sample rates from 8,000
+  to 192,000. It fell as the door was hung and felted, and rose with the ear at a leak. It came back
+  after 60 quick presses of M, and after leaving the page and going Back. I didn't listen to it.
+- A double tap on "Close" or "Keep working", and a tap outside a dialog, work nothing underneath.
+  The tools' keys do nothing in a dialog, or with Ctrl, Alt or Cmd.
+- Letting go of a drag over the panel, the card's buttons in the four smallest windows, reaching each
+  of 300 call-outs by scrolling and by Tab, and a door with 20,000 moves.
