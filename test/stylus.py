@@ -73,9 +73,18 @@ def tap(pointer, point):
     pointer.up()
 
 
-def start(open_tab, moves):
+def drag(pointer, first, *others):
+    pointer.down(first)
+    for point in others:
+        pointer.slide(point)
+    pointer.up()
+
+
+def start(open_tab, moves, window=None):
     tab = open_tab(saved={"moves": moves})
     tab.click("Play in silence")
+    if window:
+        tab.resize(*window)
     return tab
 
 
@@ -138,6 +147,26 @@ def on_the_bench_a_tap_takes_nothing_and_a_drag_takes_one_shaving(open_tab):
         stylus.up()
         assert count(tab, ".shaving") == 1 and count(tab, ".fresh-wood") == 15
         tab.until_text("#strokes", "Strokes 1, par 6")
+
+
+def expect_planed(tab, *strokes):
+    """Each stroke is given by its first and last spots, on a door that was new."""
+    spots = {spot for first, last in strokes for spot in range(first, last + 1)}
+    shown = once_drawn(tab, "document.querySelector('#strokes').textContent"), count(tab, ".fresh-wood")
+    assert shown == (f"Strokes {len(strokes)}, par 6", len(spots)), f"the page shows {shown}, and not {strokes}"
+
+
+def on_a_phone_a_tap_that_wobbles_takes_nothing_and_lays_felt(open_tab):
+    tab = start(open_tab, ["take_down"], window=(360, 640))
+    for landed, lifted, *strokes in [(219, 225), (215, 229), (212, 232, (3, 3))]:
+        drag(Stylus(tab), tab.in_scene(landed, 20), tab.in_scene(lifted, 20))
+        expect_planed(tab, *strokes)
+
+    tab = start(open_tab, FITTED, window=(360, 640))
+    leak = tab.in_window(*LEAK)
+    for shown in [("2 mm gap", "4 left", "91"), ("sealed with felt", "3 left", "100"), ("2 mm gap", "4 left", "91")]:
+        drag(Stylus(tab), LEAK, tab.in_scene(leak["x"], leak["y"] + 14))
+        expect_shown(tab, f"At your ear: {shown[0]}", *shown[1:])
 
 
 def tap_control(tab, control):
@@ -225,6 +254,7 @@ run_tests(
     a_stylus_that_hovers_moves_the_ear_so_that_one_tap_lays_felt,
     so_does_a_mouse_which_takes_the_ear_with_it_when_it_leaves,
     on_the_bench_a_tap_takes_nothing_and_a_drag_takes_one_shaving,
+    on_a_phone_a_tap_that_wobbles_takes_nothing_and_lays_felt,
     a_stylus_asks_for_the_hint_and_goes_to_a_call_out_by_number,
     a_stylus_undoes_the_felt_that_it_laid,
 )

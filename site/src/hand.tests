@@ -1,10 +1,8 @@
-import json
 import random
 import test_tabs { BrowserTab, css, open_tab, role }
-import ./helpers { begin_stroke, door_shape, plane }
+import ./helpers { begin_stroke, door_shape, plane, saved_game }
 import ./outline { Outline }
-import ./phone
-import ./progress { Progress }
+import ./phone { along }
 
 with test_tabs
 
@@ -203,20 +201,6 @@ test "a window that changes in the middle of a stroke calls it off" {
   tab.finger_up()
   expect tab.count(css(".fresh-wood")) == 0
   expect tab.texts(role(:alert)) == ["The door moved, so nothing came off."]
-}
-
-// The point that's `spots` along an edge, going clockwise, as shares of the door's size.
-fn along(edge: Edge, spots: F64) -> (F64, F64) {
-  match edge {
-    :top => (spots / 7.0, 0.0)
-    :latch => (1.0, spots / 15.0)
-    :bottom => (1.0 - spots / 7.0, 1.0)
-    :hinge => (0.0, 1.0 - spots / 15.0)
-  }
-}
-
-fn saved_game(tab: BrowserTab) -> Progress {
-  json.decode<Progress>(tab.stored(:unsent, "progress") else panic("nothing saved"))
 }
 
 fn saved_moves(tab: BrowserTab) -> List<Move> { saved_game(tab).moves }

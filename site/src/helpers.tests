@@ -1,5 +1,7 @@
 // Steps that the page tests share. They work out the scene's coordinates for themselves.
+import json
 import test_tabs { BrowserTab, css }
+import ./progress { Progress }
 
 // The middle of a spot of a new door, whose top left corner is at `left`.
 fn middle_of(spot: Int, left: F64) -> (F64, F64) {
@@ -53,6 +55,10 @@ pub fn stars_in(tab: BrowserTab, selector: Str) -> Int {
   expect tab.count(css("{selector} .stars svg")) == 3
   expect tab.attribute(css("{selector} [role=img]"), "aria-label") == "{earned} of 3 stars"
   earned
+}
+
+pub fn saved_game(tab: BrowserTab) -> Progress {
+  json.decode<Progress>(tab.stored(:unsent, "progress") else panic("nothing saved"))
 }
 
 pub fn door_shape(tab: BrowserTab) -> Text {

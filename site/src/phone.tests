@@ -2,9 +2,13 @@
 // pixels, as a player has to.
 import random
 import test_tabs { BoundingBox, BrowserTab, css, open_blank_tab }
+import ./rim { Edge }
 
 // The width and the height of a window.
 pub type Viewport = (Int, Int)
+
+// A place in the window.
+pub type Pixel = (F64, F64)
 
 pub fn open_phone(size: Viewport) -> BrowserTab {
   tab = open_blank_tab()
@@ -20,8 +24,18 @@ pub fn go_to(tab: BrowserTab, address: Str) {
   tab.tap("Go to {address}")
 }
 
+// The point that's `spots` along an edge, going clockwise, as shares of the door's size.
+pub fn along(edge: Edge, spots: F64) -> (F64, F64) {
+  match edge {
+    :top => (spots / 7.0, 0.0)
+    :latch => (1.0, spots / 15.0)
+    :bottom => (1.0 - spots / 7.0, 1.0)
+    :hinge => (0.0, 1.0 - spots / 15.0)
+  }
+}
+
 // A point of the door, as shares of its width and its height.
-fn on_door(tab: BrowserTab, share: (F64, F64)) -> (F64, F64) {
+pub fn on_door(tab: BrowserTab, share: (F64, F64)) -> Pixel {
   wood = tab.bounding_box(css(".wood"))
   (wood.x + share.0 * wood.width, wood.y + share.1 * wood.height)
 }
@@ -34,10 +48,15 @@ pub fn touch_door(tab: BrowserTab, share: (F64, F64)) {
   tab.finger_down(css("#scene"), (x - scene.x) * scale, (y - scene.y) * scale)
 }
 
-pub fn slide_to(tab: BrowserTab, share: (F64, F64)) {
-  (x, y) = on_door(tab, share)
-  tab.finger_move(css("main"), x, y)
+pub fn land(tab: BrowserTab, at: Pixel, finger: Int = 1) {
+  tab.finger_down(css("main"), at.0, at.1, finger: finger)
 }
+
+pub fn slide(tab: BrowserTab, to: Pixel, finger: Int = 1) {
+  tab.finger_move(css("main"), to.0, to.1, finger: finger)
+}
+
+pub fn slide_to(tab: BrowserTab, share: (F64, F64)) { slide(tab, on_door(tab, share)) }
 
 pub fn swipe(tab: BrowserTab, from: (F64, F64), to: (F64, F64)) {
   touch_door(tab, from)

@@ -150,6 +150,17 @@ class Tab:
         point = self.run(f"new DOMPoint({x}, {y}).matrixTransform({matrix}).toJSON()")
         return {"x": point["x"], "y": point["y"]}
 
+    def in_scene(self, x, y):
+        """Which of the scene's points is at a pixel of the window."""
+        matrix = "document.querySelector('#scene').getScreenCTM().inverse()"
+        point = self.run(f"new DOMPoint({x}, {y}).matrixTransform({matrix}).toJSON()")
+        return point["x"], point["y"]
+
+    def resize(self, width, height):
+        self.call("Emulation.setDeviceMetricsOverride", width=width, height=height, deviceScaleFactor=1, mobile=False)
+        self.until(f"innerWidth == {width} && innerHeight == {height}")
+        self.until("document.querySelector('#scene').getAnimations().length == 0")  # It may have to pan.
+
     def point_at(self, x, y):
         """Moves the mouse to a point in the scene's own coordinates."""
         self.mouse = self.in_window(x, y)
