@@ -1,5 +1,6 @@
 #!/usr/bin/env -S python3 -B
 """Plays with a simulated stylus, which a page test doesn't have."""
+import cmath
 import random
 
 from support.browser import button, run_tests
@@ -169,6 +170,18 @@ def on_a_phone_a_tap_that_wobbles_takes_nothing_and_lays_felt(open_tab):
         expect_shown(tab, f"At your ear: {shown[0]}", *shown[1:])
 
 
+def in_any_window_a_stylus_that_stays_within_15_pixels_takes_nothing(open_tab):
+    draw = random.Random(2)
+    tab = start(open_tab, ["take_down"])
+    for window in [(320, 550), (568, 320), *[(draw.randint(360, 1400), draw.randint(550, 900)) for _ in range(4)]]:
+        tab.resize(*window)
+        middle = tab.in_window(draw.choice([630, 910]), 104 + 40 * draw.randrange(15))
+        landed = complex(middle["x"], middle["y"] - 7)
+        path = [landed, landed + cmath.rect(draw.uniform(0, 15), draw.uniform(0, cmath.tau)), landed + 15j]
+        drag(Stylus(tab), *[tab.in_scene(pixel.real, pixel.imag) for pixel in path])
+        expect_planed(tab)
+
+
 def tap_control(tab, control):
     tab.until(control)
     box = tab.run(f"({control}.scrollIntoView(), {control}.getBoundingClientRect().toJSON())")
@@ -249,6 +262,7 @@ def whatever_the_gesture_a_stylus_does_what_a_finger_does(open_tab):
 
 
 run_tests(
+    in_any_window_a_stylus_that_stays_within_15_pixels_takes_nothing,
     whatever_the_gesture_a_stylus_does_what_a_finger_does,
     a_stylus_that_cannot_hover_listens_and_then_lays_and_peels_felt,
     a_stylus_that_hovers_moves_the_ear_so_that_one_tap_lays_felt,

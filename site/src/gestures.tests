@@ -1,7 +1,11 @@
 // Which gestures take wood, and which never do. The door is the one at 4 Alder Close.
+import math
+import random
 import test_tabs { BrowserTab, css }
+import ./fitting { Move }
 import ./helpers { text_of }
 import ./phone { Pixel, Viewport, land, slide }
+import ./rim { Edge, Spot }
 
 with test_tabs
 
@@ -51,5 +55,65 @@ test "taps that wobble onto the next spot listen, lay felt and peel it where the
   for shown in ["91|4 left", "100|3 left", "91|4 left"] {
     stroke_by_finger(tab, (x, y), (x, y + 14.0))
     expect text_of(tab, "#quietness, #felt-left") == shown
+  }
+}
+
+fn middle_of(tab: BrowserTab, spot: Spot) -> Pixel {
+  edge = rim.edge_of(spot)
+  phone.on_door(tab, phone.along(edge, F64(spot - edge.first) + 0.5))
+}
+
+// A pixel that's `pixels` further on, along the edge that a spot is on.
+fn further(at: Pixel, spot: Spot, pixels: F64) -> Pixel {
+  if rim.edge_of(spot).is_upright() { (at.0, at.1 + pixels) } else { (at.0 + pixels, at.1) }
+}
+
+// Lands just short of a spot's middle, wanders anywhere within 15 pixels, and lifts as far along
+// the edge as a tap can.
+fn wobble_on(tab: BrowserTab, spot: Spot, edit rng: random.Rng) {
+  way = if rng.chance(0.5) { 1.0 } else { -1.0 }
+  from = further(middle_of(tab, spot), spot, -2.0 * way)
+  (angle, reach) = (2.0 * math.pi * rng.float(), 15.0 * rng.float())
+  land(tab, from)
+  slide(tab, (from.0 + reach * angle.cos(), from.1 + reach * angle.sin()))
+  slide(tab, further(from, spot, 15.0 * way))
+  expect tab.count(css(".stroke")) == 0
+  tab.finger_up()
+}
+
+test "in any window, a finger that stays within 15 pixels takes no wood, and felts where it landed" {
+  set_time_limit(240s)
+  is_on_bench = each(true, false)
+  tab = on_bench((390, 664))
+  if not is_on_bench { tab.tap("Try it in the frame") }
+  var rng = random.new(4)
+  for size in phone.any_windows(4) {
+    tab.resize(size.0, size.1)
+    spot = rim.spots[rng.below(rim.spot_count)]
+    before = helpers.saved_game(tab).moves
+    for _ in 0..2 { wobble_on(tab, spot, edit rng) }
+    expect helpers.saved_game(tab).moves[before.size..]
+      == if is_on_bench { [] } else { [Move.lay_felt(spot)][..] }
+
+    // This takes the felt up, and the ear away.
+    if not is_on_bench {
+      for key in ["z", "escape"] { tab.press(key) }
+    }
+  }
+}
+
+// Twelve shavings off each side leave the spots of the top and the bottom under 10 pixels long.
+test "in the smallest window, any one spot can be planed alone, even on the narrowest door" {
+  set_time_limit(240s)
+  (shavings, edges) = each((0, [Edge.latch, :hinge][..]), (12, [Edge.top, :bottom][..]))
+  sides = `,{"plane":{"first":7,"last":21}},{"plane":{"first":29,"last":43}}`.repeat(shavings)
+  tab = phone.open_phone((320, 550))
+  tab.store(:unsent, "progress", `{"moves":["take_down"` + sides + "]}")
+  var planed = cuts(tab)
+  for spot in rim.spots.filter(it => edges.has(rim.edge_of(it))) {
+    middle = middle_of(tab, spot)
+    stroke_by_finger(tab, further(middle, spot, -8.0), further(middle, spot, 8.0))
+    planed.push((spot, spot))
+    expect cuts(tab) == planed
   }
 }
