@@ -1,5 +1,6 @@
 // What the player's hand is doing at the rim. A cut can't be undone, so it's made only when the
 // hand lifts, and anything that interrupts it leaves the door alone.
+import ./drag { Drag }
 import ./fitting { Move }
 import ./game
 import ./layout
@@ -7,12 +8,21 @@ import ./leaks { Listener }
 import ./outline { Point }
 import ./rim { Edge, Spot, Stretch }
 
-// A pointer that is down. It's a click if it was pressed where the ear already was, and has stayed
-// put. So a finger's first tap only moves the ear.
-data Press { id: Int, from: Point, to: Point, is_click: Bool, is_mouse: Bool, scene: Placement }
+// A pointer that is down. A tap is for felt only if it landed where the ear already was, so a
+// finger's first tap only moves the ear.
+data Press { id: Int, drag: Drag, is_at_ear: Bool, is_mouse: Bool, scene: Placement }
 
 // Anything else is a finger or a stylus, and those two work alike.
 fn is_from_mouse(event: PointerEvent) -> Bool { not event.touch and not event.pen }
+
+// How many of the window's pixels a finger may wander in a tap. The fraction allows for rounding.
+const tap_slack = 15.01
+
+// How far this pointer may wander in a tap or a click, in the scene's units.
+fn slack_of(event: PointerEvent) -> F64 {
+  if is_from_mouse(event) { return outline.click_slack }
+  max(outline.click_slack, tap_slack * layout.width / event.width)
+}
 
 // Where the scene is in the window, in pixels.
 data Placement { corner: Point, width: F64 }
@@ -66,7 +76,7 @@ fn pending_stroke() -> Stretch? {
   if not game.is_on_bench { return none }
   if @anchor is some(start) { return Stretch.between(start, try @spot) }
   held = try @press
-  @edges.stroke(held.from, held.to)
+  held.drag.stroke(@edges)
 }
 
 fn point_of(event: PointerEvent) -> Point {
@@ -92,9 +102,8 @@ pub fn press_down(event: PointerEvent) {
   scene = Placement.of_scene(event)
   @press = Press {
     id: event.id,
-    from: point,
-    to: point,
-    is_click: pressed == @spot,
+    drag: Drag(point, slack_of(event)),
+    is_at_ear: pressed == @spot,
     is_mouse: is_from_mouse(event),
     scene,
   }
@@ -115,11 +124,12 @@ pub fn follow(event: PointerEvent) {
       return
     }
 
-    @press = Press {
-      ..held,
-      to: point,
-      is_click: held.is_click and not outline.is_drag(held.from, point),
-    }
+    var moved = held
+    moved.drag.follow(point)
+    @press = moved
+
+    // A tap is on the place where it landed, though it may wobble as far as the next spot.
+    if moved.drag.is_tap and not moved.is_mouse { return }
   }
 
   move_to(@edges.spot_near(point))
@@ -129,7 +139,7 @@ pub fn lift(event: PointerEvent) {
   if @press?.id != event.id { return }
   follow(event)
   held = @press else return
-  if game.is_on_bench { cut() } else if held.is_click { lay_or_peel_felt() }
+  if game.is_on_bench { cut() } else if held.is_at_ear and held.drag.is_tap { lay_or_peel_felt() }
   @press = none
 }
 

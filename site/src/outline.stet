@@ -14,7 +14,7 @@ pub const magnification = 0.4
 const within_reach = 64.0
 
 // How far a click may wander before it counts as a drag.
-const click_slack = 12.0
+pub const click_slack = 12.0
 
 pub data Point { x: F64 = 0.0, y: F64 = 0.0 }
 
@@ -112,12 +112,10 @@ pub fn Outline.spot_near(self, pointer: Point) -> Spot? {
   if @point(nearest).distance(pointer) <= within_reach { nearest } else { none }
 }
 
-pub fn is_drag(from: Point, to: Point) -> Bool { from.distance(to) > click_slack }
-
 // The spots whose middles a drag has passed. The drag's direction picks the edge, which matters at
 // a corner, and a drag that has wandered away from that edge passes nothing.
 pub fn Outline.stroke(self, from: Point, to: Point) -> Stretch? {
-  if not is_drag(from, to) { return none }
+  if from.distance(to) <= click_slack { return none }
   edge = edge_along(from, to)
   (start, end) = (along(edge, from), along(edge, to))
   passed = rim.spots[edge.first..edge.last + 1].filter(spot => {
