@@ -182,6 +182,30 @@ def in_any_window_a_stylus_that_stays_within_15_pixels_takes_nothing(open_tab):
         expect_planed(tab)
 
 
+def a_drag_around_corners_takes_nothing_and_the_six_strokes_still_score(open_tab):
+    tab = start(open_tab, [{"shim": ["upper", 2]}, "chalk", "take_down"], window=(1024, 768))
+    stylus = Stylus(tab)
+    for path in [
+        [(910, 84), (910, 684), (630, 684)], [(770, 84), (770, 384), (670, 384)], [(770, 384), (910, 84)],
+    ]:
+        stylus.down((630, 84))
+        for point in path:
+            stylus.slide(point)
+        assert count(tab, ".stroke") == 0, f"a blue line shows after {path}"
+        stylus.up()
+        tab.until_text(".notice", "Nothing came off. Drag along one edge, and stay close to it.")
+        expect_planed(tab)
+
+    for path in [
+        [(630, 84), (910, 84)], [(670, 84), (870, 84)], [(910, 204), (910, 684)],
+        [(910, 364), (910, 684)], [(910, 524), (910, 684)], [(630, 684), (790, 684)],
+    ]:
+        drag(stylus, *path)
+    expect_planed(tab, *STROKES)
+    tab.press("t")
+    tab.until_text("#quietness", "91")
+
+
 def tap_control(tab, control):
     tab.until(control)
     box = tab.run(f"({control}.scrollIntoView(), {control}.getBoundingClientRect().toJSON())")
@@ -262,13 +286,14 @@ def whatever_the_gesture_a_stylus_does_what_a_finger_does(open_tab):
 
 
 run_tests(
-    in_any_window_a_stylus_that_stays_within_15_pixels_takes_nothing,
     whatever_the_gesture_a_stylus_does_what_a_finger_does,
     a_stylus_that_cannot_hover_listens_and_then_lays_and_peels_felt,
     a_stylus_that_hovers_moves_the_ear_so_that_one_tap_lays_felt,
     so_does_a_mouse_which_takes_the_ear_with_it_when_it_leaves,
     on_the_bench_a_tap_takes_nothing_and_a_drag_takes_one_shaving,
     on_a_phone_a_tap_that_wobbles_takes_nothing_and_lays_felt,
+    in_any_window_a_stylus_that_stays_within_15_pixels_takes_nothing,
+    a_drag_around_corners_takes_nothing_and_the_six_strokes_still_score,
     a_stylus_asks_for_the_hint_and_goes_to_a_call_out_by_number,
     a_stylus_undoes_the_felt_that_it_laid,
 )

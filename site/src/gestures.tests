@@ -1,7 +1,7 @@
 // Which gestures take wood, and which never do. The door is the one at 4 Alder Close.
 import math
 import random
-import test_tabs { BrowserTab, css }
+import test_tabs { BrowserTab, css, role }
 import ./fitting { Move }
 import ./helpers { text_of }
 import ./phone { Pixel, Viewport, land, slide }
@@ -116,4 +116,86 @@ test "in the smallest window, any one spot can be planed alone, even on the narr
     planed.push((spot, spot))
     expect cuts(tab) == planed
   }
+}
+
+table Pointer | window: Viewport {
+  mouse       | (1280, 800)
+  finger      | (360, 640)
+}
+
+// A place on the bench, in spots across and down from the top left corner of a new door.
+type Place = (F64, F64)
+
+fn in_scene(place: Place) -> (F64, F64) { (630.0 + 40.0 * place.0, 84.0 + 40.0 * place.1) }
+
+fn Pointer.land(self, tab: BrowserTab, place: Place) {
+  (x, y) = in_scene(place)
+  if self == :finger { return tab.finger_down(css("#scene"), x, y) }
+  tab.point_at(css("#scene"), x, y)
+  tab.pointer_down()
+}
+
+fn Pointer.slide(self, tab: BrowserTab, place: Place) {
+  (x, y) = in_scene(place)
+  if self == :finger {
+    tab.finger_move(css("#scene"), x, y)
+  } else {
+    tab.point_at(css("#scene"), x, y)
+  }
+}
+
+fn Pointer.lift(self, tab: BrowserTab) {
+  if self == :finger { tab.finger_up() } else { tab.pointer_up() }
+}
+
+// Returns whether the blue line showed as it lifted.
+fn Pointer.drag(self, tab: BrowserTab, path: [Place]) -> Bool {
+  @land(tab, path[0])
+  for place in path[1..] { @slide(tab, place) }
+  has_line = tab.count(css(".stroke")) == 1
+  @lift(tab)
+  has_line
+}
+
+const strayed = "Nothing came off. Drag along one edge, and stay close to it."
+
+test "a drag around corners, or by way of the middle of the door, takes nothing and says so" {
+  set_time_limit(120s)
+  pointer = each(Pointer.mouse, :finger)
+  tab = phone.open_phone(pointer.window)
+  for label in ["Add upper shim", "Add upper shim", "Chalk it", "Take it to the bench"] {
+    tab.tap(label)
+  }
+
+  paths: List<List<Place>> = [
+    [(0.0, 0.0), (7.0, 0.0), (7.0, 15.0), (0.0, 15.0)],
+    [(0.0, 0.0), (3.5, 0.0), (3.5, 7.5), (1.0, 7.5)],
+    [(0.0, 0.0), (3.5, 7.5), (7.0, 0.0)],
+  ]
+
+  for path in paths {
+    expect not pointer.drag(tab, path)
+    expect tab.texts(role(:alert)) == [strayed] and tab.is_visible("Strokes 0, par 6")
+  }
+
+  six_strokes: List<List<Place>> = [
+    [(0.0, 0.0), (7.0, 0.0)],
+    [(1.0, 0.0), (6.0, 0.0)],
+    [(7.0, 3.0), (7.0, 15.0)],
+    [(7.0, 7.0), (7.0, 15.0)],
+    [(7.0, 11.0), (7.0, 15.0)],
+    [(0.0, 15.0), (4.0, 15.0)],
+  ]
+
+  for path in six_strokes { expect pointer.drag(tab, path) }
+  tab.tap("Try it in the frame")
+  expect text_of(tab, "#quietness") == "91"
+}
+
+test "a drag may waver, run on past the end of its edge, or double back" {
+  pointer = each(Pointer.mouse, :finger)
+  tab = on_bench(pointer.window)
+  expect pointer.drag(tab, [(0.0, 0.0), (2.0, 0.5), (4.0, -0.5), (6.0, 0.5), (9.0, -0.5)])
+  expect pointer.drag(tab, [(0.0, 0.0), (7.0, 0.0), (3.0, 0.0)])
+  expect cuts(tab) == [(0, 6), (0, 2)]
 }
