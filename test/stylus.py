@@ -206,6 +206,21 @@ def a_drag_around_corners_takes_nothing_and_the_six_strokes_still_score(open_tab
     tab.until_text("#quietness", "91")
 
 
+def a_stylus_that_skids_as_it_lifts_takes_no_more_than_the_blue_line_showed(open_tab):
+    """The line shows the top's spots 3 and 4, and the lift is the first news of each new place."""
+    for lifted, *strokes in [
+        ((910, 84), (2, 3)), ((750, 84), (2, 2)), ((630, 84),), ((790, 384),), ((710, 684),),
+    ]:
+        tab = start(open_tab, ["take_down"])
+        stylus = Stylus(tab)
+        stylus.down((710, 84))
+        stylus.slide((790, 84))
+        assert count(tab, ".stroke") == 1
+        stylus.point = lifted
+        stylus.up()
+        expect_planed(tab, *strokes)
+
+
 def tap_control(tab, control):
     tab.until(control)
     box = tab.run(f"({control}.scrollIntoView(), {control}.getBoundingClientRect().toJSON())")
@@ -286,6 +301,7 @@ def whatever_the_gesture_a_stylus_does_what_a_finger_does(open_tab):
 
 
 run_tests(
+    a_stylus_that_skids_as_it_lifts_takes_no_more_than_the_blue_line_showed,
     whatever_the_gesture_a_stylus_does_what_a_finger_does,
     a_stylus_that_cannot_hover_listens_and_then_lays_and_peels_felt,
     a_stylus_that_hovers_moves_the_ear_so_that_one_tap_lays_felt,

@@ -2,10 +2,12 @@
 import math
 import random
 import test_tabs { BrowserTab, css, role }
+import ./door { Door }
 import ./fitting { Move }
 import ./helpers { text_of }
+import ./outline { Outline }
 import ./phone { Pixel, Viewport, land, slide }
-import ./rim { Edge, Spot }
+import ./rim { Edge, Spot, Stretch }
 
 with test_tabs
 
@@ -198,4 +200,70 @@ test "a drag may waver, run on past the end of its edge, or double back" {
   expect pointer.drag(tab, [(0.0, 0.0), (2.0, 0.5), (4.0, -0.5), (6.0, 0.5), (9.0, -0.5)])
   expect pointer.drag(tab, [(0.0, 0.0), (7.0, 0.0), (3.0, 0.0)])
   expect cuts(tab) == [(0, 6), (0, 2)]
+}
+
+// How far a place is along an edge of a new door, and how far to one side of it.
+table measure(edge: Edge, place: Place) -> (F64, F64) {
+  :top    | _ => (place.0, place.1)
+  :bottom | _ => (place.0, place.1 - 15.0)
+  :hinge  | _ => (place.1, place.0)
+  :latch  | _ => (place.1, place.0 - 7.0)
+}
+
+// A plain model, which looks at the whole path. A drag cuts the edge that it went along and was
+// always close to, from where it began to where it is.
+fn should_cut(path: [Place]) -> Stretch? {
+  for edge in Edge.all {
+    (from, to) = (measure(edge, path[0]), measure(edge, path[path.size - 1]))
+    (ahead, aside) = ((to.0 - from.0).abs(), (to.1 - from.1).abs())
+    if ahead < aside or ahead.hypot(aside) < 0.3 { continue }
+    if path.any(place => measure(edge, place).1.abs() > 1.6) { continue }
+    passed = rim.spots[edge.first..edge.last + 1].filter(
+      spot => min(from.0, to.0) < F64(rim.place_of(spot)) + 0.5 < max(from.0, to.0)
+    )
+    return Stretch.between(try passed.first(), try passed.last())
+  }
+
+  none
+}
+
+// Mostly near the edge or past its ends, and now and then well inside the door.
+fn any_place_by(edge: Edge, edit rng: random.Rng) -> Place {
+  ahead = (F64(edge.last - edge.first) + 3.0) * rng.float() - 1.0
+  inward = if rng.chance(0.15) { 7.0 * rng.float() } else { 3.6 * rng.float() - 1.8 }
+  match edge {
+    :top => (ahead, inward)
+    :bottom => (ahead, 15.0 - inward)
+    :hinge => (inward, ahead)
+    :latch => (7.0 - inward, ahead)
+  }
+}
+
+test "whatever way a drag goes, it shows and cuts only an edge that it was always close to" {
+  set_time_limit(120s)
+  tab = test_tabs.open_tab("/")
+  new_door = Outline.of_door(Door())
+  var rng = random.new(5), strokes = 0
+  for i in 0..60 {
+    tab.store(:unsent, "progress", `{"moves":["take_down"]}`)
+    var path: List<Place> = [any_place_by(Edge.all[i % 4], edit rng)]
+    Pointer.mouse.land(tab, path[0])
+    for _ in 0..2 + rng.below(3) {
+      place = any_place_by(Edge.all[i % 4], edit rng)
+      path.push(place)
+      Pointer.mouse.slide(tab, place)
+      shown = if tab.count(css(".stroke")) == 0 { none } else { tab.attribute(css(".stroke"), "d") }
+      expect shown == should_cut(path).map(stroke => new_door.line(stroke))
+    }
+
+    tab.pointer_up()
+    if should_cut(path) is some(stroke) {
+      expect cuts(tab) == [(Int(stroke.first), Int(stroke.last))]
+      strokes += 1
+    } else {
+      expect cuts(tab) == [] and tab.texts(role(:alert)) == [strayed]
+    }
+  }
+
+  expect 15 <= strokes <= 45
 }
