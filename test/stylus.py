@@ -301,7 +301,6 @@ def whatever_the_gesture_a_stylus_does_what_a_finger_does(open_tab):
 
 
 run_tests(
-    a_stylus_that_skids_as_it_lifts_takes_no_more_than_the_blue_line_showed,
     whatever_the_gesture_a_stylus_does_what_a_finger_does,
     a_stylus_that_cannot_hover_listens_and_then_lays_and_peels_felt,
     a_stylus_that_hovers_moves_the_ear_so_that_one_tap_lays_felt,
@@ -310,6 +309,7 @@ run_tests(
     on_a_phone_a_tap_that_wobbles_takes_nothing_and_lays_felt,
     in_any_window_a_stylus_that_stays_within_15_pixels_takes_nothing,
     a_drag_around_corners_takes_nothing_and_the_six_strokes_still_score,
+    a_stylus_that_skids_as_it_lifts_takes_no_more_than_the_blue_line_showed,
     a_stylus_asks_for_the_hint_and_goes_to_a_call_out_by_number,
     a_stylus_undoes_the_felt_that_it_laid,
 )

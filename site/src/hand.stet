@@ -102,7 +102,7 @@ pub fn press_down(event: PointerEvent) {
   scene = Placement.of_scene(event)
   @press = Press {
     id: event.id,
-    drag: Drag(point, slack_of(event)),
+    drag: Drag(@edges, point, slack_of(event)),
     is_at_ear: pressed == @spot,
     is_mouse: is_from_mouse(event),
     scene,
@@ -125,7 +125,7 @@ pub fn follow(event: PointerEvent) {
     }
 
     var moved = held
-    moved.drag.follow(point)
+    moved.drag.follow(@edges, point)
     @press = moved
 
     // A tap is on the place where it landed, though it may wobble as far as the next spot.
@@ -137,9 +137,16 @@ pub fn follow(event: PointerEvent) {
 
 pub fn lift(event: PointerEvent) {
   if @press?.id != event.id { return }
+  shown = @stroke
   follow(event)
   held = @press else return
-  if game.is_on_bench { cut() } else if held.is_at_ear and held.drag.is_tap { lay_or_peel_felt() }
+  if game.is_on_bench {
+    // A pointer can skid as it lifts, and that mustn't add to what the blue line showed.
+    cut(rim.overlap(shown, @stroke))
+  } else if held.is_at_ear and held.drag.is_tap {
+    lay_or_peel_felt()
+  }
+
   @press = none
 }
 
@@ -189,13 +196,13 @@ pub fn use_tool() {
   } else if @anchor is none {
     @anchor = @spot
   } else {
-    cut()
+    cut(@stroke)
     @anchor = none
   }
 }
 
-fn cut() {
-  if @stroke is some(stroke) {
+fn cut(wanted: Stretch?) {
+  if wanted is some(stroke) {
     if game.work.door.has_wood_under(stroke) {
       game.make(:plane(stroke))
     } else {

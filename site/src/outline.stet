@@ -39,6 +39,7 @@ pub table outward(edge: Edge) -> Point {
 
 // `positions` has one for each spot, in the units of a frame's outline.
 pub type Outline { positions: List<Int> }
+  claim @positions.size == rim.spot_count
 
 pub fn Outline.of_frame(frame: Frame) -> Outline {
   Outline { positions: rim.spots.map(spot => frame.outline[spot]) }
@@ -112,20 +113,28 @@ pub fn Outline.spot_near(self, pointer: Point) -> Spot? {
   if @point(nearest).distance(pointer) <= within_reach { nearest } else { none }
 }
 
-// The spots whose middles a drag has passed. The drag's direction picks the edge, which matters at
-// a corner, and a drag that has wandered away from that edge passes nothing.
-pub fn Outline.stroke(self, from: Point, to: Point) -> Stretch? {
+// Whether a pointer is within reach of an edge as it has been planed, or of its line past a corner.
+pub fn Outline.is_close(self, edge: Edge, pointer: Point) -> Bool {
+  (start, end) = (along(edge, @point(edge.first)), along(edge, @point(edge.last)))
+  beside = min(max(along(edge, pointer), min(start, end)), max(start, end))
+  rim.spots[edge.first..edge.last + 1].any(spot => {
+    middle = @point(spot)
+    past_spot = max((along(edge, middle) - beside).abs() - spot_length / 2.0, 0.0)
+    past_spot.hypot(across(edge, middle) - across(edge, pointer)) <= within_reach
+  })
+}
+
+// The spots whose middles lie between a drag's ends, however far from them it was. The drag's
+// direction picks the edge, which matters at a corner.
+pub fn Outline.passed(self, from: Point, to: Point) -> Stretch? {
   if from.distance(to) <= click_slack { return none }
   edge = edge_along(from, to)
   (start, end) = (along(edge, from), along(edge, to))
-  passed = rim.spots[edge.first..edge.last + 1].filter(spot => {
+  between = rim.spots[edge.first..edge.last + 1].filter(spot => {
     min(start, end) < along(edge, @point(spot)) < max(start, end)
   })
 
-  first = try passed.first()
-  level = across(edge, @point(first))
-  is_near = [from, to].all(point => (across(edge, point) - level).abs() <= within_reach)
-  if is_near { Stretch.between(first, try passed.last()) } else { none }
+  Stretch.between(try between.first(), try between.last())
 }
 
 fn edge_along(from: Point, to: Point) -> Edge {

@@ -77,3 +77,15 @@ pub fn Stretch.covers(self, spot: Int) -> Bool {
 }
 
 pub fn Stretch.edge(self) -> Edge { edge_of(@first) }
+
+// The spots that are in both, if there are any.
+pub fn overlap(a: Stretch?, b: Stretch?) -> Stretch? {
+  claim every spot: Spot {
+    (result is some(both) and both.covers(spot))
+      == (a is some(one) and one.covers(spot) and b is some(other) and other.covers(spot))
+  }
+
+  (some(one), some(other)) = (a, b) else return none
+  (first, last) = (max(one.first, other.first), min(one.last, other.last))
+  if first <= last { Stretch { first, last } } else { none }
+}
