@@ -267,3 +267,21 @@ test "whatever way a drag goes, it shows and cuts only an edge that it was alway
 
   expect 15 <= strokes <= 45
 }
+
+const pinched = "Nothing came off. A second touch called off the stroke."
+
+test "a pinch takes nothing and says why, whichever finger lifts first, and the next drag cuts" {
+  (lifted, left, onward) = each((1, 2, 255.0), (2, 1, 65.0))
+  tab = on_bench((360, 640))
+  land(tab, (287.0, 145.0))
+  land(tab, (287.0, 175.0), finger: 2)
+  slide(tab, (287.0, 105.0))
+  slide(tab, (287.0, 215.0), finger: 2)
+  tab.finger_up(finger: lifted)
+  slide(tab, (287.0, onward), finger: left)
+  tab.finger_up(finger: left)
+  expect tab.is_visible("Strokes 0, par 6") and tab.texts(role(:alert)) == [pinched]
+
+  phone.swipe(tab, (0.0, 0.0), (1.0, 0.0))
+  expect cuts(tab) == [(0, 6)] and tab.count(role(:alert)) == 0
+}
