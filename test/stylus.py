@@ -221,6 +221,36 @@ def a_stylus_that_skids_as_it_lifts_takes_no_more_than_the_blue_line_showed(open
         expect_planed(tab, *strokes)
 
 
+def its_stroke_ignores_a_finger_that_lands_on_the_scene(open_tab):
+    # A tablet cancels a touch that it finds to be a palm.
+    for ending in ["touchEnd", "touchCancel", None]:
+        tab = start(open_tab, ["take_down"], window=(1024, 768))
+        stylus, finger = Stylus(tab), Finger(tab)
+        stylus.down((630, 84))
+        stylus.slide((770, 84))
+        finger.down((930, 484))
+        finger.slide((930, 564))
+        if ending:
+            finger.send(ending)
+        stylus.slide((910, 84))
+        stylus.up()
+        if not ending:
+            finger.up()
+        expect_planed(tab, (0, 6))
+
+
+def it_calls_off_the_stroke_of_a_hand_that_was_resting_there_first(open_tab):
+    tab = start(open_tab, ["take_down"], window=(1024, 768))
+    stylus, finger = Stylus(tab), Finger(tab)
+    finger.down((930, 484))
+    finger.slide((930, 564))
+    drag(stylus, (630, 84), (910, 84))
+    tab.until_text(".notice", "Nothing came off. A second touch called off the stroke.")
+    drag(stylus, (630, 84), (750, 84))
+    finger.up()
+    expect_planed(tab, (0, 2))
+
+
 def tap_control(tab, control):
     tab.until(control)
     box = tab.run(f"({control}.scrollIntoView(), {control}.getBoundingClientRect().toJSON())")
@@ -310,6 +340,8 @@ run_tests(
     in_any_window_a_stylus_that_stays_within_15_pixels_takes_nothing,
     a_drag_around_corners_takes_nothing_and_the_six_strokes_still_score,
     a_stylus_that_skids_as_it_lifts_takes_no_more_than_the_blue_line_showed,
+    its_stroke_ignores_a_finger_that_lands_on_the_scene,
+    it_calls_off_the_stroke_of_a_hand_that_was_resting_there_first,
     a_stylus_asks_for_the_hint_and_goes_to_a_call_out_by_number,
     a_stylus_undoes_the_felt_that_it_laid,
 )

@@ -285,3 +285,82 @@ test "a pinch takes nothing and says why, whichever finger lifts first, and the 
   phone.swipe(tab, (0.0, 0.0), (1.0, 0.0))
   expect cuts(tab) == [(0, 6)] and tab.count(role(:alert)) == 0
 }
+
+// When the other finger lands and lifts, as finger 1 runs along an edge.
+type Timing = before | briefly | until_after | until_before
+
+test "wherever and whenever another finger lands, no finger cuts, and the page says why" {
+  set_time_limit(240s)
+  timing = each(Timing.all)
+  tab = on_bench((360, 640))
+
+  // This grays Undo out, so that a finger may land on that too.
+  phone.swipe(tab, (0.0, 1.0), (1.0, 1.0))
+  var rng = random.new(Int(timing))
+  for target in [
+    ".wood",
+    ".corner [aria-label=Jobs]",
+    "[aria-label=Undo]",
+    ".meter",
+    ".chalk button",
+  ] {
+    box = tab.bounding_box(css(target))
+    other = (
+      box.x + box.width * (0.2 + 0.6 * rng.float()),
+      box.y + box.height * (0.2 + 0.6 * rng.float()),
+    )
+    edge = Edge.all[rng.below(4)]
+    if timing == :before { land(tab, other, finger: 2) }
+    phone.touch_door(tab, phone.along(edge, 0.0))
+    phone.slide_to(tab, phone.along(edge, 3.0))
+    expect tab.count(css(".stroke")) == if timing == :before { 0 } else { 1 }
+    if timing != :before { land(tab, other, finger: 2) }
+    if timing == :briefly { tab.finger_up(finger: 2) }
+    phone.slide_to(tab, phone.along(edge, 6.0))
+    expect tab.count(css(".stroke")) == 0
+    if timing == :until_before { tab.finger_up(finger: 2) }
+    tab.finger_up()
+    if timing is :before | :until_after { tab.finger_up(finger: 2) }
+    expect cuts(tab) == [(22, 28)] and tab.texts(role(:alert)) == [pinched]
+  }
+}
+
+test "a finger that lands again while the other is still down doesn't cut either" {
+  tab = on_bench((360, 640))
+  land(tab, (287.0, 145.0))
+  land(tab, (287.0, 175.0), finger: 2)
+  tab.finger_up()
+  phone.swipe(tab, (0.0, 0.0), (1.0, 0.0))
+  tab.finger_up(finger: 2)
+  expect cuts(tab) == [] and tab.texts(role(:alert)) == [pinched]
+}
+
+test "a mouse's stroke ignores fingers on the scene, even if the browser then cancels them" {
+  tab = on_bench((1280, 800))
+  Pointer.mouse.land(tab, (1.0, 0.0))
+  Pointer.mouse.slide(tab, (2.0, 0.0))
+  Pointer.finger.land(tab, (4.0, 0.0))
+  tab.finger_down(css("#scene"), 910, 300, finger: 2)
+  Pointer.finger.slide(tab, (7.0, 0.0))
+  if each(false, true) {
+    tab.cancel_touch()
+  } else {
+    for finger in [1, 2] { tab.finger_up(finger: finger) }
+  }
+
+  expect cuts(tab) == [] and tab.count(role(:alert)) == 0
+  tab.pointer_up()
+  expect cuts(tab) == [(1, 1)]
+}
+
+test "in the frame, a second finger is still ignored" {
+  tab = phone.open_phone((360, 640))
+  leak = middle_of(tab, 8)
+  for _ in 0..2 {
+    land(tab, leak)
+    land(tab, middle_of(tab, 35), finger: 2)
+    for finger in [2, 1] { tab.finger_up(finger: finger) }
+  }
+
+  expect helpers.saved_game(tab).moves == [Move.lay_felt(8)] and tab.count(role(:alert)) == 0
+}
