@@ -1,5 +1,6 @@
 // What the player's hand is doing at the rim. A cut can't be undone, so it's made only when the
 // hand lifts, and anything that interrupts it leaves the door alone.
+import browser
 import ./drag { Drag }
 import ./fitting { Move }
 import ./game
@@ -10,17 +11,21 @@ import ./rim { Edge, Spot, Stretch }
 
 // A pointer that is down. A tap is for felt only if it landed where the ear already was, so a
 // finger's first tap only moves the ear.
-data Press { id: Int, drag: Drag, is_at_ear: Bool, is_mouse: Bool, scene: Placement }
+data Press { id: Int, drag: Drag, is_at_ear: Bool, pointer: Pointer, scene: Placement }
 
-// Anything else is a finger or a stylus, and those two work alike.
-fn is_from_mouse(event: PointerEvent) -> Bool { not event.touch and not event.pen }
+// A finger and a stylus work alike, except that only fingers can pinch.
+type Pointer = mouse | finger | stylus
+
+fn Pointer.of(event: PointerEvent) -> Pointer {
+  if event.touch { :finger } else if event.pen { :stylus } else { :mouse }
+}
 
 // How many of the window's pixels a finger may wander in a tap. The fraction allows for rounding.
 const tap_slack = 15.01
 
 // How far this pointer may wander in a tap or a click, in the scene's units.
 fn slack_of(event: PointerEvent) -> F64 {
-  if is_from_mouse(event) { return outline.click_slack }
+  if Pointer.of(event) == :mouse { return outline.click_slack }
   max(outline.click_slack, tap_slack * layout.width / event.width)
 }
 
@@ -92,7 +97,7 @@ fn move_to(place: Spot?) {
 }
 
 pub fn press_down(event: PointerEvent) {
-  // A second finger is ignored. If it's the same pointer, its release was missed, so it starts
+  // A second pointer doesn't take over. If it's the same one, its release was missed, so it starts
   // afresh.
   if event.button != 0 or (@press is some(held) and held.id != event.id) { return }
   point = point_of(event)
@@ -104,7 +109,7 @@ pub fn press_down(event: PointerEvent) {
     id: event.id,
     drag: Drag(@edges, point, slack_of(event)),
     is_at_ear: pressed == @spot,
-    is_mouse: is_from_mouse(event),
+    pointer: Pointer.of(event),
     scene,
   }
 
@@ -129,7 +134,7 @@ pub fn follow(event: PointerEvent) {
     @press = moved
 
     // A tap is on the place where it landed, though it may wobble as far as the next spot.
-    if moved.drag.is_tap and not moved.is_mouse { return }
+    if moved.drag.is_tap and moved.pointer != :mouse { return }
   }
 
   move_to(@edges.spot_near(point))
@@ -152,12 +157,31 @@ pub fn lift(event: PointerEvent) {
 
 // A finger leaves whenever it lifts, as a stylus may, so only a mouse takes the tool away with it.
 pub fn leave(event: PointerEvent) {
-  if is_from_mouse(event) and @press is none and @anchor is none { @spot = none }
+  if Pointer.of(event) == :mouse and @press is none and @anchor is none { @spot = none }
 }
 
 pub fn let_go() {
   @press = none
   @anchor = none
+}
+
+// The browser cancels a touch that turns out to be a palm, and that's no reason to stop a stylus.
+pub fn cancel(event: PointerEvent) {
+  if @press?.id == event.id { let_go() }
+}
+
+// The window hears a touch anywhere on the page, and after the scene does. So this also stops a
+// stroke that has only just begun, if its finger isn't the first one down.
+task watch_for_second_touch {
+  window.on_pointerdown(event => {
+    held = @press else return
+    is_second =
+      event.pointer_type != "mouse" and (event.pointer_id != held.id or not event.is_primary)
+    if is_second and held.pointer == :finger and game.is_on_bench {
+      let_go()
+      @notice = "Nothing came off. A second touch called off the stroke."
+    }
+  })
 }
 
 // The plane stays at its spot for another try, but the ear goes back to the hallway.
@@ -168,7 +192,7 @@ pub fn step_back() {
 
 // The browser's menu can swallow a button's release. A resting finger or stylus asks for it too.
 pub fn give_way_to_menu() {
-  if @press?.is_mouse else true { let_go() }
+  if @press?.pointer is none | some(:mouse) { let_go() }
 }
 
 // A button that's let go in another window is never reported.

@@ -56,7 +56,7 @@ test "an interrupted touch takes nothing, and the next one works" {
   expect not is_uncut(tab)
 }
 
-test "a second finger doesn't steer or end the stroke" {
+test "a second finger calls the stroke off, and makes none of its own" {
   tab = at_bench()
   tab.finger_down(css("#scene"), 670, 84)
   tab.finger_move(css("#scene"), 710, 84)
@@ -65,7 +65,7 @@ test "a second finger doesn't steer or end the stroke" {
   tab.finger_up(finger: 2)
   expect is_uncut(tab)
   tab.finger_up()
-  expect door_shape(tab).starts_with("M 0 0 L 20 0 L 60 4 L 100 0 L 140 0 L 180 0 L 220 0 L 260 0")
+  expect is_uncut(tab)
 }
 
 test "a click takes nothing, and says what to do" {

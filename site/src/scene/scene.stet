@@ -31,7 +31,7 @@ pub view Scene(children: view()) {
       on.pointerdown={hand.press_down(event)}
       on.pointermove={hand.follow(event)}
       on.pointerup={hand.lift(event)}
-      on.pointercancel={hand.let_go()}
+      on.pointercancel={hand.cancel(event)}
       on.contextmenu={hand.give_way_to_menu()}
       on.pointerleave={hand.leave(event)}
     >
