@@ -364,3 +364,39 @@ test "in the frame, a second finger is still ignored" {
 
   expect helpers.saved_game(tab).moves == [Move.lay_felt(8)] and tab.count(role(:alert)) == 0
 }
+
+fn undo_button(tab: BrowserTab) -> Pixel {
+  box = tab.bounding_box(css("[aria-label=Undo]"))
+  (box.x + box.width / 2.0, box.y + box.height / 2.0)
+}
+
+test "a second finger's tap on Undo calls off the drag, and puts the door back in its frame" {
+  tab = phone.open_phone((360, 640))
+  for label in ["Add upper shim", "Take it to the bench"] { tab.tap(label) }
+  phone.touch_door(tab, (0.0, 0.0))
+  phone.slide_to(tab, (1.0, 0.0))
+  land(tab, undo_button(tab), finger: 2)
+  for finger in each([2, 1], [1, 2]) { tab.finger_up(finger: finger) }
+  expect tab.is_visible("Take it to the bench") and tab.count(role(:alert)) == 0
+  expect text_of(tab, "#quietness, output, #felt-left, #strokes")
+    == "31|1|0|4 left|Strokes 0, par 6"
+}
+
+test "with Undo grayed out, its keys still call off a stroke" {
+  tab = on_bench((1280, 800))
+  helpers.plane(tab, 0, 6)
+  expect tab.is_disabled("Undo")
+  for key in ["z", "ctrl+z"] {
+    helpers.begin_stroke(tab, 1, 4)
+    expect tab.count(css(".stroke")) == 1
+    tab.press(key)
+    expect tab.count(css(".stroke")) == 0
+    tab.pointer_up()
+  }
+
+  for key in ["space", "left"] { tab.press(key) }
+  expect tab.count(css(".stroke")) == 1
+  tab.press("z")
+  expect tab.count(css(".stroke")) == 0
+  expect tab.is_visible("Try it in the frame") and tab.is_visible("Strokes 1, par 6")
+}
