@@ -163,6 +163,62 @@ test "however the plane is held, Undo calls the stroke off, and puts the door ba
   expect tab.texts(css("output, #felt-left")) == ["1", "0", "4 left"]
 }
 
+// All that the page says, with the plane's place.
+fn state_of(tab: BrowserTab) -> (Text, List<Move>, Text?) {
+  (tab.screen(), saved_moves(tab), tab.attribute(css(".plane"), "style"))
+}
+
+test "however the plane is held, a grayed-out Undo's keys call the stroke off, and do nothing else" {
+  set_time_limit(120s)
+  grip = each(Grip.mouse, :finger, :keys)
+  tab = at_bench()
+  plane(tab, 0, 6)
+  for key in ["z", "ctrl+z", "meta+z"] {
+    hold_stroke(tab, grip)
+    before = state_of(tab)
+    tab.press(key)
+    expect tab.count(css(".stroke")) == 0 and state_of(tab) == before
+    finish_stroke(tab, grip)
+    expect saved_moves(tab) == before.1 and tab.count(role(:alert)) == 0
+    tab.press("escape")
+  }
+}
+
+test "however the plane is held, a finger's tap on Undo takes back one move, even if it wobbles" {
+  set_time_limit(120s)
+  grip = each(Grip.mouse, :finger, :keys)
+  tab = open_tab("/")
+  tab.click("Add upper shim")
+  for wobble in [0.0, 14.0] {
+    tab.click("Take it to the bench")
+    hold_stroke(tab, grip)
+    tab.finger_down("Undo", 10, 10, finger: 2)
+    tab.finger_move("Undo", 10.0 + wobble, 10, finger: 2)
+    tab.finger_up(finger: 2)
+    expect tab.count(css(".stroke")) == 0
+    finish_stroke(tab, grip)
+    expect saved_moves(tab) == [Move.shim(:upper, 1)] and tab.count(role(:alert)) == 0
+  }
+}
+
+test "whether or not another finger is down, only a tap works Undo, and a swipe across it doesn't" {
+  (has_other, slide) = (each(false, true), each(0.0, 40.0))
+  tab = open_tab("/")
+  for _ in 0..3 { tab.click("Add upper shim") }
+  if has_other { tab.finger_down(css("#scene"), 290, 384) }
+  tab.finger_down("Undo", 10, 10, finger: 2)
+  tab.finger_move("Undo", 10.0 + slide, 10, finger: 2)
+  tab.finger_up(finger: 2)
+  if has_other { tab.finger_up() }
+  left = if slide == 0.0 { 2 } else { 3 }
+  expect saved_moves(tab).size == left
+
+  // The button's other ways of being pressed are none the worse.
+  tab.press_in("Undo", "enter")
+  tab.click("Undo")
+  expect saved_moves(tab).size == left - 2
+}
+
 test "Undo calls off a click for felt too, unless it has nothing to take back" {
   has_move = each(true, false)
   tab = open_tab("/")
