@@ -1,5 +1,5 @@
 #!/usr/bin/env -S python3 -B
-"""Plays with a simulated stylus, which a page test doesn't have."""
+"""Plays with a simulated stylus, and sends the other events that a page test can't."""
 import cmath
 import random
 
@@ -284,6 +284,14 @@ def a_stylus_undoes_the_felt_that_it_laid(open_tab):
     expect_shown(tab, "At your ear: 2 mm gap", "4 left", "91")
 
 
+def in_a_browser_that_clicks_for_a_second_finger_its_tap_still_undoes_once(open_tab):
+    tab = start(open_tab, [{"shim": ["upper", count]} for count in [1, 2, 3]])
+    for event in ["pointerdown", "pointerup", "click"]:
+        options = "{ pointerType: 'touch', isPrimary: false, detail: 1, bubbles: true }"
+        once_drawn(tab, f"{button('Undo')}.dispatchEvent(new PointerEvent('{event}', {options}))")
+    assert once_drawn(tab, "document.querySelector('output').textContent") == "2"
+
+
 def play(tab, pointer, seed):
     """Makes the gestures that are drawn from the seed, in the frame and then on the bench. Gives
     each one, with the page that it leaves."""
@@ -344,4 +352,5 @@ run_tests(
     it_calls_off_the_stroke_of_a_hand_that_was_resting_there_first,
     a_stylus_asks_for_the_hint_and_goes_to_a_call_out_by_number,
     a_stylus_undoes_the_felt_that_it_laid,
+    in_a_browser_that_clicks_for_a_second_finger_its_tap_still_undoes_once,
 )

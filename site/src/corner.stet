@@ -1,9 +1,11 @@
 // The buttons in the corner of the scene, which stay in sight on any screen.
+import browser
 import icons { Icon }
 import ./game
 import ./hand
 import ./help
 import ./job_list { JobList }
+import ./outline { Point }
 import ./speakers { Status }
 
 table sound_label(status: Status) -> Str {
@@ -35,9 +37,32 @@ pub view Corner() {
     <button class="icon" aria-label="How to play" on.click={help.show()}>
       <Icon name={icons.circle_question_mark}/>
     </button>
-    <button aria-label="Undo" disabled={not game.work.can_undo} on.click={hand.undo()}>
-      <Icon name={icons.undo_2}/> <span>"Undo"</span>
-    </button>
+    <Undo/>
   </div>
   if @shows_jobs { <JobList on.close={@shows_jobs = false}/> }
+}
+
+fn is_second_finger(event: PointerEvent) -> Bool {
+  event.touch and browser.event_of(event.handle)?.as<browser.PointerEvent>()?.is_primary == false
+}
+
+// Most browsers send no click for a finger that taps while another is down, so the button looks for
+// that tap itself. It ignores the click if one does come, but not a key's, which has no count.
+view Undo() {
+  var second_finger: Point? = none
+
+  fn pixel_of(event: PointerEvent) -> Point { Point { x: event.client_x, y: event.client_y } }
+
+  <button
+    aria-label="Undo"
+    disabled={not game.work.can_undo}
+    on.pointerdown={@second_finger = if is_second_finger(event) { pixel_of(event) } else { none }}
+    on.pointerup={
+      landed = @second_finger else return
+      if is_second_finger(event) and landed.distance(pixel_of(event)) <= hand.tap_slack { hand.undo() }
+    }
+    on.click={if @second_finger is none or event.click_count == 0 { hand.undo() }}
+  >
+    <Icon name={icons.undo_2}/> <span>"Undo"</span>
+  </button>
 }

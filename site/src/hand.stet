@@ -21,7 +21,7 @@ fn Pointer.of(event: PointerEvent) -> Pointer {
 }
 
 // How many of the window's pixels a finger may wander in a tap. The fraction allows for rounding.
-const tap_slack = 15.01
+pub const tap_slack = 15.01
 
 // How far this pointer may wander in a tap or a click, in the scene's units.
 fn slack_of(event: PointerEvent) -> F64 {
@@ -265,7 +265,9 @@ pub fn carry_door() {
   put_down_tools()
 }
 
+// A stroke is called off even if there's nothing to take back.
 pub fn undo() {
+  if game.is_on_bench { let_go() }
   move = game.undo() else return
   let_go()
   @notice = none
