@@ -155,7 +155,59 @@ def a_door_that_binds_by_one_shaving_still_lies_over_its_frame(open_tab):
     assert pixels_of(tab, ".door", outside=".jamb") >= 100
 
 
+# The share of a meter's length that stands out from the panel beside it, along its middle and along
+# the better of the rows at its top edge. To stand out is to have a contrast of 3 to 1.
+READ_METER = """
+async (base64, meter) => {
+  const image = await createImageBitmap(new Blob([Uint8Array.from(atob(base64), it => it.charCodeAt(0))]))
+  const pen = new OffscreenCanvas(image.width, image.height).getContext("2d")
+  pen.drawImage(image, 0, 0)
+  const light = (x, y) => {
+    const [red, green, blue] = [...pen.getImageData(x, y, 1, 1).data].map(it => (it / 255) ** 2.2)
+    return 0.05 + 0.2126 * red + 0.7152 * green + 0.0722 * blue
+  }
+  const box = document.querySelector(meter).getBoundingClientRect()
+  const panel = light(box.right + 4, box.top)
+  const share = y => {
+    let seen = 0
+    for (let x = box.left; x < box.right; x++) seen += Math.max(light(x, y) / panel, panel / light(x, y)) >= 3
+    return 100 * seen / box.width
+  }
+  return { bar: share(box.top + box.height / 2), outline: Math.max(...[-1, 0, 1].map(it => share(box.top + it))) }
+}
+"""
+
+
+def force_colors(tab, scheme):
+    features = {"forced-colors": "active", "prefers-color-scheme": scheme}
+    tab.call("Emulation.setEmulatedMedia", features=[{"name": key, "value": it} for key, it in features.items()])
+
+
+def expect_bars(tab, levels, has_outlines=True):
+    """The levels are the treble's, the middle's and the bass's, in percent."""
+    picture = tab.call("Page.captureScreenshot", optimizeForSpeed=True)["data"]
+    for name, level in zip(["treble", "middle", "bass"], levels):
+        seen = tab.run(f"({READ_METER})('{picture}', '#level-{name}')")
+        assert abs(seen["bar"] - level) <= 3, f"the {name} looks {seen['bar']:.0f}% full, and not {level}%"
+        assert seen["outline"] >= 90 or not has_outlines, f"the {name} has no outline"
+
+
+def with_forced_colors_the_meters_show_half_full_then_full_and_then_empty(open_tab):
+    planed = [(0, 6), (1, 5), (10, 21), (14, 21), (18, 21), (25, 28)]
+    fitted = [{"shim": ["upper", 2]}, "take_down", *[strokes(*ends, 1)[0] for ends in planed], "hang"]
+    for moves, levels in [
+        ([], [52, 52, 49]), (["take_down"], [100, 100, 100]), (fitted + [{"lay_felt": 34}], [0, 0, 0]),
+    ]:
+        tab = open_tab(saved={"moves": moves})
+        add_style(tab, HOLD_STILL)
+        tab.resize(1280, 800)
+        for scheme in ["light", "dark"]:
+            force_colors(tab, scheme)
+            expect_bars(tab, levels)
+
+
 run_tests(
+    with_forced_colors_the_meters_show_half_full_then_full_and_then_empty,
     the_crack_the_chalk_a_leak_the_felt_and_a_stroke_all_show,
     a_fitted_door_stays_inside_its_frame_when_a_side_is_planed_too_far,
     in_any_job_and_however_it_was_planed_a_shut_door_is_inside_its_frame,
