@@ -206,7 +206,33 @@ def with_forced_colors_the_meters_show_half_full_then_full_and_then_empty(open_t
             expect_bars(tab, levels)
 
 
+def in_any_colors_and_any_window_each_bar_is_as_full_as_its_meter_says(open_tab):
+    draw = random.Random(2)
+    for house in ["alder", "mill", "harbor", "foundry", "chapel"]:
+        tab = open_tab(saved={"job": {"house": house}, "moves": [{"shim": ["upper", draw.randint(1, 4)]}]})
+        add_style(tab, HOLD_STILL)
+        tab.resize(draw.randint(360, 1300), draw.randint(640, 900))
+        levels = tab.run("[...document.querySelectorAll('[role=meter]')].map(it => Number(it.ariaValueNow))")
+        expect_bars(tab, levels, has_outlines=False)
+        for scheme in ["light", "dark"]:
+            force_colors(tab, scheme)
+            expect_bars(tab, levels)
+
+
+def with_forced_colors_nothing_that_the_panel_draws_without_words_is_lost(open_tab):
+    tab = open_tab(saved={"moves": [{"lay_felt": 8}]})
+    add_style(tab, HOLD_STILL)
+    force_colors(tab, "light")
+    shapes = "[...document.querySelectorAll('aside :empty:not(svg *)')]"
+    count = tab.run(f"{shapes}.map((it, i) => it.classList.add('shape-' + i)).length")
+    assert count >= 7, "the three bars and four strips of felt weren't found"
+    for i in range(count):
+        expect_seen(tab, f".shape-{i}", 40)
+
+
 run_tests(
+    with_forced_colors_nothing_that_the_panel_draws_without_words_is_lost,
+    in_any_colors_and_any_window_each_bar_is_as_full_as_its_meter_says,
     with_forced_colors_the_meters_show_half_full_then_full_and_then_empty,
     the_crack_the_chalk_a_leak_the_felt_and_a_stroke_all_show,
     a_fitted_door_stays_inside_its_frame_when_a_side_is_planed_too_far,
