@@ -231,11 +231,11 @@ def with_forced_colors_nothing_that_the_panel_draws_without_words_is_lost(open_t
 
 
 run_tests(
-    with_forced_colors_nothing_that_the_panel_draws_without_words_is_lost,
-    in_any_colors_and_any_window_each_bar_is_as_full_as_its_meter_says,
-    with_forced_colors_the_meters_show_half_full_then_full_and_then_empty,
     the_crack_the_chalk_a_leak_the_felt_and_a_stroke_all_show,
     a_fitted_door_stays_inside_its_frame_when_a_side_is_planed_too_far,
     in_any_job_and_however_it_was_planed_a_shut_door_is_inside_its_frame,
     a_door_that_binds_by_one_shaving_still_lies_over_its_frame,
+    with_forced_colors_the_meters_show_half_full_then_full_and_then_empty,
+    in_any_colors_and_any_window_each_bar_is_as_full_as_its_meter_says,
+    with_forced_colors_nothing_that_the_panel_draws_without_words_is_lost,
 )

@@ -19,6 +19,12 @@ p { margin: 0; }
 .track { height: 0.5rem; border-radius: 1rem; background: var(--muted); }
 .track div { height: 100%; border-radius: inherit; background: var(--glow); transition: width 0.15s; }
 
+/* Forced colors wipe out any background that isn't one of the system's own colors. */
+@media (forced-colors: active) {
+  .track { border: 1px solid CanvasText; }
+  .track div { background: CanvasText; }
+}
+
 @media (max-width: 860px), (max-height: 600px) {
   .score b { font-size: 2.2rem; }
   .ranges { row-gap: 0; line-height: 1.15; }
