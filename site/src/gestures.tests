@@ -325,6 +325,15 @@ test "wherever and whenever another finger lands, no finger cuts, and the page s
   }
 }
 
+test "in the smallest windows, the reason for that is clear of the rim" {
+  size = each((320, 550), (568, 320))
+  tab = on_bench(size)
+  for finger in [1, 2] { land(tab, middle_of(tab, 10 + 3 * finger), finger: finger) }
+  for finger in [1, 2] { tab.finger_up(finger: finger) }
+  expect tab.texts(role(:alert)) == [pinched]
+  phone.expect_rim_clear(tab, size)
+}
+
 test "a finger that lands again while the other is still down doesn't cut either" {
   tab = on_bench((360, 640))
   land(tab, (287.0, 145.0))
