@@ -59,7 +59,9 @@ view Undo() {
     on.pointerdown={@second_finger = if is_second_finger(event) { pixel_of(event) } else { none }}
     on.pointerup={
       landed = @second_finger else return
-      if is_second_finger(event) and landed.distance(pixel_of(event)) <= hand.tap_slack { hand.undo() }
+      if is_second_finger(event) and landed.distance(pixel_of(event)) <= hand.tap_slack {
+        hand.undo()
+      }
     }
     on.click={if @second_finger is none or event.click_count == 0 { hand.undo() }}
   >

@@ -4,7 +4,13 @@ import ./rim { Edge, Stretch }
 
 // It's a tap until it has gone more than `slack` from where it landed, even if it then comes back.
 // `close_to` has the edges that it has never strayed from.
-pub type Drag { from: Point, to: Point, slack: F64, pub readonly is_tap: Bool, close_to: List<Edge> }
+pub type Drag {
+  from: Point,
+  to: Point,
+  slack: F64,
+  pub readonly is_tap: Bool,
+  close_to: List<Edge>,
+}
 
 pub fn Drag.new(edges: Outline, from: Point, slack: F64) -> Drag {
   close_to = Edge.all.filter(edge => edges.is_close(edge, from))
@@ -50,5 +56,7 @@ proof fn remembers_its_path(edges: Outline, from: Point, slack: F64, path: [Poin
     edges.is_close(edge, from) and path.all(point => edges.is_close(edge, point))
   }
 
-  if not path.is_empty() { remembers_its_path(edges, from, slack, path[..path.size - 1]) }
+  if not path.is_empty() {
+    remembers_its_path(edges, from, slack, path[..path.size - 1])
+  }
 }
