@@ -409,3 +409,16 @@ test "with Undo grayed out, its keys still call off a stroke" {
   expect tab.count(css(".stroke")) == 0
   expect tab.is_visible("Try it in the frame") and tab.is_visible("Strokes 1, par 6")
 }
+
+// It lands just short of the middle of top 4, so coming back to either place leaves that passed.
+test "a drag that doubles back to within a click of where it began takes nothing" {
+  tab = on_bench((1280, 800))
+  for (back, is_cut) in [(706.0, false), (714.0, true)] {
+    tab.point_at(css("main"), 698, 112)
+    tab.pointer_down()
+    for x in [830.0, back] { tab.point_at(css("main"), x, 112) }
+    tab.pointer_up()
+    expect tab.is_visible(strayed) == not is_cut
+    expect cuts(tab) == if is_cut { [(3, 3)] } else { [] }
+  }
+}

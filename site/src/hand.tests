@@ -332,3 +332,35 @@ test "in the smallest windows, a finger can listen at every spot" {
 
   expect gaps == [7, 8, 9, 10, 11, 22, 23, 34, 35]
 }
+
+test "a faint strip shows where a click would felt a gap of a shut door, and a drag lays none" {
+  tab = open_tab("/")
+  faint = css(".planned-felt")
+  helpers.listen_at(tab, 8)
+  expect tab.is_visible("At your ear: 2 mm gap") and tab.count(faint) == 0
+  helpers.plane_first_door(tab)
+  for (spot, strips) in [(38, 0), (34, 1)] {
+    helpers.listen_at(tab, spot)
+    expect tab.count(faint) == strips
+  }
+
+  tab.pointer_down()
+  for spot in [38, 34] { helpers.listen_at(tab, spot) }
+  tab.pointer_up()
+  expect helpers.text_of(tab, "#quietness, #felt-left") == "91|4 left"
+  helpers.click_at(tab, 34)
+  expect helpers.text_of(tab, "#quietness, #felt-left") == "100|3 left" and tab.count(faint) == 0
+}
+
+test "a notice outlasts a shim and a chalking, and goes when the ear is moved by a key" {
+  tab = open_tab("/")
+  for spot in [3, 15, 25, 35, 40] { helpers.click_at(tab, spot) }
+  for key in ["w", "c"] {
+    tab.press(key)
+    expect tab.texts(role(:alert)) == ["You're out of felt. Peel a strip off to use it again."]
+  }
+
+  expect helpers.text_of(tab, "output, #chalk-left") == "1|0|3 left"
+  tab.press("up")
+  expect tab.count(role(:alert)) == 0
+}

@@ -107,3 +107,21 @@ test "a held arrow runs along the rim, but any other key acts once" {
   expect (tab.attribute(css("#ear"), "style") else "").contains("250px 142px")
   expect tab.texts(css("output")) == ["1", "0"]
 }
+
+test "the mouse takes the plane over from the keys, whose stroke takes nothing" {
+  tab = open_tab("/")
+  press_all(tab, "t up space right")
+  expect tab.count(css(".stroke")) == 1
+  helpers.plane(tab, 7, 9)
+  expect helpers.saved_game(tab).moves == [:take_down, :plane(rim.Stretch { first: 7, last: 9 })]
+  expect tab.count(css(".stroke")) == 0 and tab.is_visible("Strokes 1, par 6")
+}
+
+test "Escape leaves the plane where it is, for another try" {
+  tab = open_tab("/")
+  press_all(tab, "t up right right space right escape")
+  expect tab.count(css(".stroke")) == 0 and tab.count(css(".plane")) == 1
+  expect tab.is_visible("Strokes 0, par 6")
+  press_all(tab, "space space")
+  expect helpers.saved_game(tab).moves == [:take_down, :plane(rim.Stretch { first: 3, last: 3 })]
+}

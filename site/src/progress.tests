@@ -5,6 +5,7 @@ import ./helpers { door_shape, plane, text_of }
 import ./jobs { House }
 import ./phone
 import ./rim { Edge, Stretch }
+import ./doors
 
 fn open_saved(saved: Str, area: TabStorageArea = :unsent) -> BrowserTab {
   tab = open_tab("/")
@@ -292,4 +293,13 @@ test "Undo takes back a stroke that took no wood, and stops at one that did" {
   stroke = Move.plane(Stretch { first: 1, last: 2 })
   var game = Progress { moves: [Move.take_down] + List.filled(13, stroke) }
   expect game.undo() == stroke and game.undo() is none and game.moves.size == 13
+}
+
+test "a new best is saved with its strokes, and as earlier versions keep it too" with test_tabs {
+  tab = open_saved(`{"moves":[],"best":{"mill":88}}`)
+  doors.fit(tab, doors.alder_100_in_6)
+  expect text_of(tab, "#score") == "100" and tab.is_visible("New best")
+  tab.click("Next door")
+  expect tab.stored(:unsent, "progress")
+    == `{"job":{"house":"mill"},"moves":[],"bests":[[{"house":"alder"},{"score":100,"strokes":6}]],"best":{"mill":88,"alder":100}}`
 }

@@ -289,3 +289,11 @@ test "the help explains Undo, and lists its keys" {
 
   expect tab.count(css("dialog kbd:not(:has(kbd))", text: "Z")) == 2
 }
+
+test "asking for a fifth shim isn't a move" {
+  tab = open_tab("/")
+  for _ in 0..5 { tab.press("w") }
+  expect shims_and_score(tab) == "4|0 at 29"
+  tab.press("z")
+  expect shims_and_score(tab) == "3|0 at 31"
+}
