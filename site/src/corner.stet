@@ -2,6 +2,7 @@
 import browser
 import icons { Icon }
 import ./game
+import ./gesture
 import ./hand
 import ./help
 import ./job_list { JobList }
@@ -43,7 +44,8 @@ pub view Corner() {
 }
 
 fn is_second_finger(event: PointerEvent) -> Bool {
-  event.touch and browser.event_of(event.handle)?.as<browser.PointerEvent>()?.is_primary == false
+  browser.event_of(event.handle)?.as<browser.PointerEvent>() is some(full)
+    and gesture.is_second_finger(full)
 }
 
 // Most browsers send no click for a finger that taps while another is down, so the button looks for
@@ -59,7 +61,7 @@ view Undo() {
     on.pointerdown={@second_finger = if is_second_finger(event) { pixel_of(event) } else { none }}
     on.pointerup={
       landed = @second_finger else return
-      if is_second_finger(event) and landed.distance(pixel_of(event)) <= hand.tap_slack {
+      if is_second_finger(event) and gesture.is_tap_on_button(landed, pixel_of(event)) {
         hand.undo()
       }
     }

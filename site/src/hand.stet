@@ -1,9 +1,9 @@
 // What the player's hand is doing at the rim. A cut can't be undone, so it's made only when the
 // hand lifts, and anything that interrupts it leaves the door alone.
 import browser
-import ./drag { Drag }
 import ./fitting { Move }
 import ./game
+import ./gesture { Drag, Pointer }
 import ./layout
 import ./leaks { Listener }
 import ./outline { Point }
@@ -12,22 +12,6 @@ import ./rim { Edge, Spot, Stretch }
 // A pointer that is down. A tap is for felt only if it landed where the ear already was, so a
 // finger's first tap only moves the ear.
 data Press { id: Int, drag: Drag, is_at_ear: Bool, pointer: Pointer, scene: Placement }
-
-// A finger and a stylus work alike, except that only fingers can pinch.
-type Pointer = mouse | finger | stylus
-
-fn Pointer.of(event: PointerEvent) -> Pointer {
-  if event.touch { :finger } else if event.pen { :stylus } else { :mouse }
-}
-
-// How many of the window's pixels a finger may wander in a tap. The fraction allows for rounding.
-pub const tap_slack = 15.01
-
-// How far this pointer may wander in a tap or a click, in the scene's units.
-fn slack_of(event: PointerEvent) -> F64 {
-  if Pointer.of(event) == :mouse { return outline.click_slack }
-  max(outline.click_slack, tap_slack * layout.width / event.width)
-}
 
 // Where the scene is in the window, in pixels.
 data Placement { corner: Point, width: F64 }
@@ -103,11 +87,11 @@ pub fn press_down(event: PointerEvent) {
   point = point_of(event)
   @notice = none
   @anchor = none
-  pressed = @edges.spot_near(point)
+  pressed = gesture.spot_near(@edges, point)
   scene = Placement.of_scene(event)
   @press = Press {
     id: event.id,
-    drag: Drag(@edges, point, slack_of(event)),
+    drag: Drag(@edges, point, Pointer.of(event).slack(event.width)),
     is_at_ear: pressed == @spot,
     pointer: Pointer.of(event),
     scene,
@@ -137,7 +121,7 @@ pub fn follow(event: PointerEvent) {
     if moved.drag.is_tap and moved.pointer != :mouse { return }
   }
 
-  move_to(@edges.spot_near(point))
+  move_to(gesture.spot_near(@edges, point))
 }
 
 pub fn lift(event: PointerEvent) {
@@ -175,9 +159,7 @@ pub fn cancel(event: PointerEvent) {
 task watch_for_second_touch {
   window.on_pointerdown(event => {
     held = @press else return
-    is_second =
-      event.pointer_type != "mouse" and (event.pointer_id != held.id or not event.is_primary)
-    if is_second and held.pointer == :finger and game.is_on_bench {
+    if gesture.is_second_touch(event, held.id) and held.pointer == :finger and game.is_on_bench {
       let_go()
       @notice = "Nothing came off. A second touch called off the stroke."
     }

@@ -1,5 +1,4 @@
-// Where the rim is in the picture, and which part of it a gesture means. Points are measured from
-// the top left corner of a new door.
+// Where the rim is in the picture. Points are measured from the top left corner of a new door.
 import ./door { Door, Frame }
 import ./rim { Edge, Spot, Stretch }
 
@@ -9,12 +8,6 @@ pub const height: F64 = spot_length * F64(rim.rows)
 
 // Real gaps would be too fine to see, so they're drawn about fourteen times their size.
 pub const magnification = 0.4
-
-// A pointer further than this from the rim isn't at it.
-const within_reach = 64.0
-
-// How far a click may wander before it counts as a drag.
-pub const click_slack = 12.0
 
 pub data Point { x: F64 = 0.0, y: F64 = 0.0 }
 
@@ -107,48 +100,3 @@ pub fn Outline.shape(self) -> Text {
 }
 
 pub fn path_through(points: [Point]) -> Text { "M {points.map(point => point.svg()).join(" L ")}" }
-
-pub fn Outline.spot_near(self, pointer: Point) -> Spot? {
-  nearest = try rim.spots.min_by(spot => @point(spot).distance(pointer))
-  if @point(nearest).distance(pointer) <= within_reach { nearest } else { none }
-}
-
-// Whether a pointer is within reach of an edge as it has been planed, or of its line past a corner.
-pub fn Outline.is_close(self, edge: Edge, pointer: Point) -> Bool {
-  (start, end) = (along(edge, @point(edge.first)), along(edge, @point(edge.last)))
-  beside = min(max(along(edge, pointer), min(start, end)), max(start, end))
-  rim.spots[edge.first..edge.last + 1].any(spot => {
-    middle = @point(spot)
-    past_spot = max((along(edge, middle) - beside).abs() - spot_length / 2.0, 0.0)
-    past_spot.hypot(across(edge, middle) - across(edge, pointer)) <= within_reach
-  })
-}
-
-// The spots whose middles lie between a drag's ends, however far from them it was. The drag's
-// direction picks the edge, which matters at a corner.
-pub fn Outline.passed(self, from: Point, to: Point) -> Stretch? {
-  if from.distance(to) <= click_slack { return none }
-  edge = edge_along(from, to)
-  (start, end) = (along(edge, from), along(edge, to))
-  between = rim.spots[edge.first..edge.last + 1].filter(spot => {
-    min(start, end) < along(edge, @point(spot)) < max(start, end)
-  })
-
-  Stretch.between(try between.first(), try between.last())
-}
-
-fn edge_along(from: Point, to: Point) -> Edge {
-  if (to.x - from.x).abs() > (to.y - from.y).abs() {
-    if from.y < height / 2.0 { :top } else { :bottom }
-  } else {
-    if from.x < width / 2.0 { :hinge } else { :latch }
-  }
-}
-
-fn along(edge: Edge, point: Point) -> F64 {
-  if edge.is_upright() { point.y } else { point.x }
-}
-
-fn across(edge: Edge, point: Point) -> F64 {
-  if edge.is_upright() { point.x } else { point.y }
-}
