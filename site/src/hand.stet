@@ -1,11 +1,12 @@
 // What the player's hand is doing at the rim. A cut can't be undone, so it's made only when the
 // hand lifts, and anything that interrupts it leaves the door alone.
 import browser
+import ./ear
 import ./fitting { Move }
 import ./game
 import ./gesture { Drag, Pointer }
 import ./layout
-import ./leaks { Listener }
+import ./notice
 import ./outline { Point }
 import ./rim { Edge, Spot, Stretch }
 
@@ -36,27 +37,11 @@ var anchor: Spot? = none
 // The spot that the tool is at, if it's at the rim at all.
 pub var spot: Spot? = none
 
-// The spots that the ear has passed since the door was hung.
-var explored = Set<Spot>()
-
-// Carrying the door clears those two. This has them as they were before each time, for Undo.
+// Carrying the door clears the spot and what the ear found. This has them as they were before each
+// time, for Undo.
 var before_carrying: List<(Spot?, Set<Spot>)> = []
 
-// Why the last thing that was tried did nothing.
-pub var notice: Text? = none
-
 pub live edges = layout.door_outline(game.work)
-
-pub live listened_to = rim.spots.filter(place => game.is_over or @explored.has(place))
-
-pub live listener: Listener = if @spot is some(spot) and not game.is_on_bench {
-  :ear(spot)
-} else {
-  :hallway
-}
-
-// This is what the speakers play, and what the meters show.
-pub live heard = game.leaks.heard(@listener)
 
 // The shaving that would come off if the hand lifted now.
 pub live stroke: Stretch? = pending_stroke()
@@ -75,9 +60,7 @@ fn point_of(event: PointerEvent) -> Point {
 
 fn move_to(place: Spot?) {
   @spot = place
-  if @listener is :ear(ear) {
-    for step in -1..=1 { @explored.add(rim.around(ear, step)) }
-  }
+  ear.explore()
 }
 
 pub fn press_down(event: PointerEvent) {
@@ -85,7 +68,7 @@ pub fn press_down(event: PointerEvent) {
   // afresh.
   if event.button != 0 or (@press is some(held) and held.id != event.id) { return }
   point = point_of(event)
-  @notice = none
+  notice.clear()
   @anchor = none
   pressed = gesture.spot_near(@edges, point)
   scene = Placement.of_scene(event)
@@ -109,7 +92,7 @@ pub fn follow(event: PointerEvent) {
     // When the phone turns or the scene pans, spots slide under a finger that never passed them.
     if not held.scene.is_near(Placement.of_scene(event)) {
       let_go()
-      if game.is_on_bench { @notice = "The door moved, so nothing came off." }
+      if game.is_on_bench { notice.show(:door_moved) }
       return
     }
 
@@ -161,7 +144,7 @@ task watch_for_second_touch {
     held = @press else return
     if gesture.is_second_touch(event, held.id) and held.pointer == :finger and game.is_on_bench {
       let_go()
-      @notice = "Nothing came off. A second touch called off the stroke."
+      notice.show(:second_touch)
     }
   })
 }
@@ -188,7 +171,7 @@ task let_go_on_blur {
 // A plane that has been set down stays on its edge.
 pub fn step_toward(side: Edge) {
   if @press is not none { return }
-  @notice = none
+  notice.clear()
   next = if @spot is some(here) { rim.toward(here, side) } else { side.first }
   if @anchor is some(start) and rim.edge_of(start) != rim.edge_of(next) { return }
   move_to(next)
@@ -196,7 +179,7 @@ pub fn step_toward(side: Edge) {
 
 pub fn use_tool() {
   if @press is not none { return }
-  @notice = none
+  notice.clear()
   if not game.is_on_bench {
     lay_or_peel_felt()
   } else if @anchor is none {
@@ -212,27 +195,25 @@ fn cut(wanted: Stretch?) {
     if game.work.door.has_wood_under(stroke) {
       game.make(:plane(stroke))
     } else {
-      @notice = "The plane can't go any deeper there."
+      notice.show(:too_deep)
     }
   } else {
-    @notice = "Nothing came off. Drag along one edge, and stay close to it."
+    notice.show(:no_stroke)
   }
 }
 
 fn lay_or_peel_felt() {
-  :ear(ear) = @listener else return
+  :ear(place) = ear.listener else return
   if game.is_over { return }
-  move: Move = if game.work.felt.covers(ear) { :peel_felt(ear) } else { :lay_felt(ear) }
-  if not game.make(move) {
-    @notice = "You're out of felt. Peel a strip off to use it again."
-  }
+  move: Move = if game.work.felt.covers(place) { :peel_felt(place) } else { :lay_felt(place) }
+  if not game.make(move) { notice.show(:out_of_felt) }
 }
 
 fn put_down_tools() {
   let_go()
-  @explored = Set<Spot>()
+  ear.set_explored(Set())
   @spot = none
-  @notice = none
+  notice.clear()
 }
 
 // For a new door, or one that was changed in another tab.
@@ -243,7 +224,7 @@ pub fn start_afresh() {
 
 pub fn carry_door() {
   if not game.make(if game.is_on_bench { :hang } else { :take_down }) { return }
-  @before_carrying.push((@spot, @explored))
+  @before_carrying.push((@spot, ear.explored))
   put_down_tools()
 }
 
@@ -252,10 +233,10 @@ pub fn undo() {
   if game.is_on_bench { let_go() }
   move = game.undo() else return
   let_go()
-  @notice = none
+  notice.clear()
   if move is :take_down | :hang {
     (place, found) = @before_carrying.pop() else (none, Set<Spot>())
     @spot = place
-    @explored = found
+    ear.set_explored(found)
   }
 }

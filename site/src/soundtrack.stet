@@ -1,5 +1,6 @@
 // Keeps the speakers in step with the game.
 import ./audio/effects { Effect }
+import ./ear
 import ./fitting { Fitting, Move }
 import ./game
 import ./hand
@@ -16,9 +17,9 @@ task follow_band {
 
 task follow_leaks {
   run while @is_on
-  restart on hand.heard
+  restart on ear.heard
 
-  Speakers.send(:leaks(hand.heard))
+  Speakers.send(:leaks(ear.heard))
 }
 
 // The blade rasps each time that a stroke passes another spot.

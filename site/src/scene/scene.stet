@@ -1,9 +1,11 @@
 // The picture, from the back wall forward.
 import ../audio/songs
+import ../ear
 import ../felt
 import ../game
 import ../hand
 import ../layout
+import ../notice
 import ../outline { Outline }
 import ./basement { Basement }
 import ./hall { Casing, Hall }
@@ -58,8 +60,8 @@ pub view Scene(children: view()) {
     children()
     if game.has_lost_save {
       <p class="notice lost-save" role="alert">"Your saved game couldn't be read."</p>
-    } else if hand.notice is some(notice) and not game.is_over {
-      <p class="notice" role="alert">{notice}</p>
+    } else if notice.latest is some(reason) and not game.is_over {
+      <p class="notice" role="alert">{reason.words}</p>
     }
   </div>
 }
@@ -75,13 +77,13 @@ view BehindDoor() {
 }
 
 view AroundRim() {
-  <FoundLeaks leaks={game.leaks} found={hand.listened_to} edges={hand.edges} frame={@frame}/>
+  <FoundLeaks leaks={game.leaks} found={ear.listened_to} edges={hand.edges} frame={@frame}/>
   for strip in game.work.felt.strips key strip.first { <Strip frame={@frame} strip={strip}/> }
-  if hand.listener is :ear(spot) {
+  if ear.listener is :ear(spot) {
     if game.work.is_shut() and game.leaks.gaps[spot] > 0 and game.work.allows(:lay_felt(spot)) {
       <Strip frame={@frame} strip={felt.strip_at(spot)} is_planned={true}/>
     }
-    <Ear edges={hand.edges} spot={spot} heard={hand.heard}/>
+    <Ear edges={hand.edges} spot={spot} heard={ear.heard}/>
   }
 }
 
