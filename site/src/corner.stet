@@ -19,7 +19,7 @@ pub view Corner() {
   var shows_jobs = false
 
   fn show_jobs() {
-    hand.let_go()
+    hand.interrupt(:dialog)
     @shows_jobs = true
   }
 

@@ -1,40 +1,19 @@
-// What the player's hand is doing at the rim. A cut can't be undone, so it's made only when the
-// hand lifts, and anything that interrupts it leaves the door alone.
+// What the player's hand does at the rim, by a pointer or by the keys.
 import browser
 import ./ear
 import ./fitting { Move }
 import ./game
 import ./gesture { Drag, Pointer }
+import ./grip { Grip, Interruption, Placement, Press }
 import ./layout
 import ./notice
 import ./outline { Point }
 import ./rim { Edge, Spot, Stretch }
 
-// A pointer that is down. A tap is for felt only if it landed where the ear already was, so a
-// finger's first tap only moves the ear.
-data Press { id: Int, drag: Drag, is_at_ear: Bool, pointer: Pointer, scene: Placement }
+var hold = Grip.free
 
-// Where the scene is in the window, in pixels.
-data Placement { corner: Point, width: F64 }
-
-fn Placement.of_scene(event: PointerEvent) -> Placement {
-  Placement {
-    corner: Point { x: event.client_x - event.x, y: event.client_y - event.y },
-    width: event.width,
-  }
-}
-
-// Less than a pixel is only rounding.
-fn Placement.is_near(self, other: Placement) -> Bool {
-  @corner.distance(other.corner) < 1.0 and (@width - other.width).abs() < 1.0
-}
-
-var press: Press? = none
-
-// Where the keyboard has set the plane down.
-var anchor: Spot? = none
-
-// The spot that the tool is at, if it's at the rim at all.
+// The spot that the tool is at, if it's at the rim at all. The tool is the ear while the door is in
+// its frame, and the plane while it's on the bench.
 pub var spot: Spot? = none
 
 // Carrying the door clears the spot and what the ear found. This has them as they were before each
@@ -48,14 +27,11 @@ pub live stroke: Stretch? = pending_stroke()
 
 fn pending_stroke() -> Stretch? {
   if not game.is_on_bench { return none }
-  if @anchor is some(start) { return Stretch.between(start, try @spot) }
-  held = try @press
-  held.drag.stroke(@edges)
-}
-
-fn point_of(event: PointerEvent) -> Point {
-  in_scene = Point {}.plus(Point { x: event.x, y: event.y }, times: layout.width / event.width)
-  in_scene.plus(layout.door_origin(game.work), times: -1.0)
+  match @hold {
+    :free => none
+    :pointer(held) => held.drag.stroke(@edges)
+    :keys(start) => Stretch.between(start, try @spot)
+  }
 }
 
 fn move_to(place: Spot?) {
@@ -63,55 +39,78 @@ fn move_to(place: Spot?) {
   ear.explore()
 }
 
-pub fn press_down(event: PointerEvent) {
-  // A second pointer doesn't take over. If it's the same one, its release was missed, so it starts
-  // afresh.
-  if event.button != 0 or (@press is some(held) and held.id != event.id) { return }
-  point = point_of(event)
-  notice.clear()
-  @anchor = none
-  pressed = gesture.spot_near(@edges, point)
-  scene = Placement.of_scene(event)
-  @press = Press {
-    id: event.id,
-    drag: Drag(@edges, point, Pointer.of(event).slack(event.width)),
-    is_at_ear: pressed == @spot,
-    pointer: Pointer.of(event),
-    scene,
+// Calls off what the hand is doing, if `Grip.gives_way_to` says so. A player who may not have meant
+// to stop a stroke is told why.
+pub fn interrupt(by: Interruption) {
+  if not @hold.gives_way_to(by, game.is_on_bench) { return }
+  @hold = :free
+  if by is :second_touch { notice.show(:second_touch) }
+  if by is :scene_moved and game.is_on_bench { notice.show(:door_moved) }
+}
+
+// The window hears a touch anywhere on the page, and after the scene does. So this also stops a
+// stroke that has only just begun, if its finger isn't the first one down.
+task watch_for_second_touch {
+  window.on_pointerdown(event => {
+    if @hold is :pointer(held) and gesture.is_second_touch(event, held.id) {
+      interrupt(:second_touch)
+    }
+  })
+}
+
+task watch_for_blur {
+  loop {
+    await Window.wait_for(["blur"])
+    interrupt(:window_left)
   }
+}
+
+fn point_of(event: PointerEvent) -> Point {
+  in_scene = Point {}.plus(Point { x: event.x, y: event.y }, times: layout.width / event.width)
+  in_scene.plus(layout.door_origin(game.work), times: -1.0)
+}
+
+pub fn press_down(event: PointerEvent) {
+  // If the pointer that's down lands again, its release was missed, so it starts afresh.
+  if event.button != 0 or (@hold is :pointer(held) and held.id != event.id) { return }
+  (pointer, point) = (Pointer.of(event), point_of(event))
+  pressed = gesture.spot_near(@edges, point)
+  notice.clear()
+  @hold = :pointer(Press {
+    id: event.id,
+    pointer,
+    drag: Drag(@edges, point, pointer.slack(event.width)),
+    is_at_ear: pressed == @spot,
+    scene: Placement.of_scene(event),
+  })
 
   move_to(pressed)
 }
 
 pub fn follow(event: PointerEvent) {
-  if @anchor is not none { return }
-  point = point_of(event)
-  if @press is some(held) {
-    if held.id != event.id { return }
-
-    // When the phone turns or the scene pans, spots slide under a finger that never passed them.
-    if not held.scene.is_near(Placement.of_scene(event)) {
-      let_go()
-      if game.is_on_bench { notice.show(:door_moved) }
-      return
-    }
-
-    var moved = held
-    moved.drag.follow(@edges, point)
-    @press = moved
-
-    // A tap is on the place where it landed, though it may wobble as far as the next spot.
-    if moved.drag.is_tap and moved.pointer != :mouse { return }
+  match @hold {
+    :free => move_to(gesture.spot_near(@edges, point_of(event)))
+    :pointer(held) => if held.id == event.id { drag_on(held, event) }
+    :keys(_) => {}
   }
+}
 
+fn drag_on(take held: Press, event: PointerEvent) {
+  if not held.scene.is_near(Placement.of_scene(event)) { return interrupt(:scene_moved) }
+  point = point_of(event)
+  held.drag.follow(@edges, point)
+  @hold = :pointer(held)
+
+  // A tap is on the place where it landed, though it may wobble as far as the next spot.
+  if held.drag.is_tap and held.pointer != :mouse { return }
   move_to(gesture.spot_near(@edges, point))
 }
 
 pub fn lift(event: PointerEvent) {
-  if @press?.id != event.id { return }
+  if not @hold.is_held_by(event.id) { return }
   shown = @stroke
   follow(event)
-  held = @press else return
+  :pointer(held) = @hold else return
   if game.is_on_bench {
     // A pointer can skid as it lifts, and that mustn't add to what the blue line showed.
     cut(rim.overlap(shown, @stroke))
@@ -119,74 +118,39 @@ pub fn lift(event: PointerEvent) {
     lay_or_peel_felt()
   }
 
-  @press = none
+  @hold = :free
 }
 
 // A finger leaves whenever it lifts, as a stylus may, so only a mouse takes the tool away with it.
 pub fn leave(event: PointerEvent) {
-  if Pointer.of(event) == :mouse and @press is none and @anchor is none { @spot = none }
-}
-
-pub fn let_go() {
-  @press = none
-  @anchor = none
-}
-
-// The browser cancels a touch that turns out to be a palm, and that's no reason to stop a stylus.
-pub fn cancel(event: PointerEvent) {
-  if @press?.id == event.id { let_go() }
-}
-
-// The window hears a touch anywhere on the page, and after the scene does. So this also stops a
-// stroke that has only just begun, if its finger isn't the first one down.
-task watch_for_second_touch {
-  window.on_pointerdown(event => {
-    held = @press else return
-    if gesture.is_second_touch(event, held.id) and held.pointer == :finger and game.is_on_bench {
-      let_go()
-      notice.show(:second_touch)
-    }
-  })
-}
-
-// The plane stays at its spot for another try, but the ear goes back to the hallway.
-pub fn step_back() {
-  let_go()
-  if not game.is_on_bench { @spot = none }
-}
-
-// The browser's menu can swallow a button's release. A resting finger or stylus asks for it too.
-pub fn give_way_to_menu() {
-  if @press?.pointer is none | some(:mouse) { let_go() }
-}
-
-// A button that's let go in another window is never reported.
-task let_go_on_blur {
-  loop {
-    await Window.wait_for(["blur"])
-    let_go()
-  }
+  if Pointer.of(event) == :mouse and @hold is :free { @spot = none }
 }
 
 // A plane that has been set down stays on its edge.
 pub fn step_toward(side: Edge) {
-  if @press is not none { return }
+  if @hold is :pointer(_) { return }
   notice.clear()
   next = if @spot is some(here) { rim.toward(here, side) } else { side.first }
-  if @anchor is some(start) and rim.edge_of(start) != rim.edge_of(next) { return }
+  if @hold is :keys(start) and rim.edge_of(start) != rim.edge_of(next) { return }
   move_to(next)
 }
 
+// The plane stays at its spot for another try, but the ear goes back to the hallway.
+pub fn step_back() {
+  interrupt(:escape)
+  if not game.is_on_bench { @spot = none }
+}
+
 pub fn use_tool() {
-  if @press is not none { return }
+  if @hold is :pointer(_) { return }
   notice.clear()
   if not game.is_on_bench {
     lay_or_peel_felt()
-  } else if @anchor is none {
-    @anchor = @spot
-  } else {
+  } else if @hold is :keys(_) {
     cut(@stroke)
-    @anchor = none
+    @hold = :free
+  } else if @spot is some(here) {
+    @hold = :keys(here)
   }
 }
 
@@ -210,7 +174,7 @@ fn lay_or_peel_felt() {
 }
 
 fn put_down_tools() {
-  let_go()
+  interrupt(:door_changed)
   ear.set_explored(Set())
   @spot = none
   notice.clear()
@@ -228,11 +192,10 @@ pub fn carry_door() {
   put_down_tools()
 }
 
-// A stroke is called off even if there's nothing to take back.
 pub fn undo() {
-  if game.is_on_bench { let_go() }
-  move = game.undo() else return
-  let_go()
+  undone = game.undo()
+  interrupt(:undo(has_undone: undone is not none))
+  move = undone else return
   notice.clear()
   if move is :take_down | :hang {
     (place, found) = @before_carrying.pop() else (none, Set<Spot>())

@@ -103,9 +103,9 @@ test "switching tabs calls a stroke off" {
   expect is_uncut(tab)
 }
 
-type Grip = mouse | finger | keys
+type Input = mouse | finger | keys
 
-fn hold_stroke(tab: BrowserTab, grip: Grip) {
+fn hold_stroke(tab: BrowserTab, grip: Input) {
   match grip {
     :mouse => begin_stroke(tab, 0, 1)
     :finger => {
@@ -118,7 +118,7 @@ fn hold_stroke(tab: BrowserTab, grip: Grip) {
   expect tab.count(css(".stroke")) == 1
 }
 
-fn finish_stroke(tab: BrowserTab, grip: Grip) {
+fn finish_stroke(tab: BrowserTab, grip: Input) {
   match grip {
     :mouse => tab.pointer_up()
     :finger => tab.finger_up()
@@ -129,7 +129,7 @@ fn finish_stroke(tab: BrowserTab, grip: Grip) {
 // It tries whatever buttons the corner has, so it covers a dialog that's added there later.
 test "however the plane is held, any dialog calls the stroke off" {
   set_time_limit(120s)
-  grip = each(Grip.mouse, :finger, :keys)
+  grip = each(Input.mouse, :finger, :keys)
   var dialogs = 0
   tab = at_bench()
   for i in 1..=tab.count(css(".corner > button")) {
@@ -152,7 +152,7 @@ test "however the plane is held, any dialog calls the stroke off" {
 }
 
 test "however the plane is held, Undo calls the stroke off, and puts the door back in its frame" {
-  grip = each(Grip.mouse, :finger, :keys)
+  grip = each(Input.mouse, :finger, :keys)
   tab = open_tab("/")
   for label in ["Add upper shim", "Take it to the bench"] { tab.click(label) }
   hold_stroke(tab, grip)
@@ -170,7 +170,7 @@ fn state_of(tab: BrowserTab) -> (Text, List<Move>, Text?) {
 
 test "however the plane is held, a grayed-out Undo's keys call the stroke off, and do nothing else" {
   set_time_limit(120s)
-  grip = each(Grip.mouse, :finger, :keys)
+  grip = each(Input.mouse, :finger, :keys)
   tab = at_bench()
   plane(tab, 0, 6)
   for key in ["z", "ctrl+z", "meta+z"] {
@@ -186,7 +186,7 @@ test "however the plane is held, a grayed-out Undo's keys call the stroke off, a
 
 test "however the plane is held, a finger's tap on Undo takes back one move, even if it wobbles" {
   set_time_limit(120s)
-  grip = each(Grip.mouse, :finger, :keys)
+  grip = each(Input.mouse, :finger, :keys)
   tab = open_tab("/")
   tab.click("Add upper shim")
   for wobble in [0.0, 14.0] {
@@ -232,7 +232,7 @@ test "Undo calls off a click for felt too, unless it has nothing to take back" {
 
 // Some phones ask for the menu whenever a finger rests, though there's none to show.
 test "the browser's own menu calls a stroke off too, unless a finger holds it" {
-  grip = each(Grip.mouse, :finger, :keys)
+  grip = each(Input.mouse, :finger, :keys)
   tab = at_bench()
   hold_stroke(tab, grip)
   tab.fire_event(css("#scene"), "contextmenu")

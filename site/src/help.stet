@@ -8,7 +8,7 @@ import ./keys
 var is_open = false
 
 pub fn show() {
-  hand.let_go()
+  hand.interrupt(:dialog)
   @is_open = true
 }
 

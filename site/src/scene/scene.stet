@@ -33,8 +33,8 @@ pub view Scene(children: view()) {
       on.pointerdown={hand.press_down(event)}
       on.pointermove={hand.follow(event)}
       on.pointerup={hand.lift(event)}
-      on.pointercancel={hand.cancel(event)}
-      on.contextmenu={hand.give_way_to_menu()}
+      on.pointercancel={hand.interrupt(:pointer_canceled(event.id))}
+      on.contextmenu={hand.interrupt(:browser_menu)}
       on.pointerleave={hand.leave(event)}
     >
       <Hall/>
