@@ -1,5 +1,4 @@
 // The buttons in the corner of the scene, which stay in sight on any screen.
-import browser
 import icons { Icon }
 import ./game
 import ./gesture
@@ -8,6 +7,7 @@ import ./help
 import ./job_list { JobList }
 import ./outline { Point }
 import ./speakers { Status }
+import ./undo
 
 table sound_label(status: Status) -> Str {
   :off         => "Turn sound on"
@@ -43,11 +43,6 @@ pub view Corner() {
   if @shows_jobs { <JobList on.close={@shows_jobs = false}/> }
 }
 
-fn is_second_finger(event: PointerEvent) -> Bool {
-  browser.event_of(event.handle)?.as<browser.PointerEvent>() is some(full)
-    and gesture.is_second_finger(full)
-}
-
 // Most browsers send no click for a finger that taps while another is down, so the button looks for
 // that tap itself. It ignores the click if one does come, but not a key's, which has no count.
 view Undo() {
@@ -58,14 +53,16 @@ view Undo() {
   <button
     aria-label="Undo"
     disabled={not game.work.can_undo}
-    on.pointerdown={@second_finger = if is_second_finger(event) { pixel_of(event) } else { none }}
+    on.pointerdown={
+      @second_finger = if gesture.is_second_finger(event) { pixel_of(event) } else { none }
+    }
     on.pointerup={
       landed = @second_finger else return
-      if is_second_finger(event) and gesture.is_tap_on_button(landed, pixel_of(event)) {
-        hand.undo()
+      if gesture.is_second_finger(event) and gesture.is_tap_on_button(landed, pixel_of(event)) {
+        undo.take_back()
       }
     }
-    on.click={if @second_finger is none or event.click_count == 0 { hand.undo() }}
+    on.click={if @second_finger is none or event.click_count == 0 { undo.take_back() }}
   >
     <Icon name={icons.undo_2}/> <span>"Undo"</span>
   </button>

@@ -2,8 +2,8 @@
 import json
 import storage
 import widgets/dialog
+import ./carrying
 import ./fitting { Move }
-import ./hand
 import ./jobs { House, Job }
 import ./progress { Progress }
 import ./rating { Rating }
@@ -32,7 +32,7 @@ pub var is_new_best = false
 
 fn take_up_door() {
   @is_new_best = false
-  hand.start_afresh()
+  carrying.start_afresh()
 }
 
 live is_unreadable = @saved.is_unreadable or (@saved.found is none and @earlier is none)

@@ -31,16 +31,21 @@ pub fn is_tap_on_button(landed_pixel: Point, lifted_pixel: Point) -> Bool {
   landed_pixel.distance(lifted_pixel) <= tap_pixels
 }
 
-// Whether it's a finger that landed while another was down. Most browsers send no click for one.
-pub fn is_second_finger(event: browser.PointerEvent) -> Bool {
+// Whether it's a finger that landed while another was down.
+fn is_beside_a_finger(event: browser.PointerEvent) -> Bool {
   event.pointer_type == "touch" and not event.is_primary
+}
+
+// The same, for the event that a handler gets. Most browsers send no click for such a finger.
+pub fn is_second_finger(event: PointerEvent) -> Bool {
+  browser.event_of(event.handle)?.as<browser.PointerEvent>() is some(it) and is_beside_a_finger(it)
 }
 
 // Whether this landing means that the finger with this id isn't the only touch. That's more than
 // being a second finger, since the browser counts fingers apart from a stylus, which may land
 // beside a resting hand.
 pub fn is_second_touch(landing: browser.PointerEvent, finger_id: Int) -> Bool {
-  if landing.pointer_id == finger_id { return is_second_finger(landing) }
+  if landing.pointer_id == finger_id { return is_beside_a_finger(landing) }
   landing.pointer_type != "mouse"
 }
 

@@ -16,10 +16,6 @@ var hold = Grip.free
 // its frame, and the plane while it's on the bench.
 pub var spot: Spot? = none
 
-// Carrying the door clears the spot and what the ear found. This has them as they were before each
-// time, for Undo.
-var before_carrying: List<(Spot?, Set<Spot>)> = []
-
 pub live edges = layout.door_outline(game.work)
 
 // The shaving that would come off if the hand lifted now.
@@ -46,6 +42,12 @@ pub fn interrupt(by: Interruption) {
   @hold = :free
   if by is :second_touch { notice.show(:second_touch) }
   if by is :scene_moved and game.is_on_bench { notice.show(:door_moved) }
+}
+
+// For a door that has been carried or replaced.
+pub fn start_at(place: Spot?) {
+  interrupt(:door_changed)
+  @spot = place
 }
 
 // The window hears a touch anywhere on the page, and after the scene does. So this also stops a
@@ -171,35 +173,4 @@ fn lay_or_peel_felt() {
   if game.is_over { return }
   move: Move = if game.work.felt.covers(place) { :peel_felt(place) } else { :lay_felt(place) }
   if not game.make(move) { notice.show(:out_of_felt) }
-}
-
-fn put_down_tools() {
-  interrupt(:door_changed)
-  ear.set_explored(Set())
-  @spot = none
-  notice.clear()
-}
-
-// For a new door, or one that was changed in another tab.
-pub fn start_afresh() {
-  put_down_tools()
-  @before_carrying = []
-}
-
-pub fn carry_door() {
-  if not game.make(if game.is_on_bench { :hang } else { :take_down }) { return }
-  @before_carrying.push((@spot, ear.explored))
-  put_down_tools()
-}
-
-pub fn undo() {
-  undone = game.undo()
-  interrupt(:undo(has_undone: undone is not none))
-  move = undone else return
-  notice.clear()
-  if move is :take_down | :hang {
-    (place, found) = @before_carrying.pop() else (none, Set<Spot>())
-    @spot = place
-    ear.set_explored(found)
-  }
 }

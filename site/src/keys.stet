@@ -1,5 +1,6 @@
 // The keyboard. One list feeds both the keys and the help that describes them.
 import widgets/shortcuts { Command, Listener }
+import ./carrying
 import ./door { Hinge }
 import ./game
 import ./hand
@@ -7,6 +8,7 @@ import ./help
 import ./rim { Edge }
 import ./speakers
 import ./toolbox
+import ./undo
 
 pub type Action = step(Edge) | shim(hinge: Hinge, change: Int) | carry | chalk | undo | sound | help
 
@@ -40,9 +42,9 @@ pub fn press(event: KeyEvent) {
       hand.step_toward(side)
     }
     :shim(hinge, change) => toolbox.shim(hinge, change)
-    :carry => hand.carry_door()
+    :carry => carrying.carry_door()
     :chalk => game.make(:chalk)
-    :undo => hand.undo()
+    :undo => undo.take_back()
     :sound => speakers.toggle()
     :help => help.show()
   }

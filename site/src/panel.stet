@@ -1,7 +1,7 @@
 // The column beside the scene, which describes the job and holds its controls.
 import ./advice
+import ./carrying
 import ./game
-import ./hand
 import ./meter { Meter }
 import ./toolbox { Toolbox }
 
@@ -28,7 +28,7 @@ view Actions() {
     <button
       class.primary={not game.work.is_shut()}
       disabled={game.is_over}
-      on.click={hand.carry_door()}
+      on.click={carrying.carry_door()}
     >
       if game.is_on_bench { "Try it in the frame" } else { "Take it to the bench" }
     </button>
