@@ -20,7 +20,7 @@ pub fn carry_door() {
 // For a carry that was undone. One from before a reload left nothing behind.
 pub fn go_back() { resume(@history.pop() else LeftBehind {}) }
 
-// For a new door, or one that was changed in another tab.
+// No earlier carry is gone back to after this.
 pub fn start_afresh() {
   @history = []
   resume(LeftBehind {})

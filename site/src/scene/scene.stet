@@ -7,6 +7,7 @@ import ../hand
 import ../layout
 import ../notice
 import ../outline { Outline }
+import ../save
 import ./basement { Basement }
 import ./hall { Casing, Hall }
 import ./household { Cat, Picture }
@@ -58,7 +59,7 @@ pub view Scene(children: view()) {
       }
     </svg>
     children()
-    if game.has_lost_save {
+    if save.is_lost {
       <p class="notice lost-save" role="alert">"Your saved game couldn't be read."</p>
     } else if notice.latest is some(reason) and not game.is_over {
       <p class="notice" role="alert">{reason.words}</p>
