@@ -25,7 +25,9 @@ pub live leaks = @work.leaks()
 pub live is_on_bench = @work.stage == :on_bench
 pub live is_over = @work.stage == :signed_off
 
-pub live strokes: List<Stretch> =
+// Every pass of the plane that's in the save, even one that took no wood. The strokes that count
+// toward par are `work.stroke_count`.
+pub live plane_passes: List<Stretch> =
   save.current.moves.filter_map(move => if move is :plane(stroke) { some(stroke) } else { none })
 
 pub fn best_at(place: Job) -> Rating? { save.current.best_at(place) }
@@ -59,7 +61,7 @@ pub fn undo() -> Move? {
 pub action begin(next: Job) {
   skip if running
 
-  if not @is_over and not @strokes.is_empty() {
+  if not @is_over and not @plane_passes.is_empty() {
     is_sure = await dialog.confirm(
       "Scrap this door?",
       detail: "You've started planing it, and that work will be lost.",

@@ -10,9 +10,9 @@ pub type Progress {
   pub readonly job: Job = :house(:alder),
   pub readonly moves: List<Move> = [],
   bests: Map<Job, Rating> = Map(),
-  // The scores as earlier versions keep them, by the house's name. They're kept up to date, since a
-  // tab that still has such a version drops `bests` when it saves.
-  old_bests: Map<Text, Int> = Map(),
+  // Each house's best score, by its name, which is all that earlier versions know of. A new best is
+  // written here too, since a tab that still has such a version drops `bests` when it saves.
+  house_scores: Map<Text, Int> = Map(),
 }
   // Only starting a new door brings wood back, whatever methods are added later.
   claim every method except [begin] { fitting.has_no_more_wood(@work(), old @work()) }
@@ -21,7 +21,7 @@ pub type Progress {
     every job: Job { is_no_worse(@best_at(job), old @best_at(job)) }
   }
 
-pub Progress is Json { old_bests as "best" }
+pub Progress is Json { house_scores as "best" }
 
 spec fn is_no_worse(later: Rating?, earlier: Rating?) -> Bool {
   was = earlier else return true
@@ -59,7 +59,7 @@ pub fn Progress.work(self) -> Fitting {
 pub fn Progress.best_at(self, job: Job) -> Rating? {
   if @bests.get(job) is some(best) { return best }
   :house(house) = job else return none
-  Rating { score: try @old_bests.get(house.name), strokes: none }
+  Rating { score: try @house_scores.get(house.name), strokes: none }
 }
 
 // The numbers of the call-outs that have a best, lowest first.
@@ -113,7 +113,7 @@ pub fn Progress.make(edit self, move: Move) -> Bool {
     signed_off = after.rating()
     if @best_at(@job).map(best => signed_off.beats(best)) else true {
       @bests[@job] = signed_off
-      if @job is :house(house) { @old_bests[house.name] = signed_off.score }
+      if @job is :house(house) { @house_scores[house.name] = signed_off.score }
     }
   }
 

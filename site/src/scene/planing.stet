@@ -60,10 +60,10 @@ fn curl(stroke: Stretch) -> Text {
 }
 
 // Each shaving falls from where it was cut, to a place on the dust sheet that only looks random.
-pub view Shavings(strokes: [Stretch]) {
+pub view Shavings(passes: [Stretch]) {
   live edges = Outline.of_door(Door())
 
-  for i, stroke in strokes key i {
+  for i, stroke in passes key i {
     start = layout.bench.plus(@edges.point(stroke.last))
     rest = Point { x: start.x + F64(i * 53 % 110 - 55), y: layout.floor + F64(28 + i * 29 % 40) }
     <g transform="translate({rest.svg()})">

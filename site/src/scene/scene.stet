@@ -53,7 +53,7 @@ pub view Scene(children: view()) {
       </g>
       <g transform="translate({layout.doorway.svg()})"><AroundRim/></g>
       <Cat quietness={game.leaks.quietness()}/>
-      <Shavings strokes={game.strokes}/>
+      <Shavings passes={game.plane_passes}/>
       if game.is_on_bench {
         <g transform="translate({layout.bench.svg()})"><AtBench/></g>
       }
