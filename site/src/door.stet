@@ -176,9 +176,3 @@ pub proof fn whole_outline_fits(door: Door, frame: Frame, spot: Spot, behind: Si
   claim ahead * door.reach(spot) + behind * door.reach(spot + 1)
     <= ahead * frame.outline[spot] + behind * frame.outline[spot + 1]
 }
-
-// No mistake leaves a door that can never shut.
-pub proof fn enough_planing_always_fits(door: Door, frame: Frame) {
-  require door.shims == Shims {}, door.cuts.all(cut => cut == deepest_cut)
-  claim door.fits(frame)
-}

@@ -14,7 +14,7 @@ pub table House | address: Str     | band: Str                | chalk: Size | fe
   chapel        | "The Old Chapel" | "Subsidence"             | 2           | 2          | "Nothing here has been square since 1840. They play slowly, but very loud."
 }
 
-// After the five houses there are any number of call-outs, each with a frame of its own.
+// After the five houses there are 9,999 call-outs, each with a frame of its own.
 pub type Job = house(House) | call_out(number: u16)
 
 pub const last_call_out = 9999

@@ -30,7 +30,14 @@ test "every house starts too tight, and can be sealed with felt to spare" {
   for house in House.all { expect_winnable(:house(house)) }
 }
 
-test "so can a call-out" (number: u16) { expect_winnable(:call_out(number)) }
+// These include all the numbers that `game.any_call_out` draws.
+test "so can every call-out that a player can be sent on" {
+  set_time_limit(120s)
+  thousand = each(0..10)
+  for number in 1000 * thousand..1000 * (thousand + 1) { expect_winnable(:call_out(u16(number))) }
+}
+
+test "so can any other that a save might name" (number: u16) { expect_winnable(:call_out(number)) }
 
 test "the first house leaks where it needs a shim, and at its dent" {
   leaks = Job.house(:alder).start().leaks()
@@ -62,13 +69,6 @@ test "three chalkings are enough to shut any house's door without a wasted shavi
   }
 
   expect fitting.is_shut() and fitting.leaks().gaps == gaps_before
-}
-
-// These are all the numbers that `game.any_call_out` draws.
-test "so can every call-out that a player can be sent on" {
-  set_time_limit(120s)
-  thousand = each(0..10)
-  for number in 1000 * thousand..1000 * (thousand + 1) { expect_winnable(:call_out(u16(number))) }
 }
 
 test "a call-out's number can be typed with leading zeros, and spaces around it" {
