@@ -1,5 +1,7 @@
 import test_tabs { BrowserTab, css, open_tab, wait }
-import ./helpers { click_at, door_shape, plane, plane_first_door, text_of }
+import ./support/helpers { door_shape, plane_first_door, text_of }
+import ./support/inputs { click_at, plane }
+import ./support/places { at }
 
 with test_tabs
 
@@ -12,13 +14,13 @@ test "a door shuts only after its last shaving, and felt then seals it" {
 
   tab.click("Take it to the bench")
   expect tab.is_visible(css("#basement")) and tab.count(css("#cat.appalled")) == 1
-  plane(tab, 25, 28)
+  plane(tab, :bottom, 1, 4)
   expect tab.is_disabled("Call it done")
   tab.click("Try it in the frame")
   expect text_of(tab, "#verdict") == "It shuts, but music still gets out."
   expect tab.count(css(".crack")) == 0 and tab.count(css("#cat.asleep")) == 1
 
-  click_at(tab, 34)
+  click_at(tab, at(:hinge, 10))
   tab.click("Call it done")
   expect text_of(tab, "#score") == "100" and tab.is_visible("Band? What band?")
   expect tab.texts(css("dd")) == ["0", "6, par 6", "2", "1"]
@@ -33,7 +35,7 @@ test "the final score counts what still leaks, and a finished door can't be chan
   tab.click("Call it done")
   expect text_of(tab, "#score") == "91" and text_of(tab, "#quietness") == "91"
   expect tab.texts(css("dd")) == ["2", "6, par 6", "2", "0"] and tab.count(css(".leak")) == 2
-  click_at(tab, 34)
+  click_at(tab, at(:hinge, 10))
   expect text_of(tab, "#reading") == "At your ear: 2 mm gap" and tab.count(css(".notice")) == 0
   expect tab.is_disabled("Take it to the bench") and tab.is_disabled("Add upper shim")
 }
@@ -42,7 +44,7 @@ test "a worse try doesn't replace the best score" {
   set_time_limit(120s)
   tab = open_tab("/")
   plane_first_door(tab)
-  click_at(tab, 34)
+  click_at(tab, at(:hinge, 10))
   tab.click("Call it done")
   tab.click("Try this frame again")
   plane_first_door(tab)
@@ -55,15 +57,15 @@ test "a worse try doesn't replace the best score" {
 fn with_one_shaving() -> BrowserTab {
   tab = open_tab("/")
   tab.click("Take it to the bench")
-  plane(tab, 1, 3)
+  plane(tab, :top, 2, 4)
   tab
 }
 
 test "neither a reload nor a second tab brings a shaving back" {
   tab = with_one_shaving()
   other = open_tab("/")
-  plane(other, 2, 2)
-  plane(tab, 3, 3)
+  plane(other, :top, 3, 3)
+  plane(tab, :top, 4, 4)
   tab.reload()
   expect door_shape(tab).starts_with("M 0 0 L 20 0 L 60 4 L 100 8 L 140 8 L 180 0")
   expect door_shape(other) == door_shape(tab)

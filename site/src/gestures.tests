@@ -4,32 +4,32 @@ import random
 import test_tabs { BrowserTab, css, role }
 import ./door { Door }
 import ./fitting { Move }
-import ./helpers { text_of }
 import ./outline { Outline }
-import ./phone { Pixel, Viewport, land, slide }
 import ./rim { Edge, Spot, Stretch }
+import ./support/helpers { open_phone, plane_first_door, saved_game, text_of }
+import ./support/inputs { Input, begin_stroke, land_finger, plane, slide_finger }
+import ./support/places {
+  Pixel, Place, at, bottom_left, bottom_right, middle_of, middle_of_door, spot_at, stretch,
+  top_left, top_right,
+}
+import ./support/windows { Viewport, any_windows, expect_rim_clear }
 
 with test_tabs
 
 fn on_bench(size: Viewport) -> BrowserTab {
-  tab = phone.open_phone(size)
+  tab = open_phone(size)
   tab.tap("Take it to the bench")
   tab
 }
 
 fn stroke_by_finger(tab: BrowserTab, from: Pixel, to: Pixel) {
-  land(tab, from)
-  slide(tab, to)
+  land_finger(tab, from)
+  slide_finger(tab, to)
   tab.finger_up()
 }
 
-// The first and the last spot of each stroke so far.
-fn cuts(tab: BrowserTab) -> List<(Int, Int)> {
-  helpers.saved_game(tab).moves.filter_map(move => if move is :plane(taken) {
-    some((Int(taken.first), Int(taken.last)))
-  } else {
-    none
-  })
+fn cuts(tab: BrowserTab) -> List<Stretch> {
+  saved_game(tab).moves.filter_map(move => if move is :plane(taken) { some(taken) } else { none })
 }
 
 test "on a phone, a tap that wobbles takes nothing, and a short drag takes one spot" {
@@ -38,7 +38,7 @@ test "on a phone, a tap that wobbles takes nothing, and a short drag takes one s
   stroke_by_finger(tab, (215.0, 20.0), (229.0, 20.0))
   expect tab.is_visible("Strokes 0, par 6")
   stroke_by_finger(tab, (212.0, 20.0), (232.0, 20.0))
-  expect cuts(tab) == [(3, 3)]
+  expect cuts(tab) == [stretch(:top, 4, 4)]
 }
 
 test "so it is in the smallest window, where the wobble is as long as a spot" {
@@ -46,39 +46,34 @@ test "so it is in the smallest window, where the wobble is as long as a spot" {
   stroke_by_finger(tab, (194.0, 16.0), (208.0, 16.0))
   expect cuts(tab) == []
   stroke_by_finger(tab, (191.0, 16.0), (211.0, 16.0))
-  expect cuts(tab) == [(3, 3)]
+  expect cuts(tab) == [stretch(:top, 4, 4)]
 }
 
 test "taps that wobble onto the next spot listen, lay felt and peel it where they landed" {
   set_time_limit(120s)
-  tab = phone.open_phone((360, 640))
-  helpers.plane_first_door(tab)
-  (x, y) = phone.on_door(tab, (0.0, 9.5 / 15.0))
+  tab = open_phone((360, 640))
+  plane_first_door(tab)
+  (x, y) = at(:hinge, 10).in_window(tab)
   for shown in ["91|4 left", "100|3 left", "91|4 left"] {
     stroke_by_finger(tab, (x, y), (x, y + 14.0))
     expect text_of(tab, "#quietness, #felt-left") == shown
   }
 }
 
-fn middle_of(tab: BrowserTab, spot: Spot) -> Pixel {
-  edge = rim.edge_of(spot)
-  phone.on_door(tab, phone.along(edge, F64(spot - edge.first) + 0.5))
-}
-
 // A pixel that's `pixels` further on, along the edge that a spot is on.
-fn further(at: Pixel, spot: Spot, pixels: F64) -> Pixel {
-  if rim.edge_of(spot).is_upright() { (at.0, at.1 + pixels) } else { (at.0 + pixels, at.1) }
+fn further(from: Pixel, spot: Spot, pixels: F64) -> Pixel {
+  if rim.edge_of(spot).is_upright() { (from.0, from.1 + pixels) } else { (from.0 + pixels, from.1) }
 }
 
 // Lands just short of a spot's middle, wanders anywhere within 15 pixels, and lifts as far along
 // the edge as a tap can.
 fn wobble_on(tab: BrowserTab, spot: Spot, edit rng: random.Rng) {
   way = if rng.chance(0.5) { 1.0 } else { -1.0 }
-  from = further(middle_of(tab, spot), spot, -2.0 * way)
+  from = further(middle_of(spot).in_window(tab), spot, -2.0 * way)
   (angle, reach) = (2.0 * math.pi * rng.float(), 15.0 * rng.float())
-  land(tab, from)
-  slide(tab, (from.0 + reach * angle.cos(), from.1 + reach * angle.sin()))
-  slide(tab, further(from, spot, 15.0 * way))
+  land_finger(tab, from)
+  slide_finger(tab, (from.0 + reach * angle.cos(), from.1 + reach * angle.sin()))
+  slide_finger(tab, further(from, spot, 15.0 * way))
   expect tab.count(css(".stroke")) == 0
   tab.finger_up()
 }
@@ -89,12 +84,12 @@ test "in any window, a finger that stays within 15 pixels takes no wood, and fel
   tab = on_bench((390, 664))
   if not is_on_bench { tab.tap("Try it in the frame") }
   var rng = random.new(4)
-  for size in phone.any_windows(4) {
+  for size in any_windows(4) {
     tab.resize(size.0, size.1)
     spot = rim.spots[rng.below(rim.spot_count)]
-    before = helpers.saved_game(tab).moves
+    before = saved_game(tab).moves
     for _ in 0..2 { wobble_on(tab, spot, edit rng) }
-    expect helpers.saved_game(tab).moves[before.size..]
+    expect saved_game(tab).moves[before.size..]
       == if is_on_bench { [] } else { [Move.lay_felt(spot)][..] }
 
     // This takes the felt up, and the ear away.
@@ -109,70 +104,35 @@ test "in the smallest window, any one spot can be planed alone, even on the narr
   set_time_limit(240s)
   (shavings, edges) = each((0, [Edge.latch, :hinge][..]), (12, [Edge.top, :bottom][..]))
   sides = `,{"plane":{"first":7,"last":21}},{"plane":{"first":29,"last":43}}`.repeat(shavings)
-  tab = phone.open_phone((320, 550))
+  tab = open_phone((320, 550))
   tab.store(:unsent, "progress", `{"moves":["take_down"` + sides + "]}")
   var planed = cuts(tab)
   for spot in rim.spots.filter(it => edges.has(rim.edge_of(it))) {
-    middle = middle_of(tab, spot)
+    middle = middle_of(spot).in_window(tab)
     stroke_by_finger(tab, further(middle, spot, -8.0), further(middle, spot, 8.0))
-    planed.push((spot, spot))
+    planed.push(Stretch { first: spot, last: spot })
     expect cuts(tab) == planed
   }
 }
 
-table Pointer | window: Viewport {
-  mouse       | (1280, 800)
-  finger      | (360, 640)
-}
-
-// A place on the bench, in spots across and down from the top left corner of a new door.
-type Place = (F64, F64)
-
-fn in_scene(place: Place) -> (F64, F64) { (630.0 + 40.0 * place.0, 84.0 + 40.0 * place.1) }
-
-fn Pointer.land(self, tab: BrowserTab, place: Place) {
-  (x, y) = in_scene(place)
-  if self == :finger { return tab.finger_down(css("#scene"), x, y) }
-  tab.point_at(css("#scene"), x, y)
-  tab.pointer_down()
-}
-
-fn Pointer.slide(self, tab: BrowserTab, place: Place) {
-  (x, y) = in_scene(place)
-  if self == :finger {
-    tab.finger_move(css("#scene"), x, y)
-  } else {
-    tab.point_at(css("#scene"), x, y)
-  }
-}
-
-fn Pointer.lift(self, tab: BrowserTab) {
-  if self == :finger { tab.finger_up() } else { tab.pointer_up() }
-}
-
-// Returns whether the blue line showed as it lifted.
-fn Pointer.drag(self, tab: BrowserTab, path: [Place]) -> Bool {
-  @land(tab, path[0])
-  for place in path[1..] { @slide(tab, place) }
-  has_line = tab.count(css(".stroke")) == 1
-  @lift(tab)
-  has_line
+fn window_for(pointer: Input) -> Viewport {
+  if pointer == :mouse { (1280, 800) } else { (360, 640) }
 }
 
 const strayed = "Nothing came off. Drag along one edge, and stay close to it."
 
 test "a drag around corners, or by way of the middle of the door, takes nothing and says so" {
   set_time_limit(120s)
-  pointer = each(Pointer.mouse, :finger)
-  tab = phone.open_phone(pointer.window)
+  pointer = each(Input.mouse, :finger)
+  tab = open_phone(window_for(pointer))
   for label in ["Add upper shim", "Add upper shim", "Chalk it", "Take it to the bench"] {
     tab.tap(label)
   }
 
   paths: List<List<Place>> = [
-    [(0.0, 0.0), (7.0, 0.0), (7.0, 15.0), (0.0, 15.0)],
-    [(0.0, 0.0), (3.5, 0.0), (3.5, 7.5), (1.0, 7.5)],
-    [(0.0, 0.0), (3.5, 7.5), (7.0, 0.0)],
+    [top_left, top_right, bottom_right, bottom_left],
+    [top_left, at(:top, 4), middle_of_door, at(:hinge, 8, inward: 1.0)],
+    [top_left, middle_of_door, top_right],
   ]
 
   for path in paths {
@@ -181,12 +141,12 @@ test "a drag around corners, or by way of the middle of the door, takes nothing 
   }
 
   six_strokes: List<List<Place>> = [
-    [(0.0, 0.0), (7.0, 0.0)],
-    [(1.0, 0.0), (6.0, 0.0)],
-    [(7.0, 3.0), (7.0, 15.0)],
-    [(7.0, 7.0), (7.0, 15.0)],
-    [(7.0, 11.0), (7.0, 15.0)],
-    [(0.0, 15.0), (4.0, 15.0)],
+    [top_left, top_right],
+    [at(:top, 1.5), at(:top, 6.5)],
+    [at(:latch, 3.5), bottom_right],
+    [at(:latch, 7.5), bottom_right],
+    [at(:latch, 11.5), bottom_right],
+    [bottom_left, at(:bottom, 4.5)],
   ]
 
   for path in six_strokes { expect pointer.drag(tab, path) }
@@ -195,19 +155,20 @@ test "a drag around corners, or by way of the middle of the door, takes nothing 
 }
 
 test "a drag may waver, run on past the end of its edge, or double back" {
-  pointer = each(Pointer.mouse, :finger)
-  tab = on_bench(pointer.window)
-  expect pointer.drag(tab, [(0.0, 0.0), (2.0, 0.5), (4.0, -0.5), (6.0, 0.5), (9.0, -0.5)])
-  expect pointer.drag(tab, [(0.0, 0.0), (7.0, 0.0), (3.0, 0.0)])
-  expect cuts(tab) == [(0, 6), (0, 2)]
+  pointer = each(Input.mouse, :finger)
+  tab = on_bench(window_for(pointer))
+  wavering = [(0.5, 0.0), (2.5, 0.5), (4.5, -0.5), (6.5, 0.5), (9.5, -0.5)]
+  expect pointer.drag(tab, wavering.map(((count, inward)) => at(:top, count, inward: inward)))
+  expect pointer.drag(tab, [top_left, top_right, at(:top, 3.5)])
+  expect cuts(tab) == [stretch(:top, 1, 7), stretch(:top, 1, 3)]
 }
 
 // How far a place is along an edge of a new door, and how far to one side of it.
 table measure(edge: Edge, place: Place) -> (F64, F64) {
-  :top    | _ => (place.0, place.1)
-  :bottom | _ => (place.0, place.1 - 15.0)
-  :hinge  | _ => (place.1, place.0)
-  :latch  | _ => (place.1, place.0 - 7.0)
+  :top    | _ => (place.across, place.down)
+  :bottom | _ => (place.across, place.down - 15.0)
+  :hinge  | _ => (place.down, place.across)
+  :latch  | _ => (place.down, place.across - 7.0)
 }
 
 // A plain model, which looks at the whole path. A drag cuts the edge that it went along and was
@@ -229,14 +190,9 @@ fn should_cut(path: [Place]) -> Stretch? {
 
 // Mostly near the edge or past its ends, and now and then well inside the door.
 fn any_place_by(edge: Edge, edit rng: random.Rng) -> Place {
-  ahead = (F64(edge.last - edge.first) + 3.0) * rng.float() - 1.0
+  count = (F64(edge.last - edge.first) + 3.0) * rng.float() - 0.5
   inward = if rng.chance(0.15) { 7.0 * rng.float() } else { 3.6 * rng.float() - 1.8 }
-  match edge {
-    :top => (ahead, inward)
-    :bottom => (ahead, 15.0 - inward)
-    :hinge => (inward, ahead)
-    :latch => (7.0 - inward, ahead)
-  }
+  at(edge, count, inward: inward)
 }
 
 test "whatever way a drag goes, it shows and cuts only an edge that it was always close to" {
@@ -247,18 +203,18 @@ test "whatever way a drag goes, it shows and cuts only an edge that it was alway
   for i in 0..60 {
     tab.store(:unsent, "progress", `{"moves":["take_down"]}`)
     var path: List<Place> = [any_place_by(Edge.all[i % 4], edit rng)]
-    Pointer.mouse.land(tab, path[0])
+    Input.mouse.land(tab, path[0])
     for _ in 0..2 + rng.below(3) {
       place = any_place_by(Edge.all[i % 4], edit rng)
       path.push(place)
-      Pointer.mouse.slide(tab, place)
+      Input.mouse.slide(tab, place)
       shown = if tab.count(css(".stroke")) == 0 { none } else { tab.attribute(css(".stroke"), "d") }
       expect shown == should_cut(path).map(stroke => new_door.line(stroke))
     }
 
     tab.pointer_up()
     if should_cut(path) is some(stroke) {
-      expect cuts(tab) == [(Int(stroke.first), Int(stroke.last))]
+      expect cuts(tab) == [stroke]
       strokes += 1
     } else {
       expect cuts(tab) == [] and tab.texts(role(:alert)) == [strayed]
@@ -273,17 +229,17 @@ const pinched = "Nothing came off. A second touch called off the stroke."
 test "a pinch takes nothing and says why, whichever finger lifts first, and the next drag cuts" {
   (lifted, left, onward) = each((1, 2, 255.0), (2, 1, 65.0))
   tab = on_bench((360, 640))
-  land(tab, (287.0, 145.0))
-  land(tab, (287.0, 175.0), finger: 2)
-  slide(tab, (287.0, 105.0))
-  slide(tab, (287.0, 215.0), finger: 2)
+  land_finger(tab, (287.0, 145.0))
+  land_finger(tab, (287.0, 175.0), finger: 2)
+  slide_finger(tab, (287.0, 105.0))
+  slide_finger(tab, (287.0, 215.0), finger: 2)
   tab.finger_up(finger: lifted)
-  slide(tab, (287.0, onward), finger: left)
+  slide_finger(tab, (287.0, onward), finger: left)
   tab.finger_up(finger: left)
   expect tab.is_visible("Strokes 0, par 6") and tab.texts(role(:alert)) == [pinched]
 
-  phone.swipe(tab, (0.0, 0.0), (1.0, 0.0))
-  expect cuts(tab) == [(0, 6)] and tab.count(role(:alert)) == 0
+  Input.finger.drag(tab, [top_left, top_right])
+  expect cuts(tab) == [stretch(:top, 1, 7)] and tab.count(role(:alert)) == 0
 }
 
 // When the other finger lands and lifts, as finger 1 runs along an edge.
@@ -295,7 +251,7 @@ test "wherever and whenever another finger lands, no finger cuts, and the page s
   tab = on_bench((360, 640))
 
   // This grays Undo out, so that a finger may land on that too.
-  phone.swipe(tab, (0.0, 1.0), (1.0, 1.0))
+  Input.finger.drag(tab, [bottom_left, bottom_right])
   var rng = random.new(Int(timing))
   for target in [
     ".wood",
@@ -310,47 +266,49 @@ test "wherever and whenever another finger lands, no finger cuts, and the page s
       box.y + box.height * (0.2 + 0.6 * rng.float()),
     )
     edge = Edge.all[rng.below(4)]
-    if timing == :before { land(tab, other, finger: 2) }
-    phone.touch_door(tab, phone.along(edge, 0.0))
-    phone.slide_to(tab, phone.along(edge, 3.0))
+    if timing == :before { land_finger(tab, other, finger: 2) }
+    Input.finger.land(tab, at(edge, 0.5))
+    Input.finger.slide(tab, at(edge, 3.5))
     expect tab.count(css(".stroke")) == if timing == :before { 0 } else { 1 }
-    if timing != :before { land(tab, other, finger: 2) }
+    if timing != :before { land_finger(tab, other, finger: 2) }
     if timing == :briefly { tab.finger_up(finger: 2) }
-    phone.slide_to(tab, phone.along(edge, 6.0))
+    Input.finger.slide(tab, at(edge, 6.5))
     expect tab.count(css(".stroke")) == 0
     if timing == :until_before { tab.finger_up(finger: 2) }
     tab.finger_up()
     if timing is :before | :until_after { tab.finger_up(finger: 2) }
-    expect cuts(tab) == [(22, 28)] and tab.texts(role(:alert)) == [pinched]
+    expect cuts(tab) == [stretch(:bottom, 1, 7)] and tab.texts(role(:alert)) == [pinched]
   }
 }
 
 test "in the smallest windows, the reason for that is clear of the rim" {
   size = each((320, 550), (568, 320))
   tab = on_bench(size)
-  for finger in [1, 2] { land(tab, middle_of(tab, 10 + 3 * finger), finger: finger) }
+  for finger in [1, 2] {
+    land_finger(tab, at(:latch, F64(4 + 3 * finger)).in_window(tab), finger: finger)
+  }
+
   for finger in [1, 2] { tab.finger_up(finger: finger) }
   expect tab.texts(role(:alert)) == [pinched]
-  phone.expect_rim_clear(tab, size)
+  expect_rim_clear(tab, size)
 }
 
 test "a finger that lands again while the other is still down doesn't cut either" {
   tab = on_bench((360, 640))
-  land(tab, (287.0, 145.0))
-  land(tab, (287.0, 175.0), finger: 2)
+  land_finger(tab, (287.0, 145.0))
+  land_finger(tab, (287.0, 175.0), finger: 2)
   tab.finger_up()
-  phone.swipe(tab, (0.0, 0.0), (1.0, 0.0))
+  Input.finger.drag(tab, [top_left, top_right])
   tab.finger_up(finger: 2)
   expect cuts(tab) == [] and tab.texts(role(:alert)) == [pinched]
 }
 
 test "a mouse's stroke ignores fingers on the scene, even if the browser then cancels them" {
   tab = on_bench((1280, 800))
-  Pointer.mouse.land(tab, (1.0, 0.0))
-  Pointer.mouse.slide(tab, (2.0, 0.0))
-  Pointer.finger.land(tab, (4.0, 0.0))
-  tab.finger_down(css("#scene"), 910, 300, finger: 2)
-  Pointer.finger.slide(tab, (7.0, 0.0))
+  begin_stroke(tab, :top, 2, 2)
+  Input.finger.land(tab, at(:top, 4.5))
+  land_finger(tab, at(:latch, 6).in_window(tab), finger: 2)
+  Input.finger.slide(tab, top_right)
   if each(false, true) {
     tab.cancel_touch()
   } else {
@@ -359,19 +317,20 @@ test "a mouse's stroke ignores fingers on the scene, even if the browser then ca
 
   expect cuts(tab) == [] and tab.count(role(:alert)) == 0
   tab.pointer_up()
-  expect cuts(tab) == [(1, 1)]
+  expect cuts(tab) == [stretch(:top, 2, 2)]
 }
 
 test "in the frame, a second finger is still ignored" {
-  tab = phone.open_phone((360, 640))
-  leak = middle_of(tab, 8)
+  tab = open_phone((360, 640))
+  leak = at(:latch, 2).in_window(tab)
   for _ in 0..2 {
-    land(tab, leak)
-    land(tab, middle_of(tab, 35), finger: 2)
+    land_finger(tab, leak)
+    land_finger(tab, at(:hinge, 9).in_window(tab), finger: 2)
     for finger in [2, 1] { tab.finger_up(finger: finger) }
   }
 
-  expect helpers.saved_game(tab).moves == [Move.lay_felt(8)] and tab.count(role(:alert)) == 0
+  expect saved_game(tab).moves == [Move.lay_felt(spot_at(:latch, 2))]
+    and tab.count(role(:alert)) == 0
 }
 
 fn undo_button(tab: BrowserTab) -> Pixel {
@@ -380,11 +339,10 @@ fn undo_button(tab: BrowserTab) -> Pixel {
 }
 
 test "a second finger's tap on Undo calls off the drag, and puts the door back in its frame" {
-  tab = phone.open_phone((360, 640))
+  tab = open_phone((360, 640))
   for label in ["Add upper shim", "Take it to the bench"] { tab.tap(label) }
-  phone.touch_door(tab, (0.0, 0.0))
-  phone.slide_to(tab, (1.0, 0.0))
-  land(tab, undo_button(tab), finger: 2)
+  begin_stroke(tab, :top, 1, 7, by: :finger)
+  land_finger(tab, undo_button(tab), finger: 2)
   for finger in each([2, 1], [1, 2]) { tab.finger_up(finger: finger) }
   expect tab.is_visible("Take it to the bench") and tab.count(role(:alert)) == 0
   expect text_of(tab, "#quietness, output, #felt-left, #strokes")
@@ -393,10 +351,10 @@ test "a second finger's tap on Undo calls off the drag, and puts the door back i
 
 test "with Undo grayed out, its keys still call off a stroke" {
   tab = on_bench((1280, 800))
-  helpers.plane(tab, 0, 6)
+  plane(tab, :top, 1, 7)
   expect tab.is_disabled("Undo")
   for key in ["z", "ctrl+z"] {
-    helpers.begin_stroke(tab, 1, 4)
+    begin_stroke(tab, :top, 2, 5)
     expect tab.count(css(".stroke")) == 1
     tab.press(key)
     expect tab.count(css(".stroke")) == 0
@@ -419,6 +377,6 @@ test "a drag that doubles back to within a click of where it began takes nothing
     for x in [830.0, back] { tab.point_at(css("main"), x, 112) }
     tab.pointer_up()
     expect tab.is_visible(strayed) == not is_cut
-    expect cuts(tab) == if is_cut { [(3, 3)] } else { [] }
+    expect cuts(tab) == if is_cut { [stretch(:top, 4, 4)] } else { [] }
   }
 }

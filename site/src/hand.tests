@@ -1,8 +1,12 @@
 import random
 import test_tabs { BrowserTab, css, open_tab, role }
-import ./helpers { begin_stroke, door_shape, plane, saved_game }
 import ./outline { Outline }
-import ./phone { along }
+import ./support/helpers { door_shape, open_phone, plane_first_door, saved_game, text_of }
+import ./support/inputs {
+  Input, begin_stroke, click_at, land_finger, listen_at, plane, run_out_of_felt, slide_finger,
+}
+import ./support/places { at, middle_of, middle_of_door, stretch, top_right }
+import ./support/windows { any_windows }
 
 with test_tabs
 
@@ -20,19 +24,19 @@ fn is_uncut(tab: BrowserTab) -> Bool {
 
 test "a drag shows its stroke, and takes the shaving when it lifts" {
   tab = at_bench()
-  begin_stroke(tab, 2, 3)
+  begin_stroke(tab, :top, 3, 4)
   expect tab.attribute(css(".stroke"), "d") == "M 80 0 L 100 0 L 140 0 L 160 0"
   expect is_uncut(tab)
   tab.pointer_up()
-  plane(tab, 3, 4)
+  plane(tab, :top, 4, 5)
   expect door_shape(tab).starts_with("M 0 0 L 20 0 L 60 0 L 100 4 L 140 8 L 180 4 L 220 0 L 260 0")
   expect tab.count(css(".shaving")) == 2
 }
 
 test "a stroke that runs on past the corner still shows" {
   tab = at_bench()
-  begin_stroke(tab, 5, 6)
-  tab.point_at(css("#scene"), 990, 84)
+  begin_stroke(tab, :top, 6, 7)
+  Input.mouse.slide(tab, at(:top, 9.5))
   expect tab.count(css(".stroke")) == 1
   tab.pointer_up()
   expect tab.count(css(".fresh-wood")) == 2
@@ -40,7 +44,7 @@ test "a stroke that runs on past the corner still shows" {
 
 test "Escape calls a stroke off" {
   tab = at_bench()
-  begin_stroke(tab, 2, 3)
+  begin_stroke(tab, :top, 3, 4)
   tab.press("escape")
   tab.pointer_up()
   expect is_uncut(tab)
@@ -48,20 +52,18 @@ test "Escape calls a stroke off" {
 
 test "an interrupted touch takes nothing, and the next one works" {
   tab = at_bench()
-  tab.finger_down(css("#scene"), 640, 84)
-  tab.finger_move(css("#scene"), 800, 84)
+  begin_stroke(tab, :top, 1, 4, by: :finger)
   tab.cancel_touch()
   expect is_uncut(tab)
-  plane(tab, 1, 1)
+  plane(tab, :top, 2, 2)
   expect not is_uncut(tab)
 }
 
 test "a second finger calls the stroke off, and makes none of its own" {
   tab = at_bench()
-  tab.finger_down(css("#scene"), 670, 84)
-  tab.finger_move(css("#scene"), 710, 84)
-  tab.finger_down(css("#scene"), 800, 84, finger: 2)
-  tab.finger_move(css("#scene"), 900, 84, finger: 2)
+  begin_stroke(tab, :top, 2, 2, by: :finger)
+  land_finger(tab, at(:top, 4.75).in_window(tab), finger: 2)
+  slide_finger(tab, at(:top, 7.25).in_window(tab), finger: 2)
   tab.finger_up(finger: 2)
   expect is_uncut(tab)
   tab.finger_up()
@@ -70,70 +72,42 @@ test "a second finger calls the stroke off, and makes none of its own" {
 
 test "a click takes nothing, and says what to do" {
   tab = at_bench()
-  tab.point_at(css("#scene"), 690, 84)
-  tab.pointer_down()
-  tab.pointer_up()
+  click_at(tab, at(:top, 2))
   expect is_uncut(tab)
   expect tab.texts(role(:alert)) == ["Nothing came off. Drag along one edge, and stay close to it."]
 }
 
 test "a click that wobbles across the middle of a spot takes nothing either" {
   tab = at_bench()
-  tab.point_at(css("#scene"), 729, 84)
-  tab.pointer_down()
-  tab.point_at(css("#scene"), 731, 84)
-  tab.pointer_up()
+  Input.mouse.drag(tab, [at(:top, 2.975), at(:top, 3.025)])
   expect is_uncut(tab)
   expect tab.texts(role(:alert)) == ["Nothing came off. Drag along one edge, and stay close to it."]
 }
 
 test "the plane stops after twelve shavings, and says so" {
   tab = at_bench()
-  for _ in 0..13 { plane(tab, 3, 3) }
+  for _ in 0..13 { plane(tab, :top, 4, 4) }
   expect tab.count(css(".shaving")) == 12
   expect tab.texts(role(:alert)) == ["The plane can't go any deeper there."]
 }
 
 test "switching tabs calls a stroke off" {
   tab = at_bench()
-  begin_stroke(tab, 2, 3)
+  begin_stroke(tab, :top, 3, 4)
   tab.hide()
   tab.show()
   tab.pointer_up()
   expect is_uncut(tab)
 }
 
-type Input = mouse | finger | keys
-
-fn hold_stroke(tab: BrowserTab, grip: Input) {
-  match grip {
-    :mouse => begin_stroke(tab, 0, 1)
-    :finger => {
-      tab.finger_down(css("#scene"), 631, 84)
-      tab.finger_move(css("#scene"), 709, 84)
-    }
-    :keys => for key in ["up", "space", "right"] { tab.press(key) }
-  }
-
-  expect tab.count(css(".stroke")) == 1
-}
-
-fn finish_stroke(tab: BrowserTab, grip: Input) {
-  match grip {
-    :mouse => tab.pointer_up()
-    :finger => tab.finger_up()
-    :keys => tab.press_in(css("#scene"), "space")
-  }
-}
-
 // It tries whatever buttons the corner has, so it covers a dialog that's added there later.
 test "however the plane is held, any dialog calls the stroke off" {
   set_time_limit(120s)
-  grip = each(Input.mouse, :finger, :keys)
+  input = each(Input.all)
   var dialogs = 0
   tab = at_bench()
   for i in 1..=tab.count(css(".corner > button")) {
-    hold_stroke(tab, grip)
+    input.hold_stroke(tab)
     before = saved_moves(tab)
     tab.press_in(css(".corner > button:nth-of-type({i})"), "enter")
     has_dialog = tab.count(role(:dialog)) == 1
@@ -142,7 +116,7 @@ test "however the plane is held, any dialog calls the stroke off" {
       tab.press("escape")
     }
 
-    finish_stroke(tab, grip)
+    input.lift(tab)
     expect (saved_moves(tab) == before) == has_dialog
     tab.press("escape")
     for _ in 0..2 { tab.press("t") }
@@ -152,13 +126,13 @@ test "however the plane is held, any dialog calls the stroke off" {
 }
 
 test "however the plane is held, Undo calls the stroke off, and puts the door back in its frame" {
-  grip = each(Input.mouse, :finger, :keys)
+  input = each(Input.all)
   tab = open_tab("/")
   for label in ["Add upper shim", "Take it to the bench"] { tab.click(label) }
-  hold_stroke(tab, grip)
+  input.hold_stroke(tab)
   tab.press("z")
   expect tab.is_visible("Take it to the bench") and tab.count(css(".stroke")) == 0
-  finish_stroke(tab, grip)
+  input.lift(tab)
   expect saved_moves(tab) == [Move.shim(:upper, 1)] and tab.is_visible("Strokes 0, par 6")
   expect tab.texts(css("output, #felt-left")) == ["1", "0", "4 left"]
 }
@@ -170,15 +144,15 @@ fn state_of(tab: BrowserTab) -> (Text, List<Move>, Text?) {
 
 test "however the plane is held, a grayed-out Undo's keys call the stroke off, and do nothing else" {
   set_time_limit(120s)
-  grip = each(Input.mouse, :finger, :keys)
+  input = each(Input.all)
   tab = at_bench()
-  plane(tab, 0, 6)
+  plane(tab, :top, 1, 7)
   for key in ["z", "ctrl+z", "meta+z"] {
-    hold_stroke(tab, grip)
+    input.hold_stroke(tab)
     before = state_of(tab)
     tab.press(key)
     expect tab.count(css(".stroke")) == 0 and state_of(tab) == before
-    finish_stroke(tab, grip)
+    input.lift(tab)
     expect saved_moves(tab) == before.1 and tab.count(role(:alert)) == 0
     tab.press("escape")
   }
@@ -186,17 +160,17 @@ test "however the plane is held, a grayed-out Undo's keys call the stroke off, a
 
 test "however the plane is held, a finger's tap on Undo takes back one move, even if it wobbles" {
   set_time_limit(120s)
-  grip = each(Input.mouse, :finger, :keys)
+  input = each(Input.all)
   tab = open_tab("/")
   tab.click("Add upper shim")
   for wobble in [0.0, 14.0] {
     tab.click("Take it to the bench")
-    hold_stroke(tab, grip)
+    input.hold_stroke(tab)
     tab.finger_down("Undo", 10, 10, finger: 2)
     tab.finger_move("Undo", 10.0 + wobble, 10, finger: 2)
     tab.finger_up(finger: 2)
     expect tab.count(css(".stroke")) == 0
-    finish_stroke(tab, grip)
+    input.lift(tab)
     expect saved_moves(tab) == [Move.shim(:upper, 1)] and tab.count(role(:alert)) == 0
   }
 }
@@ -205,7 +179,7 @@ test "whether or not another finger is down, only a tap works Undo, and a swipe 
   (has_other, slide) = (each(false, true), each(0.0, 40.0))
   tab = open_tab("/")
   for _ in 0..3 { tab.click("Add upper shim") }
-  if has_other { tab.finger_down(css("#scene"), 290, 384) }
+  if has_other { Input.finger.land(tab, middle_of_door) }
   tab.finger_down("Undo", 10, 10, finger: 2)
   tab.finger_move("Undo", 10.0 + slide, 10, finger: 2)
   tab.finger_up(finger: 2)
@@ -223,7 +197,7 @@ test "Undo calls off a click for felt too, unless it has nothing to take back" {
   has_move = each(true, false)
   tab = open_tab("/")
   tab.click(if has_move { "Add upper shim" } else { "Chalk it" })
-  helpers.listen_at(tab, 34)
+  listen_at(tab, at(:hinge, 10))
   tab.pointer_down()
   tab.press("z")
   tab.pointer_up()
@@ -232,27 +206,27 @@ test "Undo calls off a click for felt too, unless it has nothing to take back" {
 
 // Some phones ask for the menu whenever a finger rests, though there's none to show.
 test "the browser's own menu calls a stroke off too, unless a finger holds it" {
-  grip = each(Input.mouse, :finger, :keys)
+  input = each(Input.all)
   tab = at_bench()
-  hold_stroke(tab, grip)
+  input.hold_stroke(tab)
   tab.fire_event(css("#scene"), "contextmenu")
-  finish_stroke(tab, grip)
-  expect is_uncut(tab) == (grip != :finger)
+  input.lift(tab)
+  expect is_uncut(tab) == (input != :finger)
 }
 
 test "a drag that wanders away from the edge takes nothing" {
   tab = at_bench()
-  begin_stroke(tab, 0, 5)
-  tab.point_at(css("#scene"), 860, 220)
+  begin_stroke(tab, :top, 1, 6)
+  Input.mouse.slide(tab, at(:top, 6.25, inward: 3.4))
   tab.pointer_up()
   expect is_uncut(tab)
 }
 
 test "a window that changes in the middle of a stroke calls it off" {
-  tab = phone.open_phone((390, 760))
+  tab = open_phone((390, 760))
   tab.tap("Take it to the bench")
-  phone.touch_door(tab, (1.0, 0.0))
-  phone.slide_to(tab, (1.0, 2.0 / 3.0))
+  Input.finger.land(tab, top_right)
+  Input.finger.slide(tab, at(:latch, 10.5))
   tab.resize(390, 700)
   tab.finger_up()
   expect tab.count(css(".fresh-wood")) == 0
@@ -294,38 +268,36 @@ test "wherever a drag ends, letting go cuts the stroke that was showing, or else
 // interrupts.
 test "in any window, the spots that are cut are those that a finger passed on a still door" {
   set_time_limit(120s)
-  tab = phone.open_phone((1280, 800))
+  tab = open_phone((1280, 800))
   tab.tap("Take it to the bench")
   var rng = random.new(8), moves: List<Move> = [:take_down]
-  for i, size in phone.any_windows(8) {
+  for i, size in any_windows(8) {
     edge = Edge.all[i / 2 % 4]
     count = edge.last - edge.first + 1
-    (a, b) = (rng.below(count), rng.below(count))
-    (start, end) = (along(edge, F64(min(a, b))), along(edge, F64(max(a, b) + 1)))
+    (a, b) = (1 + rng.below(count), 1 + rng.below(count))
+    (start, end) = (at(edge, F64(min(a, b)) - 0.5), at(edge, F64(max(a, b)) + 0.5))
     (from, to) = if rng.chance(0.5) { (start, end) } else { (end, start) }
 
-    phone.touch_door(tab, from)
-    phone.slide_to(tab, to)
+    Input.finger.land(tab, from)
+    Input.finger.slide(tab, to)
     tab.resize(size.0, size.1)
-    if i % 3 == 0 { phone.slide_to(tab, to) }
+    if i % 3 == 0 { Input.finger.slide(tab, to) }
     tab.finger_up()
     expect saved_moves(tab) == moves
 
-    phone.swipe(tab, from, to)
-    moves.push(:plane(Stretch { first: edge.first + min(a, b), last: edge.first + max(a, b) }))
+    Input.finger.drag(tab, [from, to])
+    moves.push(:plane(stretch(edge, a, b)))
     expect saved_moves(tab) == moves
   }
 }
 
 test "in the smallest windows, a finger can listen at every spot" {
   set_time_limit(300s)
-  tab = phone.open_phone(each((320, 550), (568, 320)))
+  tab = open_phone(each((320, 550), (568, 320)))
   var gaps = List<Spot>()
   for place in rim.spots {
-    edge = rim.edge_of(place)
-    phone.touch_door(tab, along(edge, F64(place - edge.first) + 0.5))
-    tab.finger_up()
-    reading = helpers.text_of(tab, "#reading")
+    Input.finger.drag(tab, [middle_of(place)])
+    reading = text_of(tab, "#reading")
     expect reading.starts_with("At your ear")
     if reading.ends_with("mm gap") { gaps.push(place) }
   }
@@ -336,31 +308,29 @@ test "in the smallest windows, a finger can listen at every spot" {
 test "a faint strip shows where a click would felt a gap of a shut door, and a drag lays none" {
   tab = open_tab("/")
   faint = css(".planned-felt")
-  helpers.listen_at(tab, 8)
+  listen_at(tab, at(:latch, 2))
   expect tab.is_visible("At your ear: 2 mm gap") and tab.count(faint) == 0
-  helpers.plane_first_door(tab)
-  for (spot, strips) in [(38, 0), (34, 1)] {
-    helpers.listen_at(tab, spot)
+  plane_first_door(tab)
+  for (place, strips) in [(at(:hinge, 6), 0), (at(:hinge, 10), 1)] {
+    listen_at(tab, place)
     expect tab.count(faint) == strips
   }
 
-  tab.pointer_down()
-  for spot in [38, 34] { helpers.listen_at(tab, spot) }
-  tab.pointer_up()
-  expect helpers.text_of(tab, "#quietness, #felt-left") == "91|4 left"
-  helpers.click_at(tab, 34)
-  expect helpers.text_of(tab, "#quietness, #felt-left") == "100|3 left" and tab.count(faint) == 0
+  Input.mouse.drag(tab, [at(:hinge, 10), at(:hinge, 6), at(:hinge, 10)])
+  expect text_of(tab, "#quietness, #felt-left") == "91|4 left"
+  click_at(tab, at(:hinge, 10))
+  expect text_of(tab, "#quietness, #felt-left") == "100|3 left" and tab.count(faint) == 0
 }
 
 test "a notice outlasts a shim and a chalking, and goes when the ear is moved by a key" {
   tab = open_tab("/")
-  for spot in [3, 15, 25, 35, 40] { helpers.click_at(tab, spot) }
+  run_out_of_felt(tab)
   for key in ["w", "c"] {
     tab.press(key)
     expect tab.texts(role(:alert)) == ["You're out of felt. Peel a strip off to use it again."]
   }
 
-  expect helpers.text_of(tab, "output, #chalk-left") == "1|0|3 left"
+  expect text_of(tab, "output, #chalk-left") == "1|0|3 left"
   tab.press("up")
   expect tab.count(role(:alert)) == 0
 }

@@ -1,7 +1,8 @@
 import test_tabs { BrowserTab, css, open_tab, role }
-import ./doors
-import ./helpers { door_shape, stars_in, text_of }
-import ./phone
+import ./support/doors
+import ./support/helpers { door_shape, open_phone, plane_first_door, stars_in, text_of }
+import ./support/inputs { plane }
+import ./support/windows { any_windows, expect_apart, is_inside }
 
 with test_tabs
 
@@ -21,7 +22,7 @@ fn best_in(tab: BrowserTab, row: Str) -> (Text, Int) {
 
 test "Jobs gives each house's par, and no best before a door is signed off" {
   tab = open_tab("/")
-  helpers.plane_first_door(tab)
+  plane_first_door(tab)
   tab.click("Jobs")
   expect tab.texts(css("dialog small b")) == ["Par 6", "Par 11", "Par 12", "Par 14", "Par 23"]
   expect tab.count(css(".badge, .stars")) == 0
@@ -64,7 +65,7 @@ test "two tabs share their bests, and neither calls the other's door new" {
 
 test "a tab that missed another's best doesn't replace it with a worse one" {
   tab = open_tab("/")
-  helpers.plane_first_door(tab)
+  plane_first_door(tab)
   saved = tab.stored(:unsent, "progress") else panic("nothing was saved")
   better = saved.replace(`"bests":[]`, `"bests":[[{"house":"alder"},{"score":100,"strokes":7}]]`)
   tab.store(:unsent, "progress", better, is_heard: false)
@@ -147,7 +148,7 @@ test "with a thousand call-outs, the keys go down the list, and the footer stays
   tab.focus("Go to that call-out")
   for _ in 0..40 { tab.press("tab") }
   (focused, footer) = (tab.bounding_box(css(":focus")), tab.bounding_box(css("dialog footer")))
-  expect phone.is_inside(focused, tab.bounding_box(role(:dialog))) and not footer.overlaps(focused)
+  expect is_inside(focused, tab.bounding_box(role(:dialog))) and not footer.overlaps(focused)
   expect footer.y - focused.y < F64(size.1)
   expect not tab.overflows_horizontally(css("dialog, #call-outs"))
   tab.press("enter")
@@ -156,15 +157,15 @@ test "with a thousand call-outs, the keys go down the list, and the footer stays
 
 test "in any window, a row's par, best, stars and button all show whole" {
   set_time_limit(120s)
-  tab = phone.open_phone((1280, 800))
+  tab = open_phone((1280, 800))
   tab.store(:unsent, "progress", `{"bests":[[{"call_out":17},{"score":100,"strokes":100}]]}`)
   tab.tap("Jobs")
   row = row_of("Call-out no. 17")
-  for size in phone.any_windows(8) {
+  for size in any_windows(8) {
     tab.resize(size.0, size.1)
     parts = tab.bounding_boxes(css("{row} :is(small b, .badge, .stars, button)"))
-    expect parts.size == 4 and phone.is_inside(parts[0], tab.bounding_box(css("{row} small")))
-    phone.expect_apart(parts, tab.bounding_box(css(row)))
+    expect parts.size == 4 and is_inside(parts[0], tab.bounding_box(css("{row} small")))
+    expect_apart(parts, tab.bounding_box(css(row)))
   }
 }
 
@@ -194,7 +195,7 @@ test "a call-out that's typed in keeps its best, and can be found again in the s
 
 fn half_planed_door() -> BrowserTab {
   tab = open_tab("/")
-  helpers.plane_first_door(tab, is_last_stroke_left: true)
+  plane_first_door(tab, is_last_stroke_left: true)
   tab.click("Chalk it")
   tab
 }
@@ -243,15 +244,15 @@ test "typing the number of the job in hand carries on with it" {
     tab.press("enter")
     expect tab.count(role(:dialog)) == 0 and tab.is_visible("Strokes {strokes}, par 19")
     if strokes == 0 { tab.click("Take it to the bench") }
-    helpers.plane(tab, 1, 3)
+    plane(tab, :top, 2, 4)
   }
 }
 
 test "in the smallest windows, a finger can ask for a number, and sees the refusal" {
   set_time_limit(120s)
-  tab = phone.open_phone(each((320, 550), (568, 320)))
+  tab = open_phone(each((320, 550), (568, 320)))
   for label in ["Jobs", field, "Go to that call-out"] { tab.tap(label) }
-  phone.expect_apart(tab.bounding_boxes(css("form > *")), tab.bounding_box(role(:dialog)))
+  expect_apart(tab.bounding_boxes(css("form > *")), tab.bounding_box(role(:dialog)))
   expect tab.is_visible(refusal)
   tab.type(field, "9999")
   tab.tap("Go to that call-out")

@@ -1,11 +1,9 @@
 import test_tabs { BrowserTab, css, open_tab, role }
-import ./helpers { begin_stroke, door_shape, text_of }
+import ./support/helpers { door_shape, plane_first_door, saved_game, text_of }
+import ./support/inputs { Input, begin_stroke, plane, press_all }
+import ./support/places { at, stretch }
 
 with test_tabs
-
-fn press_all(tab: BrowserTab, keys: Str) {
-  for key in keys.words() { tab.press(key) }
-}
 
 test "the keys shim, chalk, listen and lay felt" {
   tab = open_tab("/")
@@ -18,7 +16,7 @@ test "the keys shim, chalk, listen and lay felt" {
 
 test "the keys can go back to the hallway from a door that's signed off" {
   tab = open_tab("/")
-  helpers.plane_first_door(tab)
+  plane_first_door(tab)
   tab.click("Call it done")
   tab.press("left")
   expect text_of(tab, "#reading") == "At your ear: no gap"
@@ -47,7 +45,7 @@ test "holding Space down doesn't gouge the door" {
 test "carrying the door off in the middle of a stroke takes nothing" {
   tab = open_tab("/")
   tab.press("t")
-  begin_stroke(tab, 1, 4)
+  begin_stroke(tab, :top, 2, 5)
   press_all(tab, "t t")
   tab.pointer_up()
   expect tab.count(css(".stroke, .shaving")) == 0
@@ -56,7 +54,7 @@ test "carrying the door off in the middle of a stroke takes nothing" {
 test "opening the help in the middle of a stroke takes nothing" {
   tab = open_tab("/")
   tab.press("t")
-  begin_stroke(tab, 1, 4)
+  begin_stroke(tab, :top, 2, 5)
   tab.press("?")
   tab.pointer_up()
   expect tab.count(role(:dialog)) == 1 and tab.count(css(".stroke, .shaving")) == 0
@@ -80,7 +78,7 @@ test "the help explains par and stars" {
 test "the mouse doesn't steer a stroke that the keys began" {
   tab = open_tab("/")
   press_all(tab, "t up right space right")
-  tab.point_at(css("#scene"), 890, 84)
+  Input.mouse.slide(tab, at(:top, 7))
   tab.press("space")
   expect door_shape(tab).starts_with("M 0 0 L 20 0 L 60 4 L 100 4 L 140 0 L 180 0 L 220 0 L 260 0")
 }
@@ -88,7 +86,7 @@ test "the mouse doesn't steer a stroke that the keys began" {
 test "the keys don't cut while the mouse holds the plane" {
   tab = open_tab("/")
   tab.press("t")
-  begin_stroke(tab, 1, 2)
+  begin_stroke(tab, :top, 2, 3)
   press_all(tab, "space right space")
   expect tab.count(css(".shaving")) == 0
   tab.pointer_up()
@@ -112,8 +110,8 @@ test "the mouse takes the plane over from the keys, whose stroke takes nothing" 
   tab = open_tab("/")
   press_all(tab, "t up space right")
   expect tab.count(css(".stroke")) == 1
-  helpers.plane(tab, 7, 9)
-  expect helpers.saved_game(tab).moves == [:take_down, :plane(rim.Stretch { first: 7, last: 9 })]
+  plane(tab, :latch, 1, 3)
+  expect saved_game(tab).moves == [:take_down, :plane(stretch(:latch, 1, 3))]
   expect tab.count(css(".stroke")) == 0 and tab.is_visible("Strokes 1, par 6")
 }
 
@@ -123,5 +121,5 @@ test "Escape leaves the plane where it is, for another try" {
   expect tab.count(css(".stroke")) == 0 and tab.count(css(".plane")) == 1
   expect tab.is_visible("Strokes 0, par 6")
   press_all(tab, "space space")
-  expect helpers.saved_game(tab).moves == [:take_down, :plane(rim.Stretch { first: 3, last: 3 })]
+  expect saved_game(tab).moves == [:take_down, :plane(stretch(:top, 4, 4))]
 }

@@ -1,6 +1,8 @@
 import test_tabs { BrowserTab, css, role }
-import ./helpers
-import ./phone { Viewport, go_to, open_phone, swipe }
+import ./support/helpers { go_to, open_phone }
+import ./support/inputs { Input, run_out_of_felt }
+import ./support/places { at, bottom_right, middle_of_door, top_left, top_right }
+import ./support/windows { Viewport, any_windows, expect_apart, expect_rim_clear }
 
 with test_tabs
 
@@ -21,7 +23,7 @@ fn chalk_lines(tab: BrowserTab, first: Int, count: Size) -> List<Int> {
 
 fn expect_swipe_shaves_latch_side(tab: BrowserTab) {
   expect chalk_lines(tab, 7, 15) == [2, 2, 2, 2, 2, 2, 2, 2, 2, 2, 2, 1, 1, 1, 0]
-  swipe(tab, (1.0, 0.0), (1.0, 1.0))
+  Input.finger.drag(tab, [top_right, bottom_right])
   expect chalk_lines(tab, 7, 15) == [1, 1, 1, 1, 1, 1, 1, 1, 1, 1, 1, 0, 0, 0, 0]
   expect tab.count(css(".fresh-wood")) == 15 and tab.count(css(".shaving")) == 1
 }
@@ -40,16 +42,16 @@ test "so it does after the phone is turned" {
 test "on a phone, a swipe along the top shaves it, and presses no button" {
   tab = mill_door_on_bench((390, 664))
   expect chalk_lines(tab, 0, 7) == [1, 2, 4, 4, 4, 2, 0]
-  swipe(tab, (1.0, 0.0), (0.0, 0.0))
+  Input.finger.drag(tab, [top_right, top_left])
   expect chalk_lines(tab, 0, 7) == [0, 1, 3, 3, 3, 1, 0]
   expect tab.count(role(:dialog)) == 0 and tab.is_visible("Turn sound on")
 }
 
 fn expect_clear_in_any_window(tab: BrowserTab, seed: Int) {
-  for size in phone.any_windows(seed) {
+  for size in any_windows(seed) {
     tab.resize(size.0, size.1)
-    phone.expect_rim_clear(tab, size)
-    phone.expect_apart(
+    expect_rim_clear(tab, size)
+    expect_apart(
       tab.bounding_boxes(css(".corner button, .notice")),
       tab.bounding_box(css(".stage")),
     )
@@ -63,12 +65,12 @@ test "in any window, nothing covers the rim or the buttons beside it" {
   tab = open_phone((390, 664))
   for _ in 0..4 { tab.tap("Add {hinge} shim") }
   tab.tap("Chalk it")
-  for spot in [3, 15, 25, 35, 40] { helpers.click_at(tab, spot) }
+  run_out_of_felt(tab)
   expect tab.is_visible(css(".notice"))
   expect_clear_in_any_window(tab, seed)
 
   tab.tap("Take it to the bench")
-  swipe(tab, (0.5, 0.5), (0.5, 0.6))
+  Input.finger.drag(tab, [middle_of_door, at(:top, 4, inward: 9.0)])
   expect tab.is_visible(css(".notice"))
   expect_clear_in_any_window(tab, seed)
 }

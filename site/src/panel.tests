@@ -1,6 +1,10 @@
 import test_tabs { BoundingBox, BrowserTab, css }
-import ./helpers { plane, text_of }
-import ./phone { Viewport, go_to, open_phone }
+import ./rim { Edge }
+import ./support/helpers { go_to, open_phone, text_of }
+import ./support/inputs { plane }
+import ./support/windows {
+  Viewport, any_windows, expect_apart, expect_rim_clear, is_inside, window_box, windows_from,
+}
 
 with test_tabs
 
@@ -8,8 +12,8 @@ const tools = ".meter, .advice, .tool > *, .key li, .actions button"
 
 fn expect_tools_whole(tab: BrowserTab, size: Viewport) {
   panel = tab.bounding_box(css("aside"))
-  expect phone.is_inside(panel, phone.window_box(size))
-  phone.expect_apart(tab.bounding_boxes(css(tools)), panel)
+  expect is_inside(panel, window_box(size))
+  expect_apart(tab.bounding_boxes(css(tools)), panel)
 }
 
 test "on a small phone, the tools all show without scrolling" {
@@ -24,18 +28,18 @@ test "the strokes and par, the rim and the tools show together, in the frame and
   size = each((360, 640), (667, 375))
   tab = open_phone(size)
   tab.tap("Take it to the bench")
-  for _ in 0..10 { plane(tab, 0, 2) }
+  for _ in 0..10 { plane(tab, :top, 1, 3) }
   for carry in ["Try it in the frame", "Take it to the bench"] {
     tab.tap(carry)
     expect text_of(tab, ".tool > #strokes") == "Strokes 10, par 6"
     expect_tools_whole(tab, size)
-    phone.expect_rim_clear(tab, size)
+    expect_rim_clear(tab, size)
   }
 }
 
 // The added ones lie around the sizes at which the panel is laid out differently.
 fn ordinary_windows(seed: Int) -> List<Viewport> {
-  phone.windows_from((360, 640), (667, 375), seed)
+  windows_from((360, 640), (667, 375), seed)
     + [(860, 861), (861, 862), (861, 600), (861, 601), (1024, 700)]
 }
 
@@ -63,8 +67,8 @@ test "so it is with the narrowest door that a house needs, and the longest verdi
   tab = open_phone((1280, 800))
   go_to(tab, "The Old Chapel")
   tab.tap("Take it to the bench")
-  for (first, last, count) in [(7, 21, 6), (29, 43, 3)] {
-    for _ in 0..count { plane(tab, first, last) }
+  for (edge, count) in [(Edge.latch, 6), (Edge.hinge, 3)] {
+    for _ in 0..count { plane(tab, edge, 1, 15) }
   }
 
   expect tab.bounding_box(css(".wood")).width < 0.25 * tab.bounding_box(css("#scene")).width
@@ -73,7 +77,7 @@ test "so it is with the narrowest door that a house needs, and the longest verdi
   go_to(tab, "4 Alder Close")
   tab.tap("Scrap it")
   tab.tap("Take it to the bench")
-  for _ in 0..3 { plane(tab, 0, 6) }
+  for _ in 0..3 { plane(tab, :top, 1, 7) }
   tab.tap("Try it in the frame")
   expect text_of(tab, "#verdict")
     == "It won't shut. It binds on the latch side, bottom and hinge side."
@@ -83,11 +87,11 @@ test "so it is with the narrowest door that a house needs, and the longest verdi
 test "in any window, the strokes and par show without scrolling, and no tool lies over another" {
   set_time_limit(120s)
   tab = open_phone((1280, 800))
-  for size in phone.any_windows(5) {
+  for size in any_windows(5) {
     tab.resize(size.0, size.1)
     column = BoundingBox { ..tab.bounding_box(css("aside")), height: 1000.0 }
-    phone.expect_apart(tab.bounding_boxes(css(tools)), column)
-    expect phone.is_inside(tab.bounding_box(css("#strokes")), phone.window_box(size))
+    expect_apart(tab.bounding_boxes(css(tools)), column)
+    expect is_inside(tab.bounding_box(css("#strokes")), window_box(size))
   }
 }
 
@@ -101,7 +105,7 @@ test "in the smallest windows, every tool and dialog can be worked" {
 
   tab.tap("Chalk it")
   tab.tap("Take it to the bench")
-  plane(tab, 1, 2)
+  plane(tab, :top, 2, 3)
   tab.tap("Try it in the frame")
   for label in ["How to play", "Close", "Jobs", "Start this job again", "Keep working", "Jobs"] {
     tab.tap(label)
@@ -117,9 +121,9 @@ test "on a small phone, Undo shows with the rim and the tools, and a tap takes a
   size = each((360, 640), (667, 375))
   tab = open_phone(size)
   tab.tap("Add upper shim")
-  expect phone.is_inside(tab.bounding_box("Undo"), phone.window_box(size))
+  expect is_inside(tab.bounding_box("Undo"), window_box(size))
   expect_tools_whole(tab, size)
-  phone.expect_rim_clear(tab, size)
+  expect_rim_clear(tab, size)
   tab.tap("Undo")
   expect text_of(tab, "output") == "0|0" and tab.is_disabled("Undo")
 }

@@ -1,11 +1,12 @@
 import random
 import test_tabs { BrowserTab, TabStorageArea, css, open_tab, role }
 import ./door { Hinge }
-import ./helpers { door_shape, plane, text_of }
 import ./jobs { House }
-import ./phone
 import ./rim { Edge, Stretch }
-import ./doors
+import ./support/doors
+import ./support/helpers { door_shape, go_to, plane_first_door, text_of }
+import ./support/inputs { begin_stroke, plane }
+import ./support/windows { any_windows, expect_apart, is_inside, window_box }
 
 fn open_saved(saved: Str, area: TabStorageArea = :unsent) -> BrowserTab {
   tab = open_tab("/")
@@ -33,8 +34,8 @@ test "play goes on from an earlier version's save, which then never comes back" 
   saved = `{"best":{"mill":88},"moves":["take_down",{"plane":{"first":1,"last":2}}]}`
   tab = open_saved(saved, area: :local)
   other = open_tab("/")
-  plane(tab, 2, 3)
-  plane(other, 3, 3)
+  plane(tab, :top, 3, 4)
+  plane(other, :top, 4, 4)
   tab.reload()
   expect door_shape(tab).starts_with("M 0 0 L 20 0 L 60 4 L 100 8 L 140 8 L 180 0")
   tab.click("Jobs")
@@ -88,7 +89,7 @@ test "a save that can't be read is announced, until the first move replaces it" 
   tab.resize(360, 640)
   expect text_of(tab, "aside h2") == "4 Alder Close" and text_of(tab, "#quietness") == "26"
   expect tab.texts(role(:alert)) == [unreadable]
-  expect phone.is_inside(tab.bounding_box(role(:alert)), phone.window_box((360, 640)))
+  expect is_inside(tab.bounding_box(role(:alert)), window_box((360, 640)))
 
   tab.click("Add upper shim")
   for _ in 0..2 {
@@ -157,7 +158,7 @@ test "a save that turns unreadable while the page is open is announced too" with
   is_heard = each(true, false)
   keep(tab, :unsent, :damaged, is_heard: is_heard)
   expect tab.is_visible(unreadable) == is_heard
-  if each(true, false) { tab.click("Add upper shim") } else { phone.go_to(tab, "The Old Chapel") }
+  if each(true, false) { tab.click("Add upper shim") } else { go_to(tab, "The Old Chapel") }
   expect tab.is_visible(unreadable) == not is_heard
   tab.click("Add lower shim")
   expect not tab.is_visible(unreadable)
@@ -180,16 +181,13 @@ test "in any window, the message shows whole, and clear of the rim and of any ca
     expect tab.is_visible(css("#score"))
   }
 
-  for size in phone.any_windows(6) {
+  for size in any_windows(6) {
     tab.resize(size.0, size.1)
     expect tab.texts(role(:alert)) == [unreadable]
     message = tab.bounding_box(role(:alert))
-    expect phone.is_inside(message, phone.window_box(size))
+    expect is_inside(message, window_box(size))
     expect not message.overlaps(tab.bounding_box(css(".wood")))
-    phone.expect_apart(
-      [message, tab.bounding_box(css(".paper-note"))],
-      tab.bounding_box(css(".stage")),
-    )
+    expect_apart([message, tab.bounding_box(css(".paper-note"))], tab.bounding_box(css(".stage")))
   }
 }
 
@@ -212,7 +210,7 @@ test "a tab that missed another's shaving doesn't put the wood back" with test_t
   tab = open_saved(`{"moves":["take_down"]}`)
   elsewhere = `{"moves":["take_down",{"plane":{"first":1,"last":2}}]}`
   tab.store(:unsent, "progress", elsewhere, is_heard: false)
-  plane(tab, 2, 3)
+  plane(tab, :top, 3, 4)
   for _ in 0..2 {
     expect door_shape(tab).starts_with("M 0 0 L 20 0 L 60 4 L 100 8 L 140 4 L 180 0")
     tab.reload()
@@ -221,7 +219,7 @@ test "a tab that missed another's shaving doesn't put the wood back" with test_t
 
 test "another tab's move calls off a stroke that's under way" with test_tabs {
   tab = open_saved(`{"moves":["take_down"]}`)
-  helpers.begin_stroke(tab, 2, 3)
+  begin_stroke(tab, :top, 3, 4)
   tab.store(:unsent, "progress", `{"job":{"house":"mill"},"moves":["take_down"]}`)
   tab.pointer_up()
   expect text_of(tab, "aside h2") == "17 Mill Lane" and tab.count(css(".fresh-wood")) == 0
@@ -231,7 +229,7 @@ test "another tab's move calls off a stroke that's under way" with test_tabs {
 test "whatever the player does, all that's saved is kept where it outlasts a crash" with test_tabs {
   set_time_limit(120s)
   tab = open_tab("/")
-  helpers.plane_first_door(tab)
+  plane_first_door(tab)
   for label in ["Call it done", "Put away", "Show the score", "Next door"] { tab.click(label) }
   tab.run_random_steps(30)
   for area in [TabStorageArea.local, :session, :device, :tab] { expect tab.stored_keys(area) == [] }

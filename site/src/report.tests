@@ -1,7 +1,9 @@
 import test_tabs { BrowserTab, css, open_tab }
-import ./doors
-import ./helpers { plane_first_door, stars_in, text_of }
-import ./phone { Viewport, open_phone, touch_door }
+import ./support/doors
+import ./support/helpers { go_to, open_phone, plane_first_door, stars_in, text_of }
+import ./support/inputs { Input, run_out_of_felt }
+import ./support/places { at }
+import ./support/windows { Viewport, any_windows, expect_apart, expect_rim_clear, is_inside }
 
 with test_tabs
 
@@ -23,8 +25,7 @@ test "a signed-off door can be listened to, and its score is still there afterwa
   expect is_covered == (size == (390, 664))
   if is_covered { tab.tap("Put away") }
 
-  touch_door(tab, (0.0, 8.5 / 15.0))
-  tab.finger_up()
+  Input.finger.drag(tab, [at(:hinge, 9)])
   expect text_of(tab, "#reading") == "At your ear: 2 mm gap"
 
   if is_covered { tab.tap("Show the score") }
@@ -34,7 +35,7 @@ test "a signed-off door can be listened to, and its score is still there afterwa
 }
 
 fn expect_note_clear_of_buttons(tab: BrowserTab) {
-  phone.expect_apart(
+  expect_apart(
     tab.bounding_boxes(css(".paper-note, .corner button")),
     tab.bounding_box(css(".stage")),
   )
@@ -43,17 +44,17 @@ fn expect_note_clear_of_buttons(tab: BrowserTab) {
 test "in any window, the card spares the buttons, and nothing covers the rim once it's put away" {
   set_time_limit(120s)
   tab = signed_off((1280, 800))
-  for size in phone.any_windows(6) {
+  for size in any_windows(6) {
     tab.resize(size.0, size.1)
     expect_note_clear_of_buttons(tab)
-    if size.0 >= 844 and size.0 >= 2 * size.1 { phone.expect_rim_clear(tab, size) }
+    if size.0 >= 844 and size.0 >= 2 * size.1 { expect_rim_clear(tab, size) }
   }
 
   tab.tap("Put away")
-  for size in phone.any_windows(6) {
+  for size in any_windows(6) {
     tab.resize(size.0, size.1)
-    phone.expect_rim_clear(tab, size)
-    phone.expect_apart(tab.bounding_boxes(css(".stage button")), tab.bounding_box(css(".stage")))
+    expect_rim_clear(tab, size)
+    expect_apart(tab.bounding_boxes(css(".stage button")), tab.bounding_box(css(".stage")))
   }
 }
 
@@ -61,7 +62,7 @@ test "in any window, the welcome note spares the buttons too" {
   set_time_limit(120s)
   tab = open_phone((1280, 800))
   tab.reload()
-  for size in phone.any_windows(7) {
+  for size in any_windows(7) {
     tab.resize(size.0, size.1)
     expect_note_clear_of_buttons(tab)
   }
@@ -83,7 +84,7 @@ test "putting the card away saves nothing, and the next door's card starts out s
   expect all_saved(tab) == saved and text_of(tab, card) == words
 
   tab.tap("Put away")
-  phone.go_to(tab, "4 Alder Close")
+  go_to(tab, "4 Alder Close")
   expect tab.count("Show the score") == 0
   plane_first_door(tab)
   tab.tap("Call it done")
@@ -94,7 +95,7 @@ test "putting the card away saves nothing, and the next door's card starts out s
 test "a notice from before the door was signed off doesn't lie over the card" {
   tab = open_phone((390, 664))
   plane_first_door(tab)
-  for spot in [3, 15, 25, 35, 40] { helpers.click_at(tab, spot) }
+  run_out_of_felt(tab)
   expect tab.count(css(".notice")) == 1
   tab.tap("Call it done")
   expect tab.count(css(".notice")) == 0
@@ -150,6 +151,6 @@ test "in the smallest windows, a finger or the keys bring the hint into sight" {
   }
 
   expect text_of(tab, "#hint") == "Par can be made with 2 upper and 0 lower shims."
-  expect phone.is_inside(tab.bounding_box(css("#hint")), tab.bounding_box(css(card)))
+  expect is_inside(tab.bounding_box(css("#hint")), tab.bounding_box(css(card)))
   expect not tab.overflows_horizontally(css(card))
 }

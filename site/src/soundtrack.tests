@@ -3,11 +3,13 @@ import random
 import test_tabs { BrowserTab, css, open_tab }
 import ./audio/mixer { Signal }
 import ./door { Hinge }
-import ./helpers { listen_at, plane, plane_first_door, text_of }
 import ./leaks { Listener, Range, Sound }
 import ./outline { Outline }
 import ./progress { Progress }
 import ./rim { Spot, Stretch }
+import ./support/helpers { door_shape, plane_first_door, text_of }
+import ./support/inputs { listen_at, plane }
+import ./support/places { at, spot_at }
 import ./volume
 
 data Recorder {}
@@ -34,7 +36,7 @@ test "the speakers get the same measurements as the meters and the score" {
   tab.click("Start with sound")
   expect sent().has(:band(:alder))
   expect last_leaks() == Sound { bass: 960, middle: 1136, treble: 1152 }
-  listen_at(tab, 8)
+  listen_at(tab, at(:latch, 2))
   expect last_leaks() == Sound { bass: 240, middle: 1591, treble: 2044 }
   tab.click("Take it to the bench")
   expect last_leaks() == leaks.doorless.heard(:hallway)
@@ -45,7 +47,7 @@ test "each move makes its own noise" {
   tab.click("Start with sound")
   tab.click("Chalk it")
   tab.click("Take it to the bench")
-  plane(tab, 1, 4)
+  plane(tab, :top, 2, 5)
   tab.click("Try it in the frame")
   expect effects() == [:scribble, :tap, :rasp, :shaving(4), :knock]
 }
@@ -101,7 +103,7 @@ fn expect_page_follows(tab: BrowserTab, work: Fitting, listener: Listener) {
   expect text_of(tab, "#quietness") == score
   expect text_of(tab, "#score") == if work.stage == :signed_off { score } else { "" }
   expect tab.is_enabled("Call it done") == (work.stage == :in_frame and work.is_shut())
-  expect helpers.door_shape(tab) == Outline.of_door(work.door).shape()
+  expect door_shape(tab) == Outline.of_door(work.door).shape()
 }
 
 // Takes one step on the page, and the same moves on a door that's kept beside it.
@@ -192,7 +194,7 @@ test "after Undo, the speakers and the page are as they were before the move" {
   tab = open_tab("/")
   tab.click("Start with sound")
   for key in ["c", "t", "up", "space", "space", "t"] { tab.press(key) }
-  walk_to(tab, 8)
+  walk_to(tab, spot_at(:latch, 2))
   var earlier = List<(Sound?, Text, Int)>()
   for key in ["w", "space", "space", "s", "t", "t"] {
     before = last_leaks()

@@ -1,5 +1,7 @@
 import test_tabs { BrowserTab, css, open_tab }
-import ./helpers { door_shape, plane }
+import ./support/helpers { door_shape }
+import ./support/inputs { begin_stroke, click_at, plane }
+import ./support/places { at }
 
 with test_tabs
 
@@ -36,7 +38,7 @@ test "chalk marks the door, follows a shim, and comes off under the plane" {
   expect tab.texts(css("#chalk-left")) == ["3 left"] and tab.is_disabled("Chalk it")
 
   tab.click("Take it to the bench")
-  for _ in 0..2 { plane(tab, 0, 2) }
+  for _ in 0..2 { plane(tab, :top, 1, 3) }
   expect lines_along_top(tab) == [0, 0, 0, 2, 2, 2, 1]
   expect tab.texts(css(".mark text")) == ["+1", "?", "?"]
 }
@@ -57,19 +59,17 @@ test "only a stroke that takes wood off is counted, and the count outlasts a rel
   tab = open_tab("/")
   expect tab.is_visible("Strokes 0, par 6")
   for label in ["Add upper shim", "Chalk it"] { tab.click(label) }
-  helpers.click_at(tab, 34)
+  click_at(tab, at(:hinge, 10))
   tab.click("Take it to the bench")
-  tab.point_at(css("#scene"), 730, 84)
-  tab.pointer_down()
-  tab.pointer_up()
-  helpers.begin_stroke(tab, 0, 2)
+  click_at(tab, at(:top, 3))
+  begin_stroke(tab, :top, 1, 3)
   tab.press("escape")
   tab.pointer_up()
   expect tab.count(css(".felt")) == 1 and tab.is_visible("Strokes 0, par 6")
 
-  for _ in 0..13 { plane(tab, 0, 2) }
+  for _ in 0..13 { plane(tab, :top, 1, 3) }
   expect tab.is_visible("Strokes 12, par 6")
-  plane(tab, 0, 3)
+  plane(tab, :top, 1, 4)
   expect tab.is_visible("Strokes 13, par 6")
   tab.reload()
   expect tab.is_visible("Strokes 13, par 6")

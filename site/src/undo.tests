@@ -1,6 +1,9 @@
 // The Undo button and its keys, on the door at 4 Alder Close.
 import test_tabs { BrowserTab, TabStorageArea, css, open_tab, role }
-import ./helpers { click_at, door_shape, listen_at, plane, plane_first_door, text_of }
+import ./rim { Edge }
+import ./support/helpers { door_shape, plane_first_door, text_of }
+import ./support/inputs { click_at, listen_at, plane, run_out_of_felt }
+import ./support/places { at }
 
 with test_tabs
 
@@ -30,7 +33,7 @@ test "Undo takes out the shims one by one, and moving the ear isn't a move" {
     expect shims_and_score(tab) == shown
   }
 
-  for spot in [3, 15, 25, 35] { listen_at(tab, spot) }
+  for edge in Edge.all { listen_at(tab, at(edge, 4)) }
   tab.click("Undo")
   expect shims_and_score(tab) == "2|0 at 32"
   for (key, shown) in [("z", "1|0 at 31"), (each("ctrl+z", "meta+z"), "0|0 at 26")] {
@@ -47,7 +50,7 @@ test "Undo brings back the chalk that a shim wiped, even after a reload" {
   tab = open_tab("/")
   for _ in 0..2 { tab.click("Add upper shim") }
   for label in ["Chalk it", "Take it to the bench"] { tab.click(label) }
-  plane(tab, 0, 6)
+  plane(tab, :top, 1, 7)
   tab.click("Try it in the frame")
   expect chalk_lines(tab) == lines
   tab.click("Add lower shim")
@@ -78,12 +81,12 @@ test "Undo puts peeled felt back where it lay, and leaves a finished door and it
   tab = open_tab("/")
   plane_first_door(tab)
   expect felt_and_score(tab) == "4 left at 91"
-  click_at(tab, 33)
+  click_at(tab, at(:hinge, 11))
   expect felt_and_score(tab) == "3 left at 95"
-  click_at(tab, 35)
+  click_at(tab, at(:hinge, 9))
   strips = where_felt_lies(tab)
   expect felt_and_score(tab) == "2 left at 100" and strips.size == 2
-  click_at(tab, 34)
+  click_at(tab, at(:hinge, 10))
   expect felt_and_score(tab) == "4 left at 91"
 
   tab.click("Undo")
@@ -118,7 +121,7 @@ test "Undo stops at a chalking" {
 test "Undo stops at a stroke, since shavings never grow back" {
   tab = open_tab("/")
   for label in ["Add upper shim", "Take it to the bench"] { tab.click(label) }
-  plane(tab, 1, 3)
+  plane(tab, :top, 2, 4)
   planed = door_shape(tab)
   expect tab.is_disabled("Undo")
   for label in ["Try it in the frame", "Add lower shim", "Undo", "Undo"] { tab.click(label) }
@@ -130,15 +133,13 @@ test "Undo stops at a stroke, since shavings never grow back" {
 
 test "a try that was refused isn't a move, and its notice goes with Undo" {
   tab = open_tab("/")
-  for spot in [3, 15, 25, 35, 40] { click_at(tab, spot) }
+  run_out_of_felt(tab)
   expect tab.count(role(:alert)) == 1 and text_of(tab, "#felt-left") == "0 left"
   tab.click("Undo")
   expect tab.count(role(:alert)) == 0 and text_of(tab, "#felt-left") == "1 left"
 
   tab.click("Take it to the bench")
-  tab.point_at(css("#scene"), 690, 84)
-  tab.pointer_down()
-  tab.pointer_up()
+  click_at(tab, at(:top, 2))
   expect tab.count(role(:alert)) == 1
   tab.click("Undo")
   expect tab.count(role(:alert)) == 0 and tab.is_visible("Take it to the bench")
@@ -252,7 +253,7 @@ test "the keys leave the door alone while a dialog is open" {
   set_time_limit(120s)
   tab = open_tab("/")
   tab.click("Take it to the bench")
-  plane(tab, 1, 2)
+  plane(tab, :top, 2, 3)
   for label in ["Try it in the frame", "Add upper shim", "Add upper shim", "Jobs"] {
     tab.click(label)
   }

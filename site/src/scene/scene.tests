@@ -1,9 +1,11 @@
 // That the picture shows the door as the rules have it. A millimeter is drawn as 4 units.
 import json
 import test_tabs { BrowserTab, css, open_tab }
-import ../helpers { door_shape, listen_at, plane_first_door, text_of }
 import ../progress { Progress }
 import ../rim { Stretch }
+import ../support/helpers { door_shape, plane_first_door, text_of }
+import ../support/inputs { listen_at, plane }
+import ../support/places { at }
 
 with test_tabs
 
@@ -52,7 +54,7 @@ test "the door is drawn inside its frame once it shuts, and not before" {
   plane_first_door(tab, is_last_stroke_left: true)
   expect points_outside_frame(tab) == 4
   tab.click("Take it to the bench")
-  helpers.plane(tab, 25, 28)
+  plane(tab, :bottom, 1, 4)
   tab.click("Try it in the frame")
   expect points_outside_frame(tab) == 0 and tab.count(css(".door.is-shut")) == 1
 }
@@ -98,14 +100,14 @@ test "every spot of a gouged door can still be listened to and felted" {
 // The frame is 2.3 mm out at spot 8, and the door's latch side is 280 across.
 test "a leak is drawn from the door's edge to the frame" {
   tab = open_tab("/")
-  listen_at(tab, 8)
+  listen_at(tab, at(:latch, 2))
   across = corners_of(drawn(tab, "#leak-8 .slit", "d")).map(point => point.0)
   expect across == [280.0, 280.0, 280.0, 288.6, 289.2, 290.2]
 }
 
 test "the meters' bars are as long as their levels" {
   tab = open_tab("/")
-  listen_at(tab, 8)
+  listen_at(tab, at(:latch, 2))
   for (range, level) in [("bass", 35), ("middle", 56), ("treble", 60)] {
     bar = tab.bounding_box(css("#level-{range} div"))
     track = tab.bounding_box(css("#level-{range}"))

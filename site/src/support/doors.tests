@@ -1,8 +1,8 @@
-// Doors that the page tests fit from start to finish. Their spots are counted from 1, down from the
-// top on the two sides, and from the hinge side on the top and the bottom.
+// Doors that the page tests fit from start to finish.
 import test_tabs { BrowserTab }
-import ./helpers
-import ./rim { Edge }
+import ../rim { Edge }
+import ./inputs { click_at, plane }
+import ./places { at }
 
 pub data Recipe {
   upper: Int = 0,
@@ -54,26 +54,16 @@ pub const call_out_7_100_in_12 = Recipe {
   felt: [(:latch, 13)],
 }
 
-table spot_at(edge: Edge, place: Int) -> Int {
-  :top    | _ => place - 1
-  :latch  | _ => place + 6
-  :bottom | _ => 29 - place
-  :hinge  | _ => 44 - place
-}
-
 // Fits the new door that's in the frame, and signs it off.
 pub fn fit(tab: BrowserTab, recipe: Recipe) {
   for _ in 0..recipe.upper { tab.click("Add upper shim") }
   for _ in 0..recipe.lower { tab.click("Add lower shim") }
   tab.click("Take it to the bench")
   for i, strokes in [recipe.top, recipe.latch, recipe.bottom, recipe.hinge] {
-    for (from, to) in strokes {
-      (start, end) = (spot_at(Edge.all[i], from), spot_at(Edge.all[i], to))
-      helpers.plane(tab, min(start, end), max(start, end))
-    }
+    for (first, last) in strokes { plane(tab, Edge.all[i], first, last) }
   }
 
   tab.click("Try it in the frame")
-  for (edge, place) in recipe.felt { helpers.click_at(tab, spot_at(edge, place)) }
+  for (edge, count) in recipe.felt { click_at(tab, at(edge, F64(count))) }
   tab.click("Call it done")
 }

@@ -1,68 +1,9 @@
-// Steps for the tests of what fits in a window. They go by where things are drawn, in the window's
-// pixels, as a player has to.
+// Sizes of window to try, and checks of what fits in one.
 import random
-import test_tabs { BoundingBox, BrowserTab, css, open_blank_tab }
-import ./rim { Edge }
+import test_tabs { BoundingBox, BrowserTab, css }
 
 // The width and the height of a window.
 pub type Viewport = (Int, Int)
-
-// A place in the window.
-pub type Pixel = (F64, F64)
-
-pub fn open_phone(size: Viewport) -> BrowserTab {
-  tab = open_blank_tab()
-  tab.add_touch_screen()
-  tab.resize(size.0, size.1)
-  tab.visit("/")
-  tab.tap("Play in silence")
-  tab
-}
-
-pub fn go_to(tab: BrowserTab, address: Str) {
-  tab.tap("Jobs")
-  tab.tap("Go to {address}")
-}
-
-// The point that's `spots` along an edge, going clockwise, as shares of the door's size.
-pub fn along(edge: Edge, spots: F64) -> (F64, F64) {
-  match edge {
-    :top => (spots / 7.0, 0.0)
-    :latch => (1.0, spots / 15.0)
-    :bottom => (1.0 - spots / 7.0, 1.0)
-    :hinge => (0.0, 1.0 - spots / 15.0)
-  }
-}
-
-// A point of the door, as shares of its width and its height.
-pub fn on_door(tab: BrowserTab, share: (F64, F64)) -> Pixel {
-  wood = tab.bounding_box(css(".wood"))
-  (wood.x + share.0 * wood.width, wood.y + share.1 * wood.height)
-}
-
-// This fails if anything but the scene is under the finger.
-pub fn touch_door(tab: BrowserTab, share: (F64, F64)) {
-  (x, y) = on_door(tab, share)
-  scene = tab.bounding_box(css("#scene"))
-  scale = 1000.0 / scene.width
-  tab.finger_down(css("#scene"), (x - scene.x) * scale, (y - scene.y) * scale)
-}
-
-pub fn land(tab: BrowserTab, at: Pixel, finger: Int = 1) {
-  tab.finger_down(css("main"), at.0, at.1, finger: finger)
-}
-
-pub fn slide(tab: BrowserTab, to: Pixel, finger: Int = 1) {
-  tab.finger_move(css("main"), to.0, to.1, finger: finger)
-}
-
-pub fn slide_to(tab: BrowserTab, share: (F64, F64)) { slide(tab, on_door(tab, share)) }
-
-pub fn swipe(tab: BrowserTab, from: (F64, F64), to: (F64, F64)) {
-  touch_door(tab, from)
-  slide_to(tab, to)
-  tab.finger_up()
-}
 
 // The smallest windows of each shape, and others that are drawn from the seed. Most of those are
 // only a little larger, since that's where room is short.
