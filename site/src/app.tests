@@ -1,5 +1,6 @@
 import test_tabs { BrowserTab, css, open_tab, wait }
-import ./support/helpers { door_shape, plane_first_door, text_of }
+import ./support/doors
+import ./support/helpers { door_shape, on_bench, open_saved, text_of }
 import ./support/inputs { click_at, plane }
 import ./support/places { at }
 
@@ -7,7 +8,7 @@ with test_tabs
 
 test "a door shuts only after its last shaving, and felt then seals it" {
   tab = open_tab("/")
-  plane_first_door(tab, is_last_stroke_left: true)
+  doors.fit(tab, doors.alder_one_stroke_short)
   expect text_of(tab, "#verdict") == "It won't shut. It binds on the bottom."
   expect tab.is_disabled("Call it done") and tab.count(css(".crack")) == 1
   expect not tab.is_visible(css("#basement"))
@@ -31,7 +32,7 @@ test "a door shuts only after its last shaving, and felt then seals it" {
 // The dent leaves two gaps of 2 mm, whose power in the hallway is 112.
 test "the final score counts what still leaks, and a finished door can't be changed" {
   tab = open_tab("/")
-  plane_first_door(tab)
+  doors.fit(tab)
   tab.click("Call it done")
   expect text_of(tab, "#score") == "91" and text_of(tab, "#quietness") == "91"
   expect tab.texts(css("dd")) == ["2", "6, par 6", "2", "0"] and tab.count(css(".leak")) == 2
@@ -43,11 +44,11 @@ test "the final score counts what still leaks, and a finished door can't be chan
 test "a worse try doesn't replace the best score" {
   set_time_limit(120s)
   tab = open_tab("/")
-  plane_first_door(tab)
+  doors.fit(tab)
   click_at(tab, at(:hinge, 10))
   tab.click("Call it done")
   tab.click("Try this frame again")
-  plane_first_door(tab)
+  doors.fit(tab)
   tab.click("Call it done")
   tab.reload()
   tab.click("Jobs")
@@ -55,8 +56,7 @@ test "a worse try doesn't replace the best score" {
 }
 
 fn with_one_shaving() -> BrowserTab {
-  tab = open_tab("/")
-  tab.click("Take it to the bench")
+  tab = on_bench()
   plane(tab, :top, 2, 4)
   tab
 }
@@ -98,9 +98,7 @@ test "choosing the job in hand carries on with it, and starting again gives a ne
 }
 
 test "the game goes on when storage is damaged, or full" {
-  tab = open_tab("/")
-  tab.store(:unsent, "progress", "not a door", is_heard: false)
-  tab.reload()
+  tab = open_saved("not a door")
   tab.set_storage_full(true)
   for _ in 0..2 { tab.click("Add upper shim") }
   expect tab.texts(css("output")) == ["2", "0"]

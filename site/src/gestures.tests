@@ -6,7 +6,8 @@ import ./door { Door }
 import ./fitting { Move }
 import ./outline { Outline }
 import ./rim { Edge, Spot, Stretch }
-import ./support/helpers { open_phone, plane_first_door, saved_game, text_of }
+import ./support/doors
+import ./support/helpers { blue_line, cuts, on_bench, open_phone, saved_moves, text_of }
 import ./support/inputs { Input, begin_stroke, land_finger, plane, slide_finger }
 import ./support/places {
   Pixel, Place, at, bottom_left, bottom_right, middle_of, middle_of_door, spot_at, stretch,
@@ -16,20 +17,10 @@ import ./support/windows { Viewport, any_windows, expect_rim_clear }
 
 with test_tabs
 
-fn on_bench(size: Viewport) -> BrowserTab {
-  tab = open_phone(size)
-  tab.tap("Take it to the bench")
-  tab
-}
-
 fn stroke_by_finger(tab: BrowserTab, from: Pixel, to: Pixel) {
   land_finger(tab, from)
   slide_finger(tab, to)
   tab.finger_up()
-}
-
-fn cuts(tab: BrowserTab) -> List<Stretch> {
-  saved_game(tab).moves.filter_map(move => if move is :plane(taken) { some(taken) } else { none })
 }
 
 test "on a phone, a tap that wobbles takes nothing, and a short drag takes one spot" {
@@ -52,7 +43,7 @@ test "so it is in the smallest window, where the wobble is as long as a spot" {
 test "taps that wobble onto the next spot listen, lay felt and peel it where they landed" {
   set_time_limit(120s)
   tab = open_phone((360, 640))
-  plane_first_door(tab)
+  doors.fit(tab)
   (x, y) = at(:hinge, 10).in_window(tab)
   for shown in ["91|4 left", "100|3 left", "91|4 left"] {
     stroke_by_finger(tab, (x, y), (x, y + 14.0))
@@ -87,9 +78,9 @@ test "in any window, a finger that stays within 15 pixels takes no wood, and fel
   for size in any_windows(4) {
     tab.resize(size.0, size.1)
     spot = rim.spots[rng.below(rim.spot_count)]
-    before = saved_game(tab).moves
+    before = saved_moves(tab)
     for _ in 0..2 { wobble_on(tab, spot, edit rng) }
-    expect saved_game(tab).moves[before.size..]
+    expect saved_moves(tab)[before.size..]
       == if is_on_bench { [] } else { [Move.lay_felt(spot)][..] }
 
     // This takes the felt up, and the ear away.
@@ -140,16 +131,10 @@ test "a drag around corners, or by way of the middle of the door, takes nothing 
     expect tab.texts(role(:alert)) == [strayed] and tab.is_visible("Strokes 0, par 6")
   }
 
-  six_strokes: List<List<Place>> = [
-    [top_left, top_right],
-    [at(:top, 1.5), at(:top, 6.5)],
-    [at(:latch, 3.5), bottom_right],
-    [at(:latch, 7.5), bottom_right],
-    [at(:latch, 11.5), bottom_right],
-    [bottom_left, at(:bottom, 4.5)],
-  ]
+  for (edge, first, last) in doors.alder_91_in_6.strokes() {
+    expect pointer.drag(tab, [at(edge, F64(first) - 0.5), at(edge, F64(last) + 0.5)])
+  }
 
-  for path in six_strokes { expect pointer.drag(tab, path) }
   tab.tap("Try it in the frame")
   expect text_of(tab, "#quietness") == "91"
 }
@@ -208,7 +193,7 @@ test "whatever way a drag goes, it shows and cuts only an edge that it was alway
       place = any_place_by(Edge.all[i % 4], edit rng)
       path.push(place)
       Input.mouse.slide(tab, place)
-      shown = if tab.count(css(".stroke")) == 0 { none } else { tab.attribute(css(".stroke"), "d") }
+      shown = blue_line(tab)
       expect shown == should_cut(path).map(stroke => new_door.line(stroke))
     }
 
@@ -329,8 +314,7 @@ test "in the frame, a second finger is still ignored" {
     for finger in [2, 1] { tab.finger_up(finger: finger) }
   }
 
-  expect saved_game(tab).moves == [Move.lay_felt(spot_at(:latch, 2))]
-    and tab.count(role(:alert)) == 0
+  expect saved_moves(tab) == [Move.lay_felt(spot_at(:latch, 2))] and tab.count(role(:alert)) == 0
 }
 
 fn undo_button(tab: BrowserTab) -> Pixel {

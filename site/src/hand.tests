@@ -1,7 +1,10 @@
 import random
 import test_tabs { BrowserTab, css, open_tab, role }
 import ./outline { Outline }
-import ./support/helpers { door_shape, open_phone, plane_first_door, saved_game, text_of }
+import ./support/doors
+import ./support/helpers {
+  blue_line, door_shape, on_bench, open_phone, saved_game, saved_moves, text_of,
+}
 import ./support/inputs {
   Input, begin_stroke, click_at, land_finger, listen_at, plane, run_out_of_felt, slide_finger,
 }
@@ -12,20 +15,14 @@ with test_tabs
 
 const uncut_top = "M 0 0 L 20 0 L 60 0 L 100 0 L 140 0 L 180 0 L 220 0 L 260 0 L 280 0"
 
-fn at_bench() -> BrowserTab {
-  tab = open_tab("/")
-  tab.click("Take it to the bench")
-  tab
-}
-
 fn is_uncut(tab: BrowserTab) -> Bool {
   door_shape(tab).starts_with(uncut_top) and tab.count(css(".shaving")) == 0
 }
 
 test "a drag shows its stroke, and takes the shaving when it lifts" {
-  tab = at_bench()
+  tab = on_bench()
   begin_stroke(tab, :top, 3, 4)
-  expect tab.attribute(css(".stroke"), "d") == "M 80 0 L 100 0 L 140 0 L 160 0"
+  expect blue_line(tab) == "M 80 0 L 100 0 L 140 0 L 160 0"
   expect is_uncut(tab)
   tab.pointer_up()
   plane(tab, :top, 4, 5)
@@ -34,7 +31,7 @@ test "a drag shows its stroke, and takes the shaving when it lifts" {
 }
 
 test "a stroke that runs on past the corner still shows" {
-  tab = at_bench()
+  tab = on_bench()
   begin_stroke(tab, :top, 6, 7)
   Input.mouse.slide(tab, at(:top, 9.5))
   expect tab.count(css(".stroke")) == 1
@@ -43,7 +40,7 @@ test "a stroke that runs on past the corner still shows" {
 }
 
 test "Escape calls a stroke off" {
-  tab = at_bench()
+  tab = on_bench()
   begin_stroke(tab, :top, 3, 4)
   tab.press("escape")
   tab.pointer_up()
@@ -51,7 +48,7 @@ test "Escape calls a stroke off" {
 }
 
 test "an interrupted touch takes nothing, and the next one works" {
-  tab = at_bench()
+  tab = on_bench()
   begin_stroke(tab, :top, 1, 4, by: :finger)
   tab.cancel_touch()
   expect is_uncut(tab)
@@ -60,7 +57,7 @@ test "an interrupted touch takes nothing, and the next one works" {
 }
 
 test "a second finger calls the stroke off, and makes none of its own" {
-  tab = at_bench()
+  tab = on_bench()
   begin_stroke(tab, :top, 2, 2, by: :finger)
   land_finger(tab, at(:top, 4.75).in_window(tab), finger: 2)
   slide_finger(tab, at(:top, 7.25).in_window(tab), finger: 2)
@@ -71,28 +68,28 @@ test "a second finger calls the stroke off, and makes none of its own" {
 }
 
 test "a click takes nothing, and says what to do" {
-  tab = at_bench()
+  tab = on_bench()
   click_at(tab, at(:top, 2))
   expect is_uncut(tab)
   expect tab.texts(role(:alert)) == ["Nothing came off. Drag along one edge, and stay close to it."]
 }
 
 test "a click that wobbles across the middle of a spot takes nothing either" {
-  tab = at_bench()
+  tab = on_bench()
   Input.mouse.drag(tab, [at(:top, 2.975), at(:top, 3.025)])
   expect is_uncut(tab)
   expect tab.texts(role(:alert)) == ["Nothing came off. Drag along one edge, and stay close to it."]
 }
 
 test "the plane stops after twelve shavings, and says so" {
-  tab = at_bench()
+  tab = on_bench()
   for _ in 0..13 { plane(tab, :top, 4, 4) }
   expect tab.count(css(".shaving")) == 12
   expect tab.texts(role(:alert)) == ["The plane can't go any deeper there."]
 }
 
 test "switching tabs calls a stroke off" {
-  tab = at_bench()
+  tab = on_bench()
   begin_stroke(tab, :top, 3, 4)
   tab.hide()
   tab.show()
@@ -105,7 +102,7 @@ test "however the plane is held, any dialog calls the stroke off" {
   set_time_limit(120s)
   input = each(Input.all)
   var dialogs = 0
-  tab = at_bench()
+  tab = on_bench()
   for i in 1..=tab.count(css(".corner > button")) {
     input.hold_stroke(tab)
     before = saved_moves(tab)
@@ -145,7 +142,7 @@ fn state_of(tab: BrowserTab) -> (Text, List<Move>, Text?) {
 test "however the plane is held, a grayed-out Undo's keys call the stroke off, and do nothing else" {
   set_time_limit(120s)
   input = each(Input.all)
-  tab = at_bench()
+  tab = on_bench()
   plane(tab, :top, 1, 7)
   for key in ["z", "ctrl+z", "meta+z"] {
     input.hold_stroke(tab)
@@ -207,7 +204,7 @@ test "Undo calls off a click for felt too, unless it has nothing to take back" {
 // Some phones ask for the menu whenever a finger rests, though there's none to show.
 test "the browser's own menu calls a stroke off too, unless a finger holds it" {
   input = each(Input.all)
-  tab = at_bench()
+  tab = on_bench()
   input.hold_stroke(tab)
   tab.fire_event(css("#scene"), "contextmenu")
   input.lift(tab)
@@ -215,7 +212,7 @@ test "the browser's own menu calls a stroke off too, unless a finger holds it" {
 }
 
 test "a drag that wanders away from the edge takes nothing" {
-  tab = at_bench()
+  tab = on_bench()
   begin_stroke(tab, :top, 1, 6)
   Input.mouse.slide(tab, at(:top, 6.25, inward: 3.4))
   tab.pointer_up()
@@ -223,8 +220,7 @@ test "a drag that wanders away from the edge takes nothing" {
 }
 
 test "a window that changes in the middle of a stroke calls it off" {
-  tab = open_phone((390, 760))
-  tab.tap("Take it to the bench")
+  tab = on_bench((390, 760))
   Input.finger.land(tab, top_right)
   Input.finger.slide(tab, at(:latch, 10.5))
   tab.resize(390, 700)
@@ -233,12 +229,10 @@ test "a window that changes in the middle of a stroke calls it off" {
   expect tab.texts(role(:alert)) == ["The door moved, so nothing came off."]
 }
 
-fn saved_moves(tab: BrowserTab) -> List<Move> { saved_game(tab).moves }
-
 // The drags begin on the rim. They end beside the edge, past its corners or well away from it.
 test "wherever a drag ends, letting go cuts the stroke that was showing, or else nothing" {
   set_time_limit(120s)
-  tab = at_bench()
+  tab = on_bench()
   var rng = random.new(3), cuts = 0
   for i in 0..24 {
     edge = Edge.all[i % 4]
@@ -249,7 +243,7 @@ test "wherever a drag ends, letting go cuts the stroke that was showing, or else
     tab.point_at(css("#scene"), from.x, from.y)
     tab.pointer_down()
     tab.point_at(css("#scene"), min(from.x + dx, 1100.0), (from.y + dy).clamp(0.0, 800.0))
-    shown = if tab.count(css(".stroke")) == 0 { none } else { tab.attribute(css(".stroke"), "d") }
+    shown = blue_line(tab)
 
     before = saved_moves(tab).size
     tab.pointer_up()
@@ -268,8 +262,7 @@ test "wherever a drag ends, letting go cuts the stroke that was showing, or else
 // interrupts.
 test "in any window, the spots that are cut are those that a finger passed on a still door" {
   set_time_limit(120s)
-  tab = open_phone((1280, 800))
-  tab.tap("Take it to the bench")
+  tab = on_bench((1280, 800))
   var rng = random.new(8), moves: List<Move> = [:take_down]
   for i, size in any_windows(8) {
     edge = Edge.all[i / 2 % 4]
@@ -310,7 +303,7 @@ test "a faint strip shows where a click would felt a gap of a shut door, and a d
   faint = css(".planned-felt")
   listen_at(tab, at(:latch, 2))
   expect tab.is_visible("At your ear: 2 mm gap") and tab.count(faint) == 0
-  plane_first_door(tab)
+  doors.fit(tab)
   for (place, strips) in [(at(:hinge, 6), 0), (at(:hinge, 10), 1)] {
     listen_at(tab, place)
     expect tab.count(faint) == strips

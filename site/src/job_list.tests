@@ -1,12 +1,11 @@
 import test_tabs { BrowserTab, css, open_tab, role }
 import ./support/doors
-import ./support/helpers { door_shape, open_phone, plane_first_door, stars_in, text_of }
+import ./support/helpers { card, door_shape, open_phone, open_saved, saved_text, stars_in, text_of }
 import ./support/inputs { plane }
 import ./support/windows { any_windows, expect_apart, is_inside }
 
 with test_tabs
 
-const card = "[aria-label='Final score']"
 const alder = row_of("4 Alder Close")
 const mill = row_of("17 Mill Lane")
 
@@ -22,7 +21,7 @@ fn best_in(tab: BrowserTab, row: Str) -> (Text, Int) {
 
 test "Jobs gives each house's par, and no best before a door is signed off" {
   tab = open_tab("/")
-  plane_first_door(tab)
+  doors.fit(tab)
   tab.click("Jobs")
   expect tab.texts(css("dialog small b")) == ["Par 6", "Par 11", "Par 12", "Par 14", "Par 23"]
   expect tab.count(css(".badge, .stars")) == 0
@@ -38,7 +37,7 @@ test "a best gives way only to a higher score, or to the same in fewer strokes" 
     (doors.alder_100_in_6, true, "Best 100 in 6", 3),
     (doors.alder_100_in_6, false, "Best 100 in 6", 3),
   ] {
-    doors.fit(tab, recipe)
+    doors.sign_off(tab, recipe)
     expect tab.is_visible("New best") == is_new
     expect best_in(tab, alder) == ("{best}", stars)
     tab.click("Try this frame again")
@@ -51,12 +50,12 @@ test "a best gives way only to a higher score, or to the same in fewer strokes" 
 test "two tabs share their bests, and neither calls the other's door new" {
   set_time_limit(120s)
   (tab, other) = (open_tab("/"), open_tab("/"))
-  doors.fit(tab, doors.alder_100_in_7)
+  doors.sign_off(tab, doors.alder_100_in_7)
   for label in ["Put away", "Show the score"] { tab.click(label) }
   expect tab.is_visible("New best")
 
   other.click("Try this frame again")
-  doors.fit(other, doors.alder_91_in_6)
+  doors.sign_off(other, doors.alder_91_in_6)
   for each_tab in [tab, other] {
     expect text_of(each_tab, "#score") == "91" and not each_tab.is_visible("New best")
     expect best_in(each_tab, alder) == ("Best 100 in 7", 2)
@@ -65,8 +64,8 @@ test "two tabs share their bests, and neither calls the other's door new" {
 
 test "a tab that missed another's best doesn't replace it with a worse one" {
   tab = open_tab("/")
-  plane_first_door(tab)
-  saved = tab.stored(:unsent, "progress") else panic("nothing was saved")
+  doors.fit(tab)
+  saved = saved_text(tab)
   better = saved.replace(`"bests":[]`, `"bests":[[{"house":"alder"},{"score":100,"strokes":7}]]`)
   tab.store(:unsent, "progress", better, is_heard: false)
   tab.click("Call it done")
@@ -74,38 +73,27 @@ test "a tab that missed another's best doesn't replace it with a worse one" {
   expect best_in(tab, alder) == ("Best 100 in 7", 2)
 }
 
-fn open_old_save(moves: Str) -> BrowserTab {
-  tab = open_tab("/")
-  saved = `{"job":{"house":"alder"},"moves":[` + moves + `],"best":{"alder":100,"mill":96}}`
-  tab.store(:unsent, "progress", saved, is_heard: false)
-  tab.reload()
-  tab
+fn old_save(moves: Str) -> Text {
+  `{"job":{"house":"alder"},"moves":[` + moves + `],"best":{"alder":100,"mill":96}}`
 }
 
 test "an old best has no strokes, so an equal score beats it, but a lower one doesn't" {
   set_time_limit(120s)
-  tab = open_old_save("")
+  tab = open_saved(old_save(""))
   expect tab.count(css(".notice")) == 0
   expect best_in(tab, alder) == ("Best 100", 2) and best_in(tab, mill) == ("Best 96", 1)
 
-  doors.fit(tab, doors.alder_100_in_7)
+  doors.sign_off(tab, doors.alder_100_in_7)
   expect tab.is_visible("New best") and best_in(tab, alder) == ("Best 100 in 7", 2)
   tab.click("Next door")
-  doors.fit(tab, doors.mill_87_in_10)
+  doors.sign_off(tab, doors.mill_87_in_10)
   expect not tab.is_visible("New best")
   tab.reload()
   expect best_in(tab, alder) == ("Best 100 in 7", 2) and best_in(tab, mill) == ("Best 96", 1)
 }
 
 test "an old save's finished door shows its own stars, and changes no best" {
-  moves = [
-    `{"shim":["upper",2]},"take_down"`,
-    `{"plane":{"first":0,"last":6}},{"plane":{"first":1,"last":5}}`,
-    `{"plane":{"first":10,"last":21}},{"plane":{"first":14,"last":21}}`,
-    `{"plane":{"first":18,"last":21}},{"plane":{"first":25,"last":28}}`,
-    `"hang",{"lay_felt":34},"sign_off"`,
-  ]
-  tab = open_old_save(moves.join(","))
+  tab = open_saved(old_save(doors.alder_as_once_saved + `,{"lay_felt":34},"sign_off"`))
   expect stars_in(tab, card) == 3 and not tab.is_visible("New best")
   expect best_in(tab, alder) == ("Best 100", 2)
   tab.click("Next door")
@@ -115,23 +103,20 @@ test "an old save's finished door shows its own stars, and changes no best" {
 test "a house's best score outlasts a save by an earlier version, which drops what it doesn't know" {
   set_time_limit(120s)
   tab = open_tab("/")
-  doors.fit(tab, doors.alder_100_in_6)
-  saved = tab.stored(:unsent, "progress") else panic("nothing was saved")
+  doors.sign_off(tab, doors.alder_100_in_6)
+  saved = saved_text(tab)
   tab.store(:unsent, "progress", saved.replace(`"bests":`, `"dropped":`))
   expect best_in(tab, alder) == ("Best 100", 2)
 }
 
-fn open_with_call_outs(numbers: [Int]) -> BrowserTab {
+fn save_with_call_outs(numbers: [Int]) -> Text {
   bests = numbers.map(number => "[\{\"call_out\":{number}},\{\"score\":100,\"strokes\":14}]")
-  tab = open_tab("/")
-  tab.store(:unsent, "progress", `{"bests":[` + bests.join(",") + "]}", is_heard: false)
-  tab.reload()
-  tab.click("Jobs")
-  tab
+  `{"bests":[` + bests.join(",") + "]}"
 }
 
 test "call-outs that have a best are listed lowest first, each with its own par and stars" {
-  tab = open_with_call_outs([9999, 42, 7])
+  tab = open_saved(save_with_call_outs([9999, 42, 7]))
+  tab.click("Jobs")
   expect tab.texts(css("#call-outs button")) == ["Go", "Go", "Go"]
   expect tab.texts(css("#call-outs small b")) == ["Par 12", "Par 14", "Par 8"]
   expect text_of(tab, "#call-outs .badge") == "Best 100 in 14|Best 100 in 14|Best 100 in 14"
@@ -142,7 +127,8 @@ test "call-outs that have a best are listed lowest first, each with its own par 
 
 test "with a thousand call-outs, the keys go down the list, and the footer stays near" {
   set_time_limit(120s)
-  tab = open_with_call_outs(List.filled_by(1000, i => 1000 - i))
+  tab = open_saved(save_with_call_outs(List.filled_by(1000, i => 1000 - i)))
+  tab.click("Jobs")
   size = each((320, 550), (568, 320))
   tab.resize(size.0, size.1)
   tab.focus("Go to that call-out")
@@ -181,7 +167,7 @@ test "a call-out that's typed in keeps its best, and can be found again in the s
   tab.press("enter")
   expect text_of(tab, "aside h2") == "Call-out no. 7" and tab.is_visible("Strokes 0, par 12")
   frame = tab.attribute(css(".jamb"), "d")
-  doors.fit(tab, doors.call_out_7_100_in_12)
+  doors.sign_off(tab, doors.call_out_7_100_in_12)
   expect text_of(tab, "#score") == "100" and stars_in(tab, card) == 3 and tab.is_visible("New best")
 
   for label in ["Jobs", "Go to 2 Harbor View"] { tab.click(label) }
@@ -195,14 +181,14 @@ test "a call-out that's typed in keeps its best, and can be found again in the s
 
 fn half_planed_door() -> BrowserTab {
   tab = open_tab("/")
-  plane_first_door(tab, is_last_stroke_left: true)
+  doors.fit(tab, doors.alder_one_stroke_short)
   tab.click("Chalk it")
   tab
 }
 
 // The door, its shims and its chalk, as they're drawn and as they're saved.
-fn state_of(tab: BrowserTab) -> (Text, Text, Text?) {
-  (door_shape(tab), text_of(tab, ".toolbox, .mark"), tab.stored(:unsent, "progress"))
+fn state_of(tab: BrowserTab) -> (Text, Text, Text) {
+  (door_shape(tab), text_of(tab, ".toolbox, .mark"), saved_text(tab))
 }
 
 test "anything but a number from 1 to 9999 is refused, and a good one asks before scrapping" {

@@ -1,5 +1,6 @@
 import test_tabs { BrowserTab, css, open_tab, role }
-import ./support/helpers { door_shape, plane_first_door, saved_game, text_of }
+import ./support/doors
+import ./support/helpers { door_shape, saved_moves, text_of }
 import ./support/inputs { Input, begin_stroke, plane, press_all }
 import ./support/places { at, stretch }
 
@@ -16,7 +17,7 @@ test "the keys shim, chalk, listen and lay felt" {
 
 test "the keys can go back to the hallway from a door that's signed off" {
   tab = open_tab("/")
-  plane_first_door(tab)
+  doors.fit(tab)
   tab.click("Call it done")
   tab.press("left")
   expect text_of(tab, "#reading") == "At your ear: no gap"
@@ -111,7 +112,7 @@ test "the mouse takes the plane over from the keys, whose stroke takes nothing" 
   press_all(tab, "t up space right")
   expect tab.count(css(".stroke")) == 1
   plane(tab, :latch, 1, 3)
-  expect saved_game(tab).moves == [:take_down, :plane(stretch(:latch, 1, 3))]
+  expect saved_moves(tab) == [:take_down, :plane(stretch(:latch, 1, 3))]
   expect tab.count(css(".stroke")) == 0 and tab.is_visible("Strokes 1, par 6")
 }
 
@@ -121,5 +122,5 @@ test "Escape leaves the plane where it is, for another try" {
   expect tab.count(css(".stroke")) == 0 and tab.count(css(".plane")) == 1
   expect tab.is_visible("Strokes 0, par 6")
   press_all(tab, "space space")
-  expect saved_game(tab).moves == [:take_down, :plane(stretch(:top, 4, 4))]
+  expect saved_moves(tab) == [:take_down, :plane(stretch(:top, 4, 4))]
 }

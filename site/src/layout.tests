@@ -1,5 +1,5 @@
 import test_tabs { BrowserTab, css, role }
-import ./support/helpers { go_to, open_phone }
+import ./support/helpers { chalk_lines, go_to, open_phone }
 import ./support/inputs { Input, run_out_of_felt }
 import ./support/places { at, bottom_right, middle_of_door, top_left, top_right }
 import ./support/windows { Viewport, any_windows, expect_apart, expect_rim_clear }
@@ -17,14 +17,10 @@ fn mill_door_on_bench(size: Viewport) -> BrowserTab {
   tab
 }
 
-fn chalk_lines(tab: BrowserTab, first: Int, count: Size) -> List<Int> {
-  List.filled_by(count, i => tab.count(css("#mark-{first + i} path")))
-}
-
 fn expect_swipe_shaves_latch_side(tab: BrowserTab) {
-  expect chalk_lines(tab, 7, 15) == [2, 2, 2, 2, 2, 2, 2, 2, 2, 2, 2, 1, 1, 1, 0]
+  expect chalk_lines(tab, :latch) == "222222222221110"
   Input.finger.drag(tab, [top_right, bottom_right])
-  expect chalk_lines(tab, 7, 15) == [1, 1, 1, 1, 1, 1, 1, 1, 1, 1, 1, 0, 0, 0, 0]
+  expect chalk_lines(tab, :latch) == "111111111110000"
   expect tab.count(css(".fresh-wood")) == 15 and tab.count(css(".shaving")) == 1
 }
 
@@ -41,9 +37,9 @@ test "so it does after the phone is turned" {
 
 test "on a phone, a swipe along the top shaves it, and presses no button" {
   tab = mill_door_on_bench((390, 664))
-  expect chalk_lines(tab, 0, 7) == [1, 2, 4, 4, 4, 2, 0]
+  expect chalk_lines(tab, :top) == "1244420"
   Input.finger.drag(tab, [top_right, top_left])
-  expect chalk_lines(tab, 0, 7) == [0, 1, 3, 3, 3, 1, 0]
+  expect chalk_lines(tab, :top) == "0133310"
   expect tab.count(role(:dialog)) == 0 and tab.is_visible("Turn sound on")
 }
 

@@ -1,6 +1,6 @@
 import test_tabs { BoundingBox, BrowserTab, css }
 import ./rim { Edge }
-import ./support/helpers { go_to, open_phone, text_of }
+import ./support/helpers { go_to, on_bench, open_phone, text_of }
 import ./support/inputs { plane }
 import ./support/windows {
   Viewport, any_windows, expect_apart, expect_rim_clear, is_inside, window_box, windows_from,
@@ -26,8 +26,7 @@ test "on a small phone, the tools all show without scrolling" {
 test "the strokes and par, the rim and the tools show together, in the frame and on the bench" {
   set_time_limit(120s)
   size = each((360, 640), (667, 375))
-  tab = open_phone(size)
-  tab.tap("Take it to the bench")
+  tab = on_bench(size)
   for _ in 0..10 { plane(tab, :top, 1, 3) }
   for carry in ["Try it in the frame", "Take it to the bench"] {
     tab.tap(carry)

@@ -4,24 +4,15 @@ import ./door { Hinge }
 import ./jobs { House }
 import ./rim { Edge, Stretch }
 import ./support/doors
-import ./support/helpers { door_shape, go_to, plane_first_door, text_of }
+import ./support/helpers { door_shape, go_to, open_saved, saved_text, text_of }
 import ./support/inputs { begin_stroke, plane }
 import ./support/windows { any_windows, expect_apart, is_inside, window_box }
 
-fn open_saved(saved: Str, area: TabStorageArea = :unsent) -> BrowserTab {
-  tab = open_tab("/")
-  tab.store(area, "progress", saved, is_heard: false)
-  tab.reload()
-  tab
-}
-
 test "a game that an earlier version saved loads as it was left" with test_tabs {
   moves = [
-    `"chalk",{"shim":["upper",2]},"take_down"`,
-    `{"plane":{"first":0,"last":6}},{"plane":{"first":1,"last":5}}`,
-    `{"plane":{"first":10,"last":21}},{"plane":{"first":14,"last":21}}`,
-    `{"plane":{"first":18,"last":21}},{"plane":{"first":25,"last":28}}`,
-    `"hang",{"lay_felt":34},{"lay_felt":3},{"peel_felt":35},"sign_off"`,
+    `"chalk"`,
+    doors.alder_as_once_saved,
+    `{"lay_felt":34},{"lay_felt":3},{"peel_felt":35},"sign_off"`,
   ]
   saved = `{"job":{"house":"alder"},"best":{"mill":88},"moves":[` + moves.join(",") + "]}"
   tab = open_saved(saved, area: each(TabStorageArea.local, :unsent))
@@ -169,14 +160,8 @@ test "in any window, the message shows whole, and clear of the rim and of any ca
   set_time_limit(120s)
   tab = open_saved("\{")
   if each(false, true) {
-    var moves: List<Move> = [:take_down]
-    for edge in Edge.all {
-      for _ in 0..6 {
-        moves.push(:plane(Stretch { first: edge.first, last: edge.last }))
-      }
-    }
-
-    tab.store(:local, "progress", json.encode(Progress { moves: moves + [Move.hang, :sign_off] }))
+    moves = doors.planed_all_around(6) + [Move.hang, :sign_off]
+    tab.store(:local, "progress", json.encode(Progress { moves }))
     tab.reload()
     expect tab.is_visible(css("#score"))
   }
@@ -193,11 +178,8 @@ test "in any window, the message shows whole, and clear of the rim and of any ca
 
 // No frame is too tight for a door that has lost twelve shavings all around.
 test "call-outs follow the last house, and one another" with test_tabs {
-  all_around = Edge.all.map(edge => Move.plane(Stretch { first: edge.first, last: edge.last }))
-  var moves: List<Move> = [:take_down]
-  for _ in 0..12 { moves.extend(all_around) }
   job = each(Job.house(:chapel), :call_out(0))
-  tab = open_saved(json.encode(Progress { job, moves }))
+  tab = open_saved(json.encode(Progress { job, moves: doors.planed_all_around(12) }))
   for label in ["Try it in the frame", "Call it done", "Next door"] { tab.click(label) }
   address = text_of(tab, "aside h2")
   expect address.starts_with("Call-out no. ") and address != job.address()
@@ -229,7 +211,7 @@ test "another tab's move calls off a stroke that's under way" with test_tabs {
 test "whatever the player does, all that's saved is kept where it outlasts a crash" with test_tabs {
   set_time_limit(120s)
   tab = open_tab("/")
-  plane_first_door(tab)
+  doors.fit(tab)
   for label in ["Call it done", "Put away", "Show the score", "Next door"] { tab.click(label) }
   tab.run_random_steps(30)
   for area in [TabStorageArea.local, :session, :device, :tab] { expect tab.stored_keys(area) == [] }
@@ -279,10 +261,10 @@ test "Undo goes back through the doors since the last stroke or chalking, and no
 }
 
 test "a save that was edited by hand can't make Undo reopen a door that's signed off" {
-  all_around = Edge.all.map(edge => Move.plane(Stretch { first: edge.first, last: edge.last }))
-  var moves: List<Move> = [:take_down]
-  for _ in 0..6 { moves.extend(all_around) }
-  var game = Progress { moves: moves + [Move.hang, :sign_off, :shim(:upper, 1)] }
+  var game = Progress {
+    moves: doors.planed_all_around(6) + [Move.hang, :sign_off, :shim(:upper, 1)],
+  }
+
   expect game.work().stage == :signed_off and game.undo() is none
 }
 
@@ -295,9 +277,9 @@ test "Undo takes back a stroke that took no wood, and stops at one that did" {
 
 test "a new best is saved with its strokes, and as earlier versions keep it too" with test_tabs {
   tab = open_saved(`{"moves":[],"best":{"mill":88}}`)
-  doors.fit(tab, doors.alder_100_in_6)
+  doors.sign_off(tab, doors.alder_100_in_6)
   expect text_of(tab, "#score") == "100" and tab.is_visible("New best")
   tab.click("Next door")
-  expect tab.stored(:unsent, "progress")
+  expect saved_text(tab)
     == `{"job":{"house":"mill"},"moves":[],"bests":[[{"house":"alder"},{"score":100,"strokes":6}]],"best":{"mill":88,"alder":100}}`
 }

@@ -1,17 +1,15 @@
 import test_tabs { BrowserTab, css, open_tab }
 import ./support/doors
-import ./support/helpers { go_to, open_phone, plane_first_door, stars_in, text_of }
+import ./support/helpers { card, go_to, open_phone, stars_in, text_of }
 import ./support/inputs { Input, run_out_of_felt }
 import ./support/places { at }
 import ./support/windows { Viewport, any_windows, expect_apart, expect_rim_clear, is_inside }
 
 with test_tabs
 
-const card = "[aria-label='Final score']"
-
 fn signed_off(size: Viewport) -> BrowserTab {
   tab = open_phone(size)
-  plane_first_door(tab)
+  doors.fit(tab)
   tab.tap("Call it done")
   tab
 }
@@ -86,7 +84,7 @@ test "putting the card away saves nothing, and the next door's card starts out s
   tab.tap("Put away")
   go_to(tab, "4 Alder Close")
   expect tab.count("Show the score") == 0
-  plane_first_door(tab)
+  doors.fit(tab)
   tab.tap("Call it done")
   tab.tap("Try this frame again")
   expect tab.count(css(card)) == 0 and tab.count(css(".shaving")) == 0
@@ -94,7 +92,7 @@ test "putting the card away saves nothing, and the next door's card starts out s
 
 test "a notice from before the door was signed off doesn't lie over the card" {
   tab = open_phone((390, 664))
-  plane_first_door(tab)
+  doors.fit(tab)
   run_out_of_felt(tab)
   expect tab.count(css(".notice")) == 1
   tab.tap("Call it done")
@@ -111,7 +109,7 @@ test "the card gives a door's stars, and says what the next one takes" {
     (doors.alder_100_in_6, "100", 6, 3, ""),
   )
   tab = open_tab("/")
-  doors.fit(tab, recipe)
+  doors.sign_off(tab, recipe)
   expect text_of(tab, "#score") == score and stars_in(tab, card) == stars
   expect text_of(tab, "#strokes") == "Strokes {strokes}, par 6"
   expect tab.texts(css("dt"))[1] == "Strokes" and tab.texts(css("dd"))[1] == "{strokes}, par 6"
@@ -127,7 +125,7 @@ test "being under par earns nothing by itself, and the hint leads to three stars
     (doors.mill_100_in_12, "100", 12, 2),
     (doors.mill_100_in_11, "100", 11, 3),
   ] {
-    doors.fit(tab, recipe)
+    doors.sign_off(tab, recipe)
     expect text_of(tab, "#score") == score and stars_in(tab, card) == stars
     expect text_of(tab, "#strokes") == "Strokes {strokes}, par 11" and text_of(tab, "#hint") == ""
     if stars < 3 {

@@ -1,13 +1,12 @@
-import json
 import random
 import test_tabs { BrowserTab, css, open_tab }
 import ./audio/mixer { Signal }
 import ./door { Hinge }
 import ./leaks { Listener, Range, Sound }
 import ./outline { Outline }
-import ./progress { Progress }
 import ./rim { Spot, Stretch }
-import ./support/helpers { door_shape, plane_first_door, text_of }
+import ./support/doors
+import ./support/helpers { door_shape, saved_game, text_of }
 import ./support/inputs { listen_at, plane }
 import ./support/places { at, spot_at }
 import ./volume
@@ -67,7 +66,7 @@ test "nothing plays while the sound is off, and turning it on catches up" {
 test "a door that fits latches, and the next house has another band" {
   tab = open_tab("/")
   tab.click("Start with sound")
-  plane_first_door(tab)
+  doors.fit(tab)
   expect effects().last() == :latch and last_leaks() == Sound { middle: 48, treble: 64 }
   tab.click("Call it done")
   expect effects().last() == :chime and not sent().has(:band(:mill))
@@ -175,8 +174,8 @@ test "after each step, the speakers, the meters and the score all follow the doo
   var rng = random.new(each(1, 2, 3))
   tab = open_tab("/")
   tab.click("Start with sound")
-  plane_first_door(tab)
-  var work = json.decode<Progress>(tab.stored(:unsent, "progress") else panic("no save")).work()
+  doors.fit(tab)
+  var work = saved_game(tab).work()
   follow_steps(tab, edit work, any_steps(edit rng, 4))
 
   while work.door.shims.lower > 0 { follow_steps(tab, edit work, [:shim(:lower, false)]) }

@@ -1,13 +1,9 @@
 import test_tabs { BrowserTab, css, open_tab }
-import ./support/helpers { door_shape }
+import ./support/helpers { chalk_lines, door_shape, on_bench }
 import ./support/inputs { begin_stroke, click_at, plane }
 import ./support/places { at }
 
 with test_tabs
-
-fn lines_along_top(tab: BrowserTab) -> List<Int> {
-  List.filled_by(7, spot => tab.count(css("#mark-{spot} path")))
-}
 
 test "shims go from none to four, and tilt the door" {
   tab = open_tab("/")
@@ -23,8 +19,7 @@ test "shims go from none to four, and tilt the door" {
 }
 
 test "the shims and the chalk are out of reach on the bench" {
-  tab = open_tab("/")
-  tab.click("Take it to the bench")
+  tab = on_bench()
   expect tab.is_disabled("Add lower shim") and tab.is_disabled("Chalk it")
 }
 
@@ -32,14 +27,14 @@ test "chalk marks the door, follows a shim, and comes off under the plane" {
   tab = open_tab("/")
   expect tab.texts(css("#verdict")) == ["It won't shut. It binds on all four edges."]
   tab.click("Chalk it")
-  expect lines_along_top(tab) == [1, 2, 2, 2, 2, 2, 2]
+  expect chalk_lines(tab, :top) == "1222222"
   for _ in 0..2 { tab.click("Add upper shim") }
-  expect lines_along_top(tab) == [1, 2, 2, 2, 2, 2, 1]
+  expect chalk_lines(tab, :top) == "1222221"
   expect tab.texts(css("#chalk-left")) == ["3 left"] and tab.is_disabled("Chalk it")
 
   tab.click("Take it to the bench")
   for _ in 0..2 { plane(tab, :top, 1, 3) }
-  expect lines_along_top(tab) == [0, 0, 0, 2, 2, 2, 1]
+  expect chalk_lines(tab, :top) == "0002221"
   expect tab.texts(css(".mark text")) == ["+1", "?", "?"]
 }
 

@@ -1,7 +1,8 @@
 // The Undo button and its keys, on the door at 4 Alder Close.
 import test_tabs { BrowserTab, TabStorageArea, css, open_tab, role }
 import ./rim { Edge }
-import ./support/helpers { door_shape, plane_first_door, text_of }
+import ./support/doors
+import ./support/helpers { chalk_lines, door_shape, on_bench, open_saved, text_of }
 import ./support/inputs { click_at, listen_at, plane, run_out_of_felt }
 import ./support/places { at }
 
@@ -12,16 +13,8 @@ fn shims_and_score(tab: BrowserTab) -> Text {
   "{text_of(tab, "output")} at {text_of(tab, "#quietness")}"
 }
 
-// The lines at each spot, clockwise from the top left corner, with a word for each edge.
-fn chalk_lines(tab: BrowserTab) -> Text {
-  var lines = ""
-  for spot in 0..44 {
-    if spot is 7 | 22 | 29 { lines += " " }
-    lines += "{tab.count(css("#mark-{spot} path"))}"
-  }
-
-  lines
-}
+// The top, the latch side, the bottom and the hinge side.
+fn all_chalk(tab: BrowserTab) -> Text { Edge.all.map(edge => chalk_lines(tab, edge)).join(" ") }
 
 const no_lines = "0000000 000000000000000 0000000 000000000000000"
 
@@ -46,20 +39,20 @@ test "Undo takes out the shims one by one, and moving the ear isn't a move" {
 
 test "Undo brings back the chalk that a shim wiped, even after a reload" {
   set_time_limit(120s)
-  lines = "0111110 000111122222222 0001111 000000000000000"
+  lines = "0111110 000111122222222 1111000 000000000000000"
   tab = open_tab("/")
   for _ in 0..2 { tab.click("Add upper shim") }
   for label in ["Chalk it", "Take it to the bench"] { tab.click(label) }
   plane(tab, :top, 1, 7)
   tab.click("Try it in the frame")
-  expect chalk_lines(tab) == lines
+  expect all_chalk(tab) == lines
   tab.click("Add lower shim")
-  expect chalk_lines(tab) == no_lines
+  expect all_chalk(tab) == no_lines
 
   tab.reload()
   tab.click("Undo")
   for _ in 0..2 {
-    expect chalk_lines(tab) == lines and shims_and_score(tab) == "2|0 at 32"
+    expect all_chalk(tab) == lines and shims_and_score(tab) == "2|0 at 32"
     expect text_of(tab, "#chalk-left") == "3 left"
     tab.reload()
   }
@@ -79,7 +72,7 @@ fn where_felt_lies(tab: BrowserTab) -> List<Text?> {
 test "Undo puts peeled felt back where it lay, and leaves a finished door and its best alone" {
   set_time_limit(120s)
   tab = open_tab("/")
-  plane_first_door(tab)
+  doors.fit(tab)
   expect felt_and_score(tab) == "4 left at 91"
   click_at(tab, at(:hinge, 11))
   expect felt_and_score(tab) == "3 left at 95"
@@ -106,13 +99,13 @@ test "Undo puts peeled felt back where it lay, and leaves a finished door and it
 test "Undo stops at a chalking" {
   tab = open_tab("/")
   for label in ["Add upper shim", "Chalk it"] { tab.click(label) }
-  lines = chalk_lines(tab)
-  expect tab.is_disabled("Undo") and lines.ends_with(" 000000011111111")
+  lines = all_chalk(tab)
+  expect tab.is_disabled("Undo") and lines.ends_with(" 111111110000000")
   tab.click("Add upper shim")
-  expect chalk_lines(tab).ends_with(" 000000000000000")
+  expect all_chalk(tab).ends_with(" 000000000000000")
   tab.click("Undo")
   for _ in 0..2 {
-    expect tab.is_disabled("Undo") and chalk_lines(tab) == lines
+    expect tab.is_disabled("Undo") and all_chalk(tab) == lines
     expect shims_and_score(tab) == "1|0 at 31" and text_of(tab, "#chalk-left") == "3 left"
     tab.press("z")
   }
@@ -154,16 +147,14 @@ test "Undo never goes back to a door that was left unfinished" {
 }
 
 test "Undo works on an earlier version's door, and what was undone stays undone" {
-  tab = open_tab("/")
   saved = `{"job":{"house":"alder"},"moves":[{"shim":["upper",1]},"take_down"],"best":{}}`
-  tab.store(each(TabStorageArea.local, :unsent), "progress", saved, is_heard: false)
+  tab = open_saved(saved, area: each(TabStorageArea.local, :unsent))
   for shown in ["1|0 at 31", "0|0 at 26"] {
-    tab.reload()
     tab.click("Undo")
     expect shims_and_score(tab) == shown and not tab.is_visible("Play in silence")
+    tab.reload()
   }
 
-  tab.reload()
   expect shims_and_score(tab) == "0|0 at 26" and tab.is_disabled("Undo")
 }
 
@@ -195,8 +186,7 @@ test "a tab that missed another's stroke, chalking or new door doesn't undo it" 
     `{"moves":["take_down","hang","chalk"]}`,
     `{"job":{"house":"mill"},"moves":[]}`,
   )
-  tab = open_tab("/")
-  tab.click("Take it to the bench")
+  tab = on_bench()
   tab.store(:unsent, "progress", elsewhere, is_heard: false)
   tab.click("Undo")
   shown = text_of(tab, "aside")
@@ -251,8 +241,7 @@ test "holding a key down undoes once, and the keys for redo do nothing" {
 
 test "the keys leave the door alone while a dialog is open" {
   set_time_limit(120s)
-  tab = open_tab("/")
-  tab.click("Take it to the bench")
+  tab = on_bench()
   plane(tab, :top, 2, 3)
   for label in ["Try it in the frame", "Add upper shim", "Add upper shim", "Jobs"] {
     tab.click(label)
@@ -274,9 +263,7 @@ test "the keys leave the door alone while a dialog is open" {
 }
 
 test "with nothing to take back, the keys leave the page's notes as they are" {
-  tab = open_tab("/")
-  tab.store(:unsent, "progress", "not a door", is_heard: false)
-  tab.reload()
+  tab = open_saved("not a door")
   tab.press("z")
   expect tab.is_visible("Your saved game couldn't be read.") and tab.is_visible("Play in silence")
 }

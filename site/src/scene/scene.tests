@@ -3,7 +3,8 @@ import json
 import test_tabs { BrowserTab, css, open_tab }
 import ../progress { Progress }
 import ../rim { Stretch }
-import ../support/helpers { door_shape, plane_first_door, text_of }
+import ../support/doors
+import ../support/helpers { door_shape, saved_moves, text_of }
 import ../support/inputs { listen_at, plane }
 import ../support/places { at }
 
@@ -23,7 +24,7 @@ test "a door that's ajar shows a crack all around it, which narrows as it comes 
   expect drawn(tab, ".crack", "d") == door_shape(tab)
 
   for _ in 0..2 { tab.click("Remove upper shim") }
-  plane_first_door(tab, is_last_stroke_left: true)
+  doors.fit(tab, doors.alder_one_stroke_short)
   expect drawn(tab, ".crack", "stroke-width") == "9" and tab.count(css(".door.is-shut")) == 0
   tab.click("Take it to the bench")
   expect tab.count(css(".crack")) == 0
@@ -51,7 +52,7 @@ fn points_outside_frame(tab: BrowserTab) -> Int {
 
 test "the door is drawn inside its frame once it shuts, and not before" {
   tab = open_tab("/")
-  plane_first_door(tab, is_last_stroke_left: true)
+  doors.fit(tab, doors.alder_one_stroke_short)
   expect points_outside_frame(tab) == 4
   tab.click("Take it to the bench")
   plane(tab, :bottom, 1, 4)
@@ -92,8 +93,8 @@ test "every spot of a gouged door can still be listened to and felted" {
       tab.pointer_up()
     }
 
-    saved = json.decode<Progress>(tab.stored(:unsent, "progress") else panic("nothing saved"))
-    expect saved.moves[saved.moves.size - 2..] == [:lay_felt(spot), :peel_felt(spot)]
+    moves = saved_moves(tab)
+    expect moves[moves.size - 2..] == [:lay_felt(spot), :peel_felt(spot)]
   }
 }
 

@@ -1,8 +1,10 @@
 // How the page tests open the page, and read it back.
 import json
-import test_tabs { BrowserTab, css, open_blank_tab }
+import test_tabs { BrowserTab, TabStorageArea, css, open_blank_tab, open_tab }
+import ../fitting { Move }
 import ../progress { Progress }
-import ./inputs { plane }
+import ../rim { Edge, Stretch }
+import ./places { spot_at }
 import ./windows { Viewport }
 
 pub fn open_phone(size: Viewport) -> BrowserTab {
@@ -14,12 +16,35 @@ pub fn open_phone(size: Viewport) -> BrowserTab {
   tab
 }
 
+// Opens the page on a save that was left by an earlier visit.
+pub fn open_saved(saved: Str, area: TabStorageArea = :unsent) -> BrowserTab {
+  tab = open_tab("/")
+  tab.store(area, "progress", saved, is_heard: false)
+  tab.reload()
+  tab
+}
+
+// Opens a new game, on a touch screen if it's given a size, and takes the door to the bench.
+pub fn on_bench(phone: Viewport? = none) -> BrowserTab {
+  if phone is some(size) {
+    tab = open_phone(size)
+    tab.tap("Take it to the bench")
+    return tab
+  }
+
+  tab = open_tab("/")
+  tab.click("Take it to the bench")
+  tab
+}
+
 pub fn go_to(tab: BrowserTab, address: Str) {
   tab.tap("Jobs")
   tab.tap("Go to {address}")
 }
 
 pub fn text_of(tab: BrowserTab, selector: Str) -> Text { tab.texts(css(selector)).join("|") }
+
+pub const card = "[aria-label='Final score']"
 
 // The stars inside this element, which have to be drawn as a screen reader is told them.
 pub fn stars_in(tab: BrowserTab, selector: Str) -> Int {
@@ -29,21 +54,34 @@ pub fn stars_in(tab: BrowserTab, selector: Str) -> Int {
   earned
 }
 
-pub fn saved_game(tab: BrowserTab) -> Progress {
-  json.decode<Progress>(tab.stored(:unsent, "progress") else panic("nothing saved"))
+pub fn saved_text(tab: BrowserTab) -> Text {
+  tab.stored(:unsent, "progress") else panic("nothing saved")
+}
+
+pub fn saved_game(tab: BrowserTab) -> Progress { json.decode<Progress>(saved_text(tab)) }
+
+pub fn saved_moves(tab: BrowserTab) -> List<Move> { saved_game(tab).moves }
+
+// The strokes that have been saved.
+pub fn cuts(tab: BrowserTab) -> List<Stretch> {
+  saved_moves(tab).filter_map(move => if move is :plane(taken) { some(taken) } else { none })
 }
 
 pub fn door_shape(tab: BrowserTab) -> Text {
   tab.attribute(css(".wood"), "d") else panic("no door")
 }
 
-// With two upper shims, the top of the first door needs 1, 2, 2, 2, 2, 2 and 1 shavings. The latch
-// side needs one from spot 4, two from 8 and three from 12, and the bottom one up to spot 4.
-pub fn plane_first_door(tab: BrowserTab, is_last_stroke_left: Bool = false) {
-  for _ in 0..2 { tab.click("Add upper shim") }
-  tab.click("Take it to the bench")
-  for (first, last) in [(1, 7), (2, 6)] { plane(tab, :top, first, last) }
-  for first in [4, 8, 12] { plane(tab, :latch, first, 15) }
-  if not is_last_stroke_left { plane(tab, :bottom, 1, 4) }
-  tab.click("Try it in the frame")
+// The path of the stroke that's showing, if there is one.
+pub fn blue_line(tab: BrowserTab) -> Text? {
+  if tab.count(css(".stroke")) == 0 { none } else { tab.attribute(css(".stroke"), "d") }
+}
+
+// A digit for each spot of an edge, as they're counted.
+pub fn chalk_lines(tab: BrowserTab, edge: Edge) -> Text {
+  var lines = ""
+  for count in 1..=(if edge is :top | :bottom { 7 } else { 15 }) {
+    lines += "{tab.count(css("#mark-{spot_at(edge, count)} path"))}"
+  }
+
+  lines
 }
