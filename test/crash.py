@@ -6,6 +6,7 @@ import tempfile
 import time
 
 from support.browser import Chromium, Tab, serve_site
+from support.door import BENCH, at
 
 SHAVINGS = "document.querySelectorAll('.shaving').length"
 
@@ -16,9 +17,9 @@ SECONDS_APART = 3
 
 
 def plane_the_top(tab):
-    tab.point_at(640, 84)
+    tab.point_at(*at(BENCH, "top", 0.75))
     tab.send_mouse("mousePressed", button="left", clickCount=1)
-    tab.point_at(800, 84)
+    tab.point_at(*at(BENCH, "top", 4.75))
     tab.send_mouse("mouseReleased", button="left", clickCount=1)
 
 

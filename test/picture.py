@@ -7,6 +7,7 @@ import random
 import re
 
 from support.browser import run_tests
+from support.door import BENCH, DOORWAY, FELT_ON_LEAK, FITTED, MIDDLE_OF_DOOR, at, stroke
 
 HOLD_STILL = "* { animation: none !important; transition: none !important }"
 
@@ -62,20 +63,20 @@ def the_crack_the_chalk_a_leak_the_felt_and_a_stroke_all_show(open_tab):
     tab = open_tab(saved={"moves": ["chalk"]})
     add_style(tab, HOLD_STILL)
     tab.click("Play in silence")
-    tab.point_at(290, 384)
+    tab.point_at(*MIDDLE_OF_DOOR)
     assert pixels_of(tab, ".nothing") == 0, "the picture doesn't hold still"
     expect_seen(tab, ".crack", 10_000)
     expect_seen(tab, "#mark-3", 100)
 
-    tab.point_at(430, 144)
+    tab.point_at(*at(DOORWAY, "latch", 2))
     expect_seen(tab, "#leak-8 .slit", 150)
     tab.click()
     expect_seen(tab, ".felt", 800)
 
     tab.click("Take it to the bench")
-    tab.point_at(670, 84)
+    tab.point_at(*at(BENCH, "top", 1.5))
     tab.send_mouse("mousePressed", button="left", clickCount=1)
-    tab.point_at(870, 84)
+    tab.point_at(*at(BENCH, "top", 6.5))
     expect_seen(tab, ".stroke", 300)
 
 
@@ -149,7 +150,7 @@ def in_any_job_and_however_it_was_planed_a_shut_door_is_inside_its_frame(open_ta
 
 def a_door_that_binds_by_one_shaving_still_lies_over_its_frame(open_tab):
     job = {"house": "alder"}
-    moves = [move for move in fit(open_tab, job, 2, 0) if move not in strokes(28, 28, 1)]
+    moves = [move for move in fit(open_tab, job, 2, 0) if move != stroke("bottom", 1, 1)]
     tab = show_wood(open_tab, job, moves + ["hang"])
     tab.until_text("#verdict", "It won't shut. It binds on the bottom.")
     assert pixels_of(tab, ".door", outside=".jamb") >= 100
@@ -193,10 +194,8 @@ def expect_bars(tab, levels, has_outlines=True):
 
 
 def with_forced_colors_the_meters_show_half_full_then_full_and_then_empty(open_tab):
-    planed = [(0, 6), (1, 5), (10, 21), (14, 21), (18, 21), (25, 28)]
-    fitted = [{"shim": ["upper", 2]}, "take_down", *[strokes(*ends, 1)[0] for ends in planed], "hang"]
     for moves, levels in [
-        ([], [52, 52, 49]), (["take_down"], [100, 100, 100]), (fitted + [{"lay_felt": 34}], [0, 0, 0]),
+        ([], [52, 52, 49]), (["take_down"], [100, 100, 100]), ([*FITTED, FELT_ON_LEAK], [0, 0, 0]),
     ]:
         tab = open_tab(saved={"moves": moves})
         add_style(tab, HOLD_STILL)

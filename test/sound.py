@@ -4,6 +4,7 @@ import math
 import time
 
 from support.browser import INSECURE_HOST, SUPPORT, Tab, button, run_tests
+from support.door import DOORWAY, FELT_ON_LEAK, LEAK, PLANED, at
 
 TAP = (SUPPORT / "tap.js").read_text()
 
@@ -13,16 +14,10 @@ BAR = 4 * 60 / 134
 TOLERANCE = {"bass": 4.5, "treble": 3}
 
 NEW_DOOR_ON_BENCH = {"moves": ["take_down"]}
-
-# This door shuts, and leaves gaps of 2 mm at spots 34 and 35.
-STROKES = [(0, 6), (1, 5), (10, 21), (14, 21), (18, 21), (25, 28)]
-PLANED_DOOR_ON_BENCH = {
-    "moves": [{"shim": ["upper", 2]}, "take_down"]
-    + [{"plane": {"first": first, "last": last}} for first, last in STROKES]
-}
+PLANED_DOOR_ON_BENCH = {"moves": PLANED}
 
 # With this strip of felt it's sealed, as soon as it's hung.
-SEALING_DOOR_ON_BENCH = {"moves": [{"lay_felt": 34}] + PLANED_DOOR_ON_BENCH["moves"]}
+SEALING_DOOR_ON_BENCH = {"moves": [FELT_ON_LEAK, *PLANED]}
 
 
 def play_for(tab, seconds, start=None):
@@ -75,7 +70,7 @@ def the_band_is_as_loud_as_the_leaks_measure(open_tab):
     tab.until_text("#quietness", "91")
     expect_powers(tab, full, bass=0, treble=64)
 
-    tab.point_at(150, 464)
+    tab.point_at(*LEAK)
     tab.until_text("#reading", "At your ear: 2 mm gap")
     expect_powers(tab, full, bass=0, treble=1520)
 
@@ -84,7 +79,7 @@ def the_band_is_as_loud_as_the_leaks_measure(open_tab):
     expect_powers(tab, full, bass=0, treble=0)
 
     # Behind a sealed door, any treble is the sound of patting down another strip.
-    tab.point_at(290, 84)
+    tab.point_at(*at(DOORWAY, "top", 4))
     before = tab.run("tap.total.treble")
     tab.click()
     tab.until(f"tap.total.treble > {before + 1e-8}")

@@ -1,18 +1,15 @@
 #!/usr/bin/env -S python3 -B
-"""Plays with a simulated stylus, and sends the other events that a page test can't."""
+"""Plays with a simulated stylus, which a page test can't, and compares it with a finger."""
 import cmath
 import random
 
 from support.browser import button, run_tests
+from support.door import BENCH, DOORWAY, FITTED, LEAK, MIDDLE_OF_DOOR, SIX_STROKES, at
+from support.page import count, expect_planed, expect_shown, once_drawn, start
 
-# 4 Alder Close, fitted. Its one leak is at the hinge side's ninth and tenth spots from the top.
-STROKES = [(0, 6), (1, 5), (10, 21), (14, 21), (18, 21), (25, 28)]
-FITTED = [
-    {"shim": ["upper", 2]}, "take_down",
-    *[{"plane": {"first": first, "last": last}} for first, last in STROKES], "hang",
-]
-LEAK = (150, 464)
-MIDDLE_OF_DOOR = (290, 384)
+TOP_LEFT, TOP_RIGHT = at(BENCH, "top", 0.5), at(BENCH, "top", 7.5)
+BOTTOM_LEFT, BOTTOM_RIGHT = at(BENCH, "bottom", 0.5), at(BENCH, "bottom", 7.5)
+MIDDLE_ON_BENCH = at(BENCH, "top", 4, inward=7.5)
 
 # All that a gesture can change.
 MARKUP = "document.querySelector('main').outerHTML"
@@ -26,8 +23,8 @@ class Stylus:
 
     def send(self, kind, point, **params):
         self.point = point
-        at = self.tab.in_window(*point)
-        self.tab.call("Input.dispatchMouseEvent", type=kind, pointerType="pen", **at, **params)
+        pixel = self.tab.in_window(*point)
+        self.tab.call("Input.dispatchMouseEvent", type=kind, pointerType="pen", **pixel, **params)
 
     def hover(self, point):
         self.send("mouseMoved", point)
@@ -81,28 +78,6 @@ def drag(pointer, first, *others):
     pointer.up()
 
 
-def start(open_tab, moves, window=None):
-    tab = open_tab(saved={"moves": moves})
-    tab.click("Play in silence")
-    if window:
-        tab.resize(*window)
-    return tab
-
-
-def once_drawn(tab, code):
-    return tab.run(f"new Promise(requestAnimationFrame).then(() => {code})")
-
-
-def count(tab, selector):
-    return once_drawn(tab, f"document.querySelectorAll('{selector}').length")
-
-
-def expect_shown(tab, *expected):
-    texts = "['reading', 'felt-left', 'quietness'].map(id => document.getElementById(id).textContent)"
-    shown = tuple(once_drawn(tab, texts))
-    assert shown == expected, f"the page shows {shown}, and not {expected}"
-
-
 def a_stylus_that_cannot_hover_listens_and_then_lays_and_peels_felt(open_tab):
     tab = start(open_tab, FITTED)
     expect_shown(tab, "Heard from the hallway", "4 left", "91")
@@ -125,41 +100,24 @@ def a_stylus_that_hovers_moves_the_ear_so_that_one_tap_lays_felt(open_tab):
     expect_shown(tab, "At your ear: sealed with felt", "3 left", "100")
 
 
-def so_does_a_mouse_which_takes_the_ear_with_it_when_it_leaves(open_tab):
-    tab = start(open_tab, FITTED)
-    tab.point_at(*LEAK)
-    expect_shown(tab, "At your ear: 2 mm gap", "4 left", "91")
-    tab.click()
-    expect_shown(tab, "At your ear: sealed with felt", "3 left", "100")
-    tab.point_at(1200, 400)
-    expect_shown(tab, "Heard from the hallway", "3 left", "100")
-
-
 def on_the_bench_a_tap_takes_nothing_and_a_drag_takes_one_shaving(open_tab):
     for can_hover in [False, True]:
         tab = start(open_tab, ["take_down"])
         stylus = Stylus(tab, can_hover)
         for _ in range(2):
-            tap(stylus, (910, 384))
+            tap(stylus, at(BENCH, "latch", 8))
         assert count(tab, ".shaving, .fresh-wood") == 0
 
-        stylus.down((910, 84))
-        stylus.slide((910, 684))
+        stylus.down(TOP_RIGHT)
+        stylus.slide(BOTTOM_RIGHT)
         stylus.up()
         assert count(tab, ".shaving") == 1 and count(tab, ".fresh-wood") == 15
         tab.until_text("#strokes", "Strokes 1, par 6")
 
 
-def expect_planed(tab, *strokes):
-    """Each stroke is given by its first and last spots, on a door that was new."""
-    spots = {spot for first, last in strokes for spot in range(first, last + 1)}
-    shown = once_drawn(tab, "document.querySelector('#strokes').textContent"), count(tab, ".fresh-wood")
-    assert shown == (f"Strokes {len(strokes)}, par 6", len(spots)), f"the page shows {shown}, and not {strokes}"
-
-
 def on_a_phone_a_tap_that_wobbles_takes_nothing_and_lays_felt(open_tab):
     tab = start(open_tab, ["take_down"], window=(360, 640))
-    for landed, lifted, *strokes in [(219, 225), (215, 229), (212, 232, (3, 3))]:
+    for landed, lifted, *strokes in [(219, 225), (215, 229), (212, 232, ("top", 4, 4))]:
         drag(Stylus(tab), tab.in_scene(landed, 20), tab.in_scene(lifted, 20))
         expect_planed(tab, *strokes)
 
@@ -170,12 +128,16 @@ def on_a_phone_a_tap_that_wobbles_takes_nothing_and_lays_felt(open_tab):
         expect_shown(tab, f"At your ear: {shown[0]}", *shown[1:])
 
 
+def any_side_spot(draw, left):
+    return at(left, draw.choice(["hinge", "latch"]), 1 + draw.randrange(15))
+
+
 def in_any_window_a_stylus_that_stays_within_15_pixels_takes_nothing(open_tab):
     draw = random.Random(2)
     tab = start(open_tab, ["take_down"])
     for window in [(320, 550), (568, 320), *[(draw.randint(360, 1400), draw.randint(550, 900)) for _ in range(4)]]:
         tab.resize(*window)
-        middle = tab.in_window(draw.choice([630, 910]), 104 + 40 * draw.randrange(15))
+        middle = tab.in_window(*any_side_spot(draw, BENCH))
         landed = complex(middle["x"], middle["y"] - 7)
         path = [landed, landed + cmath.rect(draw.uniform(0, 15), draw.uniform(0, cmath.tau)), landed + 15j]
         drag(Stylus(tab), *[tab.in_scene(pixel.real, pixel.imag) for pixel in path])
@@ -186,9 +148,11 @@ def a_drag_around_corners_takes_nothing_and_the_six_strokes_still_score(open_tab
     tab = start(open_tab, [{"shim": ["upper", 2]}, "chalk", "take_down"], window=(1024, 768))
     stylus = Stylus(tab)
     for path in [
-        [(910, 84), (910, 684), (630, 684)], [(770, 84), (770, 384), (670, 384)], [(770, 384), (910, 84)],
+        [TOP_RIGHT, BOTTOM_RIGHT, BOTTOM_LEFT],
+        [at(BENCH, "top", 4), MIDDLE_ON_BENCH, at(BENCH, "hinge", 8, inward=1)],
+        [MIDDLE_ON_BENCH, TOP_RIGHT],
     ]:
-        stylus.down((630, 84))
+        stylus.down(TOP_LEFT)
         for point in path:
             stylus.slide(point)
         assert count(tab, ".stroke") == 0, f"a blue line shows after {path}"
@@ -196,12 +160,9 @@ def a_drag_around_corners_takes_nothing_and_the_six_strokes_still_score(open_tab
         tab.until_text(".notice", "Nothing came off. Drag along one edge, and stay close to it.")
         expect_planed(tab)
 
-    for path in [
-        [(630, 84), (910, 84)], [(670, 84), (870, 84)], [(910, 204), (910, 684)],
-        [(910, 364), (910, 684)], [(910, 524), (910, 684)], [(630, 684), (790, 684)],
-    ]:
-        drag(stylus, *path)
-    expect_planed(tab, *STROKES)
+    for edge, first, last in SIX_STROKES:
+        drag(stylus, at(BENCH, edge, first - 0.5), at(BENCH, edge, last + 0.5))
+    expect_planed(tab, *SIX_STROKES)
     tab.press("t")
     tab.until_text("#quietness", "91")
 
@@ -209,12 +170,13 @@ def a_drag_around_corners_takes_nothing_and_the_six_strokes_still_score(open_tab
 def a_stylus_that_skids_as_it_lifts_takes_no_more_than_the_blue_line_showed(open_tab):
     """The line shows the top's spots 3 and 4, and the lift is the first news of each new place."""
     for lifted, *strokes in [
-        ((910, 84), (2, 3)), ((750, 84), (2, 2)), ((630, 84),), ((790, 384),), ((710, 684),),
+        (TOP_RIGHT, ("top", 3, 4)), (at(BENCH, "top", 3.5), ("top", 3, 3)), (TOP_LEFT,),
+        (at(BENCH, "top", 4.5, inward=7.5),), (at(BENCH, "bottom", 2.5),),
     ]:
         tab = start(open_tab, ["take_down"])
         stylus = Stylus(tab)
-        stylus.down((710, 84))
-        stylus.slide((790, 84))
+        stylus.down(at(BENCH, "top", 2.5))
+        stylus.slide(at(BENCH, "top", 4.5))
         assert count(tab, ".stroke") == 1
         stylus.point = lifted
         stylus.up()
@@ -226,37 +188,37 @@ def its_stroke_ignores_a_finger_that_lands_on_the_scene(open_tab):
     for ending in ["touchEnd", "touchCancel", None]:
         tab = start(open_tab, ["take_down"], window=(1024, 768))
         stylus, finger = Stylus(tab), Finger(tab)
-        stylus.down((630, 84))
-        stylus.slide((770, 84))
-        finger.down((930, 484))
-        finger.slide((930, 564))
+        stylus.down(TOP_LEFT)
+        stylus.slide(at(BENCH, "top", 4))
+        finger.down(at(BENCH, "latch", 10.5, inward=-0.5))
+        finger.slide(at(BENCH, "latch", 12.5, inward=-0.5))
         if ending:
             finger.send(ending)
-        stylus.slide((910, 84))
+        stylus.slide(TOP_RIGHT)
         stylus.up()
         if not ending:
             finger.up()
-        expect_planed(tab, (0, 6))
+        expect_planed(tab, ("top", 1, 7))
 
 
 def it_calls_off_the_stroke_of_a_hand_that_was_resting_there_first(open_tab):
     tab = start(open_tab, ["take_down"], window=(1024, 768))
     stylus, finger = Stylus(tab), Finger(tab)
-    finger.down((930, 484))
-    finger.slide((930, 564))
-    drag(stylus, (630, 84), (910, 84))
+    finger.down(at(BENCH, "latch", 10.5, inward=-0.5))
+    finger.slide(at(BENCH, "latch", 12.5, inward=-0.5))
+    drag(stylus, TOP_LEFT, TOP_RIGHT)
     tab.until_text(".notice", "Nothing came off. A second touch called off the stroke.")
-    drag(stylus, (630, 84), (750, 84))
+    drag(stylus, TOP_LEFT, at(BENCH, "top", 3.5))
     finger.up()
-    expect_planed(tab, (0, 2))
+    expect_planed(tab, ("top", 1, 3))
 
 
 def tap_control(tab, control):
     tab.until(control)
     box = tab.run(f"({control}.scrollIntoView(), {control}.getBoundingClientRect().toJSON())")
-    at = {"x": box["x"] + box["width"] / 2, "y": box["y"] + box["height"] / 2}
+    pixel = {"x": box["x"] + box["width"] / 2, "y": box["y"] + box["height"] / 2}
     for kind in ["mousePressed", "mouseReleased"]:
-        tab.call("Input.dispatchMouseEvent", type=kind, pointerType="pen", button="left", clickCount=1, **at)
+        tab.call("Input.dispatchMouseEvent", type=kind, pointerType="pen", button="left", clickCount=1, **pixel)
 
 
 def a_stylus_asks_for_the_hint_and_goes_to_a_call_out_by_number(open_tab):
@@ -284,26 +246,18 @@ def a_stylus_undoes_the_felt_that_it_laid(open_tab):
     expect_shown(tab, "At your ear: 2 mm gap", "4 left", "91")
 
 
-def in_a_browser_that_clicks_for_a_second_finger_its_tap_still_undoes_once(open_tab):
-    tab = start(open_tab, [{"shim": ["upper", count]} for count in [1, 2, 3]])
-    for event in ["pointerdown", "pointerup", "click"]:
-        options = "{ pointerType: 'touch', isPrimary: false, detail: 1, bubbles: true }"
-        once_drawn(tab, f"{button('Undo')}.dispatchEvent(new PointerEvent('{event}', {options}))")
-    assert once_drawn(tab, "document.querySelector('output').textContent") == "2"
-
-
 def play(tab, pointer, seed):
     """Makes the gestures that are drawn from the seed, in the frame and then on the bench. Gives
     each one, with the page that it leaves."""
     draw = random.Random(seed)
     pages = []
-    for left in [150, 630]:
-        point = (left, 384)
+    for left in [DOORWAY, BENCH]:
+        point = at(left, "hinge", 8)
         for gesture in draw.sample(4 * ["tap", "tap again", "wobble", "drag", "tap away"], 20):
             if gesture == "tap away":
                 point = (left + draw.randrange(80, 200), draw.randrange(180, 600))
             elif gesture != "tap again":
-                point = (left + draw.choice([0, 280]), 104 + 40 * draw.randrange(15))
+                point = any_side_spot(draw, left)
 
             shavings = count(tab, ".shaving")
             pointer.down(point)
@@ -319,7 +273,7 @@ def play(tab, pointer, seed):
                 pointer.slide(point)
             pointer.up()
 
-            is_stroke = left == 630 and gesture.startswith("drag")
+            is_stroke = left == BENCH and gesture.startswith("drag")
             pages.append((f"{gesture} at {point}", once_drawn(tab, MARKUP)))
             assert count(tab, ".shaving") == shavings + is_stroke, f"wrong shavings after {pages[-1][0]}"
         tab.press("t")
@@ -342,7 +296,6 @@ run_tests(
     whatever_the_gesture_a_stylus_does_what_a_finger_does,
     a_stylus_that_cannot_hover_listens_and_then_lays_and_peels_felt,
     a_stylus_that_hovers_moves_the_ear_so_that_one_tap_lays_felt,
-    so_does_a_mouse_which_takes_the_ear_with_it_when_it_leaves,
     on_the_bench_a_tap_takes_nothing_and_a_drag_takes_one_shaving,
     on_a_phone_a_tap_that_wobbles_takes_nothing_and_lays_felt,
     in_any_window_a_stylus_that_stays_within_15_pixels_takes_nothing,
@@ -352,5 +305,4 @@ run_tests(
     it_calls_off_the_stroke_of_a_hand_that_was_resting_there_first,
     a_stylus_asks_for_the_hint_and_goes_to_a_call_out_by_number,
     a_stylus_undoes_the_felt_that_it_laid,
-    in_a_browser_that_clicks_for_a_second_finger_its_tap_still_undoes_once,
 )

@@ -161,10 +161,10 @@ class Tab:
         self.until(f"innerWidth == {width} && innerHeight == {height}")
         self.until("document.querySelector('#scene').getAnimations().length == 0")  # It may have to pan.
 
-    def point_at(self, x, y):
+    def point_at(self, x, y, **params):
         """Moves the mouse to a point in the scene's own coordinates."""
         self.mouse = self.in_window(x, y)
-        self.send_mouse("mouseMoved")
+        self.send_mouse("mouseMoved", **params)
 
     def click(self, label=None):
         """Clicks the button that has this label, or else wherever the mouse is."""
