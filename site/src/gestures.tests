@@ -8,7 +8,7 @@ import ./outline { Outline }
 import ./rim { Edge, Spot, Stretch }
 import ./support/doors
 import ./support/helpers { blue_line, cuts, on_bench, open_phone, saved_moves, text_of }
-import ./support/inputs { Input, begin_stroke, land_finger, plane, slide_finger }
+import ./support/inputs { Input, begin_stroke, land_finger, slide_finger }
 import ./support/places {
   Pixel, Place, at, bottom_left, bottom_right, middle_of, middle_of_door, spot_at, stretch,
   top_left, top_right,
@@ -315,41 +315,6 @@ test "in the frame, a second finger is still ignored" {
   }
 
   expect saved_moves(tab) == [Move.lay_felt(spot_at(:latch, 2))] and tab.count(role(:alert)) == 0
-}
-
-fn undo_button(tab: BrowserTab) -> Pixel {
-  box = tab.bounding_box(css("[aria-label=Undo]"))
-  (box.x + box.width / 2.0, box.y + box.height / 2.0)
-}
-
-test "a second finger's tap on Undo calls off the drag, and puts the door back in its frame" {
-  tab = open_phone((360, 640))
-  for label in ["Add upper shim", "Take it to the bench"] { tab.tap(label) }
-  begin_stroke(tab, :top, 1, 7, by: :finger)
-  land_finger(tab, undo_button(tab), finger: 2)
-  for finger in each([2, 1], [1, 2]) { tab.finger_up(finger: finger) }
-  expect tab.is_visible("Take it to the bench") and tab.count(role(:alert)) == 0
-  expect text_of(tab, "#quietness, output, #felt-left, #strokes")
-    == "31|1|0|4 left|Strokes 0, par 6"
-}
-
-test "with Undo grayed out, its keys still call off a stroke" {
-  tab = on_bench((1280, 800))
-  plane(tab, :top, 1, 7)
-  expect tab.is_disabled("Undo")
-  for key in ["z", "ctrl+z"] {
-    begin_stroke(tab, :top, 2, 5)
-    expect tab.count(css(".stroke")) == 1
-    tab.press(key)
-    expect tab.count(css(".stroke")) == 0
-    tab.pointer_up()
-  }
-
-  for key in ["space", "left"] { tab.press(key) }
-  expect tab.count(css(".stroke")) == 1
-  tab.press("z")
-  expect tab.count(css(".stroke")) == 0
-  expect tab.is_visible("Try it in the frame") and tab.is_visible("Strokes 1, par 6")
 }
 
 // It lands just short of the middle of top 4, so coming back to either place leaves that passed.

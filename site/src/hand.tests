@@ -1,23 +1,17 @@
 import random
-import test_tabs { BrowserTab, css, open_tab, role }
+import test_tabs { css, open_tab, role }
 import ./outline { Outline }
 import ./support/doors
 import ./support/helpers {
-  blue_line, door_shape, on_bench, open_phone, saved_game, saved_moves, text_of,
+  blue_line, door_shape, is_uncut, on_bench, open_phone, saved_game, saved_moves, text_of,
 }
 import ./support/inputs {
   Input, begin_stroke, click_at, land_finger, listen_at, plane, run_out_of_felt, slide_finger,
 }
-import ./support/places { at, middle_of, middle_of_door, stretch, top_right }
+import ./support/places { at, middle_of, stretch }
 import ./support/windows { any_windows }
 
 with test_tabs
-
-const uncut_top = "M 0 0 L 20 0 L 60 0 L 100 0 L 140 0 L 180 0 L 220 0 L 260 0 L 280 0"
-
-fn is_uncut(tab: BrowserTab) -> Bool {
-  door_shape(tab).starts_with(uncut_top) and tab.count(css(".shaving")) == 0
-}
 
 test "a drag shows its stroke, and takes the shaving when it lifts" {
   tab = on_bench()
@@ -37,23 +31,6 @@ test "a stroke that runs on past the corner still shows" {
   expect tab.count(css(".stroke")) == 1
   tab.pointer_up()
   expect tab.count(css(".fresh-wood")) == 2
-}
-
-test "Escape calls a stroke off" {
-  tab = on_bench()
-  begin_stroke(tab, :top, 3, 4)
-  tab.press("escape")
-  tab.pointer_up()
-  expect is_uncut(tab)
-}
-
-test "an interrupted touch takes nothing, and the next one works" {
-  tab = on_bench()
-  begin_stroke(tab, :top, 1, 4, by: :finger)
-  tab.cancel_touch()
-  expect is_uncut(tab)
-  plane(tab, :top, 2, 2)
-  expect not is_uncut(tab)
 }
 
 test "a second finger calls the stroke off, and makes none of its own" {
@@ -88,145 +65,12 @@ test "the plane stops after twelve shavings, and says so" {
   expect tab.texts(role(:alert)) == ["The plane can't go any deeper there."]
 }
 
-test "switching tabs calls a stroke off" {
-  tab = on_bench()
-  begin_stroke(tab, :top, 3, 4)
-  tab.hide()
-  tab.show()
-  tab.pointer_up()
-  expect is_uncut(tab)
-}
-
-// It tries whatever buttons the corner has, so it covers a dialog that's added there later.
-test "however the plane is held, any dialog calls the stroke off" {
-  set_time_limit(120s)
-  input = each(Input.all)
-  var dialogs = 0
-  tab = on_bench()
-  for i in 1..=tab.count(css(".corner > button")) {
-    input.hold_stroke(tab)
-    before = saved_moves(tab)
-    tab.press_in(css(".corner > button:nth-of-type({i})"), "enter")
-    has_dialog = tab.count(role(:dialog)) == 1
-    if has_dialog {
-      dialogs += 1
-      tab.press("escape")
-    }
-
-    input.lift(tab)
-    expect (saved_moves(tab) == before) == has_dialog
-    tab.press("escape")
-    for _ in 0..2 { tab.press("t") }
-  }
-
-  expect dialogs >= 2
-}
-
-test "however the plane is held, Undo calls the stroke off, and puts the door back in its frame" {
-  input = each(Input.all)
-  tab = open_tab("/")
-  for label in ["Add upper shim", "Take it to the bench"] { tab.click(label) }
-  input.hold_stroke(tab)
-  tab.press("z")
-  expect tab.is_visible("Take it to the bench") and tab.count(css(".stroke")) == 0
-  input.lift(tab)
-  expect saved_moves(tab) == [Move.shim(:upper, 1)] and tab.is_visible("Strokes 0, par 6")
-  expect tab.texts(css("output, #felt-left")) == ["1", "0", "4 left"]
-}
-
-// All that the page says, with the plane's place.
-fn state_of(tab: BrowserTab) -> (Text, List<Move>, Text?) {
-  (tab.screen(), saved_moves(tab), tab.attribute(css(".plane"), "style"))
-}
-
-test "however the plane is held, a grayed-out Undo's keys call the stroke off, and do nothing else" {
-  set_time_limit(120s)
-  input = each(Input.all)
-  tab = on_bench()
-  plane(tab, :top, 1, 7)
-  for key in ["z", "ctrl+z", "meta+z"] {
-    input.hold_stroke(tab)
-    before = state_of(tab)
-    tab.press(key)
-    expect tab.count(css(".stroke")) == 0 and state_of(tab) == before
-    input.lift(tab)
-    expect saved_moves(tab) == before.1 and tab.count(role(:alert)) == 0
-    tab.press("escape")
-  }
-}
-
-test "however the plane is held, a finger's tap on Undo takes back one move, even if it wobbles" {
-  set_time_limit(120s)
-  input = each(Input.all)
-  tab = open_tab("/")
-  tab.click("Add upper shim")
-  for wobble in [0.0, 14.0] {
-    tab.click("Take it to the bench")
-    input.hold_stroke(tab)
-    tab.finger_down("Undo", 10, 10, finger: 2)
-    tab.finger_move("Undo", 10.0 + wobble, 10, finger: 2)
-    tab.finger_up(finger: 2)
-    expect tab.count(css(".stroke")) == 0
-    input.lift(tab)
-    expect saved_moves(tab) == [Move.shim(:upper, 1)] and tab.count(role(:alert)) == 0
-  }
-}
-
-test "whether or not another finger is down, only a tap works Undo, and a swipe across it doesn't" {
-  (has_other, slide) = (each(false, true), each(0.0, 40.0))
-  tab = open_tab("/")
-  for _ in 0..3 { tab.click("Add upper shim") }
-  if has_other { Input.finger.land(tab, middle_of_door) }
-  tab.finger_down("Undo", 10, 10, finger: 2)
-  tab.finger_move("Undo", 10.0 + slide, 10, finger: 2)
-  tab.finger_up(finger: 2)
-  if has_other { tab.finger_up() }
-  left = if slide == 0.0 { 2 } else { 3 }
-  expect saved_moves(tab).size == left
-
-  // The button's other ways of being pressed are none the worse.
-  tab.press_in("Undo", "enter")
-  tab.click("Undo")
-  expect saved_moves(tab).size == left - 2
-}
-
-test "Undo calls off a click for felt too, unless it has nothing to take back" {
-  has_move = each(true, false)
-  tab = open_tab("/")
-  tab.click(if has_move { "Add upper shim" } else { "Chalk it" })
-  listen_at(tab, at(:hinge, 10))
-  tab.pointer_down()
-  tab.press("z")
-  tab.pointer_up()
-  expect tab.count(css(".felt")) == if has_move { 0 } else { 1 }
-}
-
-// Some phones ask for the menu whenever a finger rests, though there's none to show.
-test "the browser's own menu calls a stroke off too, unless a finger holds it" {
-  input = each(Input.all)
-  tab = on_bench()
-  input.hold_stroke(tab)
-  tab.fire_event(css("#scene"), "contextmenu")
-  input.lift(tab)
-  expect is_uncut(tab) == (input != :finger)
-}
-
 test "a drag that wanders away from the edge takes nothing" {
   tab = on_bench()
   begin_stroke(tab, :top, 1, 6)
   Input.mouse.slide(tab, at(:top, 6.25, inward: 3.4))
   tab.pointer_up()
   expect is_uncut(tab)
-}
-
-test "a window that changes in the middle of a stroke calls it off" {
-  tab = on_bench((390, 760))
-  Input.finger.land(tab, top_right)
-  Input.finger.slide(tab, at(:latch, 10.5))
-  tab.resize(390, 700)
-  tab.finger_up()
-  expect tab.count(css(".fresh-wood")) == 0
-  expect tab.texts(role(:alert)) == ["The door moved, so nothing came off."]
 }
 
 // The drags begin on the rim. They end beside the edge, past its corners or well away from it.

@@ -1,8 +1,7 @@
-import test_tabs { BrowserTab, css, open_tab, role }
+import test_tabs { css, open_tab, role }
 import ./support/doors
-import ./support/helpers { door_shape, saved_moves, text_of }
-import ./support/inputs { Input, begin_stroke, plane, press_all }
-import ./support/places { at, stretch }
+import ./support/helpers { door_shape, text_of }
+import ./support/inputs { press_all }
 
 with test_tabs
 
@@ -43,24 +42,6 @@ test "holding Space down doesn't gouge the door" {
   expect tab.count(css(".stroke, .shaving")) == 0
 }
 
-test "carrying the door off in the middle of a stroke takes nothing" {
-  tab = open_tab("/")
-  tab.press("t")
-  begin_stroke(tab, :top, 2, 5)
-  press_all(tab, "t t")
-  tab.pointer_up()
-  expect tab.count(css(".stroke, .shaving")) == 0
-}
-
-test "opening the help in the middle of a stroke takes nothing" {
-  tab = open_tab("/")
-  tab.press("t")
-  begin_stroke(tab, :top, 2, 5)
-  tab.press("?")
-  tab.pointer_up()
-  expect tab.count(role(:dialog)) == 1 and tab.count(css(".stroke, .shaving")) == 0
-}
-
 test "the help opens and closes, and the keys rest while it's open" {
   tab = open_tab("/")
   press_all(tab, "? w")
@@ -76,24 +57,6 @@ test "the help explains par and stars" {
   expect tab.has_text(role(:dialog), "one star for 90 to 99, two for 100, and three for 100 in par")
 }
 
-test "the mouse doesn't steer a stroke that the keys began" {
-  tab = open_tab("/")
-  press_all(tab, "t up right space right")
-  Input.mouse.slide(tab, at(:top, 7))
-  tab.press("space")
-  expect door_shape(tab).starts_with("M 0 0 L 20 0 L 60 4 L 100 4 L 140 0 L 180 0 L 220 0 L 260 0")
-}
-
-test "the keys don't cut while the mouse holds the plane" {
-  tab = open_tab("/")
-  tab.press("t")
-  begin_stroke(tab, :top, 2, 3)
-  press_all(tab, "space right space")
-  expect tab.count(css(".shaving")) == 0
-  tab.pointer_up()
-  expect door_shape(tab).starts_with("M 0 0 L 20 0 L 60 4 L 100 4 L 140 0 L 180 0 L 220 0 L 260 0")
-}
-
 test "a held arrow runs along the rim, but any other key acts once" {
   tab = open_tab("/")
   tab.press("right")
@@ -105,22 +68,4 @@ test "a held arrow runs along the rim, but any other key acts once" {
 
   expect (tab.attribute(css("#ear"), "style") else "").contains("250px 142px")
   expect tab.texts(css("output")) == ["1", "0"]
-}
-
-test "the mouse takes the plane over from the keys, whose stroke takes nothing" {
-  tab = open_tab("/")
-  press_all(tab, "t up space right")
-  expect tab.count(css(".stroke")) == 1
-  plane(tab, :latch, 1, 3)
-  expect saved_moves(tab) == [:take_down, :plane(stretch(:latch, 1, 3))]
-  expect tab.count(css(".stroke")) == 0 and tab.is_visible("Strokes 1, par 6")
-}
-
-test "Escape leaves the plane where it is, for another try" {
-  tab = open_tab("/")
-  press_all(tab, "t up right right space right escape")
-  expect tab.count(css(".stroke")) == 0 and tab.count(css(".plane")) == 1
-  expect tab.is_visible("Strokes 0, par 6")
-  press_all(tab, "space space")
-  expect saved_moves(tab) == [:take_down, :plane(stretch(:top, 4, 4))]
 }

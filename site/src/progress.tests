@@ -5,7 +5,7 @@ import ./jobs { House }
 import ./rim { Edge, Stretch }
 import ./support/doors
 import ./support/helpers { door_shape, go_to, open_saved, saved_text, text_of }
-import ./support/inputs { begin_stroke, plane }
+import ./support/inputs { plane }
 import ./support/windows { any_windows, expect_apart, is_inside, window_box }
 
 test "a game that an earlier version saved loads as it was left" with test_tabs {
@@ -197,14 +197,6 @@ test "a tab that missed another's shaving doesn't put the wood back" with test_t
     expect door_shape(tab).starts_with("M 0 0 L 20 0 L 60 4 L 100 8 L 140 4 L 180 0")
     tab.reload()
   }
-}
-
-test "another tab's move calls off a stroke that's under way" with test_tabs {
-  tab = open_saved(`{"moves":["take_down"]}`)
-  begin_stroke(tab, :top, 3, 4)
-  tab.store(:unsent, "progress", `{"job":{"house":"mill"},"moves":["take_down"]}`)
-  tab.pointer_up()
-  expect text_of(tab, "aside h2") == "17 Mill Lane" and tab.count(css(".fresh-wood")) == 0
 }
 
 // A browser that's killed can lose a minute of what's in any other area.

@@ -1,10 +1,16 @@
-// The Undo button and its keys, on the door at 4 Alder Close.
+// The Undo button and its keys, on the door at 4 Alder Close. Which moves can be taken back is
+// checked against a model in progress.tests, and what the speakers then play in soundtrack.tests.
 import test_tabs { BrowserTab, TabStorageArea, css, open_tab, role }
+import ./fitting { Move }
 import ./rim { Edge }
 import ./support/doors
-import ./support/helpers { chalk_lines, door_shape, on_bench, open_saved, text_of }
-import ./support/inputs { click_at, listen_at, plane, run_out_of_felt }
-import ./support/places { at }
+import ./support/helpers {
+  chalk_lines, door_shape, on_bench, open_phone, open_saved, saved_moves, text_of,
+}
+import ./support/inputs {
+  Input, begin_stroke, click_at, land_finger, listen_at, plane, run_out_of_felt,
+}
+import ./support/places { Pixel, at, middle_of_door }
 
 with test_tabs
 
@@ -138,6 +144,14 @@ test "a try that was refused isn't a move, and its notice goes with Undo" {
   expect tab.count(role(:alert)) == 0 and tab.is_visible("Take it to the bench")
 }
 
+test "asking for a fifth shim isn't a move" {
+  tab = open_tab("/")
+  for _ in 0..5 { tab.press("w") }
+  expect shims_and_score(tab) == "4|0 at 29"
+  tab.press("z")
+  expect shims_and_score(tab) == "3|0 at 31"
+}
+
 test "Undo never goes back to a door that was left unfinished" {
   tab = open_tab("/")
   for label in ["Add upper shim", "Jobs", "Go to 17 Mill Lane"] { tab.click(label) }
@@ -196,6 +210,120 @@ test "a tab that missed another's stroke, chalking or new door doesn't undo it" 
   tab.store(:unsent, "progress", elsewhere, is_heard: false)
   tab.reload()
   expect text_of(tab, "aside") == shown
+}
+
+test "however the plane is held, Undo calls the stroke off, and puts the door back in its frame" {
+  input = each(Input.all)
+  tab = open_tab("/")
+  for label in ["Add upper shim", "Take it to the bench"] { tab.click(label) }
+  input.hold_stroke(tab)
+  tab.press("z")
+  expect tab.is_visible("Take it to the bench") and tab.count(css(".stroke")) == 0
+  input.lift(tab)
+  expect saved_moves(tab) == [Move.shim(:upper, 1)] and tab.is_visible("Strokes 0, par 6")
+  expect tab.texts(css("output, #felt-left")) == ["1", "0", "4 left"]
+}
+
+// All that the page says, with the plane's place.
+fn state_of(tab: BrowserTab) -> (Text, List<Move>, Text?) {
+  (tab.screen(), saved_moves(tab), tab.attribute(css(".plane"), "style"))
+}
+
+test "however the plane is held, a grayed-out Undo's keys call the stroke off, and do nothing else" {
+  set_time_limit(120s)
+  input = each(Input.all)
+  tab = on_bench()
+  plane(tab, :top, 1, 7)
+  for key in ["z", "ctrl+z", "meta+z"] {
+    input.hold_stroke(tab)
+    before = state_of(tab)
+    tab.press(key)
+    expect tab.count(css(".stroke")) == 0 and state_of(tab) == before
+    input.lift(tab)
+    expect saved_moves(tab) == before.1 and tab.count(role(:alert)) == 0
+    tab.press("escape")
+  }
+}
+
+test "with Undo grayed out, its keys still call off a stroke" {
+  tab = on_bench((1280, 800))
+  plane(tab, :top, 1, 7)
+  expect tab.is_disabled("Undo")
+  for key in ["z", "ctrl+z"] {
+    begin_stroke(tab, :top, 2, 5)
+    expect tab.count(css(".stroke")) == 1
+    tab.press(key)
+    expect tab.count(css(".stroke")) == 0
+    tab.pointer_up()
+  }
+
+  for key in ["space", "left"] { tab.press(key) }
+  expect tab.count(css(".stroke")) == 1
+  tab.press("z")
+  expect tab.count(css(".stroke")) == 0
+  expect tab.is_visible("Try it in the frame") and tab.is_visible("Strokes 1, par 6")
+}
+
+test "however the plane is held, a finger's tap on Undo takes back one move, even if it wobbles" {
+  set_time_limit(120s)
+  input = each(Input.all)
+  tab = open_tab("/")
+  tab.click("Add upper shim")
+  for wobble in [0.0, 14.0] {
+    tab.click("Take it to the bench")
+    input.hold_stroke(tab)
+    tab.finger_down("Undo", 10, 10, finger: 2)
+    tab.finger_move("Undo", 10.0 + wobble, 10, finger: 2)
+    tab.finger_up(finger: 2)
+    expect tab.count(css(".stroke")) == 0
+    input.lift(tab)
+    expect saved_moves(tab) == [Move.shim(:upper, 1)] and tab.count(role(:alert)) == 0
+  }
+}
+
+fn undo_button(tab: BrowserTab) -> Pixel {
+  box = tab.bounding_box(css("[aria-label=Undo]"))
+  (box.x + box.width / 2.0, box.y + box.height / 2.0)
+}
+
+test "a second finger's tap on Undo calls off the drag, and puts the door back in its frame" {
+  tab = open_phone((360, 640))
+  for label in ["Add upper shim", "Take it to the bench"] { tab.tap(label) }
+  begin_stroke(tab, :top, 1, 7, by: :finger)
+  land_finger(tab, undo_button(tab), finger: 2)
+  for finger in each([2, 1], [1, 2]) { tab.finger_up(finger: finger) }
+  expect tab.is_visible("Take it to the bench") and tab.count(role(:alert)) == 0
+  expect text_of(tab, "#quietness, output, #felt-left, #strokes")
+    == "31|1|0|4 left|Strokes 0, par 6"
+}
+
+test "whether or not another finger is down, only a tap works Undo, and a swipe across it doesn't" {
+  (has_other, slide) = (each(false, true), each(0.0, 40.0))
+  tab = open_tab("/")
+  for _ in 0..3 { tab.click("Add upper shim") }
+  if has_other { Input.finger.land(tab, middle_of_door) }
+  tab.finger_down("Undo", 10, 10, finger: 2)
+  tab.finger_move("Undo", 10.0 + slide, 10, finger: 2)
+  tab.finger_up(finger: 2)
+  if has_other { tab.finger_up() }
+  left = if slide == 0.0 { 2 } else { 3 }
+  expect saved_moves(tab).size == left
+
+  // The button's other ways of being pressed are none the worse.
+  tab.press_in("Undo", "enter")
+  tab.click("Undo")
+  expect saved_moves(tab).size == left - 2
+}
+
+test "Undo calls off a click for felt too, unless it has nothing to take back" {
+  has_move = each(true, false)
+  tab = open_tab("/")
+  tab.click(if has_move { "Add upper shim" } else { "Chalk it" })
+  listen_at(tab, at(:hinge, 10))
+  tab.pointer_down()
+  tab.press("z")
+  tab.pointer_up()
+  expect tab.count(css(".felt")) == if has_move { 0 } else { 1 }
 }
 
 fn ear_and_leaks(tab: BrowserTab) -> (Text, Int) {
@@ -276,12 +404,4 @@ test "the help explains Undo, and lists its keys" {
   }
 
   expect tab.count(css("dialog kbd:not(:has(kbd))", text: "Z")) == 2
-}
-
-test "asking for a fifth shim isn't a move" {
-  tab = open_tab("/")
-  for _ in 0..5 { tab.press("w") }
-  expect shims_and_score(tab) == "4|0 at 29"
-  tab.press("z")
-  expect shims_and_score(tab) == "3|0 at 31"
 }

@@ -71,6 +71,12 @@ pub fn door_shape(tab: BrowserTab) -> Text {
   tab.attribute(css(".wood"), "d") else panic("no door")
 }
 
+const uncut_top = "M 0 0 L 20 0 L 60 0 L 100 0 L 140 0 L 180 0 L 220 0 L 260 0 L 280 0"
+
+pub fn is_uncut(tab: BrowserTab) -> Bool {
+  door_shape(tab).starts_with(uncut_top) and tab.count(css(".shaving")) == 0
+}
+
 // The path of the stroke that's showing, if there is one.
 pub fn blue_line(tab: BrowserTab) -> Text? {
   if tab.count(css(".stroke")) == 0 { none } else { tab.attribute(css(".stroke"), "d") }
