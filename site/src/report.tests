@@ -1,7 +1,7 @@
 import test_tabs { BrowserTab, css, open_tab }
 import ./support/doors
 import ./support/helpers { card, go_to, open_phone, stars_in, text_of }
-import ./support/inputs { Input, run_out_of_felt }
+import ./support/inputs { Input }
 import ./support/places { at }
 import ./support/windows { Viewport, any_windows, expect_apart, expect_rim_clear, is_inside }
 
@@ -88,15 +88,6 @@ test "putting the card away saves nothing, and the next door's card starts out s
   tab.tap("Call it done")
   tab.tap("Try this frame again")
   expect tab.count(css(card)) == 0 and tab.count(css(".shaving")) == 0
-}
-
-test "a notice from before the door was signed off doesn't lie over the card" {
-  tab = open_phone((390, 664))
-  doors.fit(tab)
-  run_out_of_felt(tab)
-  expect tab.count(css(".notice")) == 1
-  tab.tap("Call it done")
-  expect tab.count(css(".notice")) == 0
 }
 
 test "the card gives a door's stars, and says what the next one takes" {

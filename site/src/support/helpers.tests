@@ -44,6 +44,9 @@ pub fn go_to(tab: BrowserTab, address: Str) {
 
 pub fn text_of(tab: BrowserTab, selector: Str) -> Text { tab.texts(css(selector)).join("|") }
 
+// What the page says when a drag or a tap takes nothing.
+pub const strayed = "Nothing came off. Drag along one edge, and stay close to it."
+
 pub const card = "[aria-label='Final score']"
 
 // The stars inside this element, which have to be drawn as a screen reader is told them.

@@ -1,7 +1,9 @@
 // Steps with a mouse, a finger and the keys. The mouse goes to exact points of the scene. A finger
 // goes by where the door is drawn, so its tests also show that the rim can be reached in a window.
 import test_tabs { BrowserTab, css }
-import ../rim { Edge }
+import ../gesture { Drag }
+import ../outline { Outline, Point }
+import ../rim { Edge, Stretch }
 import ./places { Pixel, Place, at }
 
 pub type Input = mouse | finger | keys
@@ -95,4 +97,11 @@ pub fn slide_finger(tab: BrowserTab, pixel: Pixel, finger: Int = 1) {
 
 pub fn press_all(tab: BrowserTab, keys: Str) {
   for key in keys.words() { tab.press(key) }
+}
+
+// What a mouse takes, as it goes straight from one point to another. It needs no page.
+pub fn straight_stroke(edges: Outline, from: Point, to: Point) -> Stretch? {
+  var straight = Drag(edges, from, gesture.click_slack)
+  straight.follow(edges, to)
+  straight.stroke(edges)
 }
