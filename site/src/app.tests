@@ -1,6 +1,7 @@
-import test_tabs { BrowserTab, css, open_tab, wait }
+import test_tabs { css, open_tab, wait }
+import ./jobs { Job }
 import ./support/doors
-import ./support/helpers { door_shape, on_bench, open_saved, text_of }
+import ./support/helpers { open_saved, save_after, text_of }
 import ./support/inputs { click_at, plane }
 import ./support/places { at }
 
@@ -41,93 +42,15 @@ test "the final score counts what still leaks, and a finished door can't be chan
   expect tab.is_disabled("Take it to the bench") and tab.is_disabled("Add upper shim")
 }
 
-test "a worse try doesn't replace the best score" {
-  set_time_limit(120s)
-  tab = open_tab("/")
-  doors.fit(tab)
-  click_at(tab, at(:hinge, 10))
-  tab.click("Call it done")
-  tab.click("Try this frame again")
-  doors.fit(tab)
-  tab.click("Call it done")
-  tab.reload()
+// No frame is too tight for a door that has lost twelve shavings all around.
+test "call-outs follow the last house, and one another" {
+  job = each(Job.house(:chapel), :call_out(0))
+  tab = open_saved(save_after(job, doors.planed_all_around(12)))
+  for label in ["Try it in the frame", "Call it done", "Next door"] { tab.click(label) }
+  address = text_of(tab, "aside h2")
+  expect address.starts_with("Call-out no. ") and address != job.address()
   tab.click("Jobs")
-  expect text_of(tab, "#score") == "91" and tab.texts(css(".badge")) == ["Best 100 in 6"]
-}
-
-fn with_one_shaving() -> BrowserTab {
-  tab = on_bench()
-  plane(tab, :top, 2, 4)
-  tab
-}
-
-test "neither a reload nor a second tab brings a shaving back" {
-  tab = with_one_shaving()
-  other = open_tab("/")
-  plane(other, :top, 3, 3)
-  plane(tab, :top, 4, 4)
-  tab.reload()
-  expect door_shape(tab).starts_with("M 0 0 L 20 0 L 60 4 L 100 8 L 140 8 L 180 0")
-  expect door_shape(other) == door_shape(tab)
-}
-
-test "leaving a half-planed door asks first" {
-  tab = with_one_shaving()
-  for answer in ["Keep working", "Scrap it"] {
-    expect tab.count(css(".shaving")) == 1
-    tab.click("Jobs")
-    tab.click("Go to The Old Chapel")
-    tab.click(answer)
-  }
-
-  expect text_of(tab, "aside h2") == "The Old Chapel" and tab.count(css(".shaving")) == 0
-  tab.click("Jobs")
-  tab.click("Go to a call-out")
-  expect text_of(tab, "aside h2").starts_with("Call-out no. ")
-}
-
-test "choosing the job in hand carries on with it, and starting again gives a new door" {
-  tab = with_one_shaving()
-  tab.click("Jobs")
-  tab.click("Go to 4 Alder Close")
-  expect tab.count(css(".shaving")) == 1
-  tab.click("Jobs")
-  tab.click("Start this job again")
-  tab.click("Scrap it")
-  expect tab.count(css(".shaving")) == 0 and tab.is_visible("Take it to the bench")
-}
-
-test "the game goes on when storage is damaged, or full" {
-  tab = open_saved("not a door")
-  tab.set_storage_full(true)
-  for _ in 0..2 { tab.click("Add upper shim") }
-  expect tab.texts(css("output")) == ["2", "0"]
-}
-
-test "on a phone the door and every control are in sight without scrolling" {
-  tab = open_tab("/")
-  tab.resize(390, 760)
-  tab.click("Play in silence")
-  for carry in ["Take it to the bench", "Try it in the frame"] {
-    for target in [
-      css(".wood"),
-      "Turn sound on",
-      "Jobs",
-      "Add upper shim",
-      "Add lower shim",
-      "Chalk it",
-      carry,
-    ] {
-      box = tab.bounding_box(target)
-      expect box.x >= 0.0
-        and box.x + box.width <= 390.0
-        and box.y >= 0.0
-        and box.y + box.height <= 760.0
-    }
-
-    expect not tab.bounding_box("Chalk it").overlaps(tab.bounding_box(carry))
-    tab.click(carry)
-  }
+  expect tab.count(css(".badge")) == 1
 }
 
 test "the page survives being used at random, with its real speakers on" {

@@ -4,6 +4,7 @@ import test_tabs { css, role }
 import ./door { Door }
 import ./fitting { Move }
 import ./gesture
+import ./layout
 import ./outline { Outline, Point }
 import ./rim { Edge, Stretch }
 import ./support/doors
@@ -16,7 +17,6 @@ import ./support/places {
   Place, at, bottom_left, bottom_right, middle_of_door, stretch, top_left, top_right,
 }
 import ./support/windows { Viewport, any_windows }
-import ./layout
 
 with test_tabs
 

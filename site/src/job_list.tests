@@ -1,7 +1,10 @@
 import test_tabs { BrowserTab, css, open_tab, role }
 import ./support/doors
-import ./support/helpers { card, door_shape, open_phone, open_saved, saved_text, stars_in, text_of }
-import ./support/inputs { plane }
+import ./support/helpers {
+  card, door_shape, on_bench, open_phone, open_saved, saved_text, stars_in, text_of,
+}
+import ./support/inputs { click_at, plane }
+import ./support/places { at }
 import ./support/windows { any_windows, expect_apart, is_inside }
 
 with test_tabs
@@ -45,6 +48,20 @@ test "a best gives way only to a higher score, or to the same in fewer strokes" 
 
   tab.reload()
   expect best_in(tab, alder) == ("Best 100 in 6", 3)
+}
+
+test "a worse try doesn't replace the best score" {
+  set_time_limit(120s)
+  tab = open_tab("/")
+  doors.fit(tab)
+  click_at(tab, at(:hinge, 10))
+  tab.click("Call it done")
+  tab.click("Try this frame again")
+  doors.fit(tab)
+  tab.click("Call it done")
+  tab.reload()
+  tab.click("Jobs")
+  expect text_of(tab, "#score") == "91" and tab.texts(css(".badge")) == ["Best 100 in 6"]
 }
 
 test "two tabs share their bests, and neither calls the other's door new" {
@@ -153,6 +170,38 @@ test "in any window, a row's par, best, stars and button all show whole" {
     expect parts.size == 4 and is_inside(parts[0], tab.bounding_box(css("{row} small")))
     expect_apart(parts, tab.bounding_box(css(row)))
   }
+}
+
+fn with_one_shaving() -> BrowserTab {
+  tab = on_bench()
+  plane(tab, :top, 2, 4)
+  tab
+}
+
+test "leaving a half-planed door asks first" {
+  tab = with_one_shaving()
+  for answer in ["Keep working", "Scrap it"] {
+    expect tab.count(css(".shaving")) == 1
+    tab.click("Jobs")
+    tab.click("Go to The Old Chapel")
+    tab.click(answer)
+  }
+
+  expect text_of(tab, "aside h2") == "The Old Chapel" and tab.count(css(".shaving")) == 0
+  tab.click("Jobs")
+  tab.click("Go to a call-out")
+  expect text_of(tab, "aside h2").starts_with("Call-out no. ")
+}
+
+test "choosing the job in hand carries on with it, and starting again gives a new door" {
+  tab = with_one_shaving()
+  tab.click("Jobs")
+  tab.click("Go to 4 Alder Close")
+  expect tab.count(css(".shaving")) == 1
+  tab.click("Jobs")
+  tab.click("Start this job again")
+  tab.click("Scrap it")
+  expect tab.count(css(".shaving")) == 0 and tab.is_visible("Take it to the bench")
 }
 
 const field = "Call-out number"

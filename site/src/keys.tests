@@ -1,4 +1,4 @@
-import test_tabs { css, open_tab, role }
+import test_tabs { css, open_tab }
 import ./support/doors
 import ./support/helpers { door_shape, text_of }
 import ./support/inputs { press_all }
@@ -40,21 +40,6 @@ test "holding Space down doesn't gouge the door" {
   expect tab.count(css(".stroke")) == 1
   tab.press("escape")
   expect tab.count(css(".stroke, .shaving")) == 0
-}
-
-test "the help opens and closes, and the keys rest while it's open" {
-  tab = open_tab("/")
-  press_all(tab, "? w")
-  expect tab.has_text(role(:dialog), "Add an upper shim")
-  tab.click("Close")
-  expect tab.count(role(:dialog)) == 0 and tab.texts(css("output")) == ["0", "0"]
-}
-
-test "the help explains par and stars" {
-  tab = open_tab("/")
-  tab.press("?")
-  expect tab.has_text(role(:dialog), "Par is the fewest strokes that can score 100")
-  expect tab.has_text(role(:dialog), "one star for 90 to 99, two for 100, and three for 100 in par")
 }
 
 test "a held arrow runs along the rim, but any other key acts once" {

@@ -33,3 +33,13 @@ test "the ear measures a gap, and the score stays that of the hallway" {
   tab.hover("Chalk it")
   expect text_of(tab, "#reading") == "Heard from the hallway"
 }
+
+test "the meters' bars are as long as their levels" {
+  tab = open_tab("/")
+  listen_at(tab, at(:latch, 2))
+  for (range, level) in [("bass", 35), ("middle", 56), ("treble", 60)] {
+    bar = tab.bounding_box(css("#level-{range} div"))
+    track = tab.bounding_box(css("#level-{range}"))
+    expect (100.0 * bar.width / track.width).is_near(F64(level), 0.5)
+  }
+}

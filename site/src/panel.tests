@@ -1,4 +1,4 @@
-import test_tabs { BoundingBox, BrowserTab, css }
+import test_tabs { BoundingBox, BrowserTab, css, open_tab }
 import ./rim { Edge }
 import ./support/helpers { go_to, on_bench, open_phone, text_of }
 import ./support/inputs { plane }
@@ -21,6 +21,32 @@ test "on a small phone, the tools all show without scrolling" {
   tab = open_phone(size)
   expect tab.count(css(".tool button, .actions button")) == 7 and tab.is_visible(css(".key"))
   expect_tools_whole(tab, size)
+}
+
+test "on a phone the door and every control are in sight without scrolling" {
+  tab = open_tab("/")
+  tab.resize(390, 760)
+  tab.click("Play in silence")
+  for carry in ["Take it to the bench", "Try it in the frame"] {
+    for target in [
+      css(".wood"),
+      "Turn sound on",
+      "Jobs",
+      "Add upper shim",
+      "Add lower shim",
+      "Chalk it",
+      carry,
+    ] {
+      box = tab.bounding_box(target)
+      expect box.x >= 0.0
+        and box.x + box.width <= 390.0
+        and box.y >= 0.0
+        and box.y + box.height <= 760.0
+    }
+
+    expect not tab.bounding_box("Chalk it").overlaps(tab.bounding_box(carry))
+    tab.click(carry)
+  }
 }
 
 test "the strokes and par, the rim and the tools show together, in the frame and on the bench" {

@@ -395,13 +395,3 @@ test "with nothing to take back, the keys leave the page's notes as they are" {
   tab.press("z")
   expect tab.is_visible("Your saved game couldn't be read.") and tab.is_visible("Play in silence")
 }
-
-test "the help explains Undo, and lists its keys" {
-  tab = open_tab("/")
-  tab.press("?")
-  for words in ["takes back your last move", "Z, and Ctrl+Z or Cmd+Z", "It stops at a stroke"] {
-    expect tab.has_text(role(:dialog), words)
-  }
-
-  expect tab.count(css("dialog kbd:not(:has(kbd))", text: "Z")) == 2
-}

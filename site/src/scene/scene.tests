@@ -105,13 +105,3 @@ test "a leak is drawn from the door's edge to the frame" {
   across = corners_of(drawn(tab, "#leak-8 .slit", "d")).map(point => point.0)
   expect across == [280.0, 280.0, 280.0, 288.6, 289.2, 290.2]
 }
-
-test "the meters' bars are as long as their levels" {
-  tab = open_tab("/")
-  listen_at(tab, at(:latch, 2))
-  for (range, level) in [("bass", 35), ("middle", 56), ("treble", 60)] {
-    bar = tab.bounding_box(css("#level-{range} div"))
-    track = tab.bounding_box(css("#level-{range}"))
-    expect (100.0 * bar.width / track.width).is_near(F64(level), 0.5)
-  }
-}

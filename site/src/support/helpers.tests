@@ -2,6 +2,7 @@
 import json
 import test_tabs { BrowserTab, TabStorageArea, css, open_blank_tab, open_tab }
 import ../fitting { Move }
+import ../jobs { Job }
 import ../progress { Progress }
 import ../rim { Edge, Stretch }
 import ./places { spot_at }
@@ -14,6 +15,14 @@ pub fn open_phone(size: Viewport) -> BrowserTab {
   tab.visit("/")
   tab.tap("Play in silence")
   tab
+}
+
+// What a new game saves after these moves.
+pub fn save_after(job: Job, moves: [Move]) -> Text {
+  var game = Progress()
+  game.begin(job)
+  for move in moves { expect game.make(move) }
+  json.encode(game)
 }
 
 // Opens the page on a save that was left by an earlier visit.
