@@ -1,11 +1,40 @@
-import test_tabs { css, open_tab, wait }
+import test_tabs { BrowserTab, css, open_tab, wait }
 import ./jobs { Job }
+import ./rim { Edge }
 import ./support/doors
-import ./support/helpers { open_saved, save_after, text_of }
-import ./support/inputs { click_at, plane }
+import ./support/helpers { card, chalk_lines, open_saved, save_after, stars_in, text_of }
+import ./support/inputs { click_at, listen_at, plane }
 import ./support/places { at }
 
 with test_tabs
+
+fn standing(tab: BrowserTab) -> Text { text_of(tab, "#quietness, #verdict") }
+
+test "the first door goes as README.md says" {
+  tab = open_tab("/")
+  tab.click("Start with sound")
+  expect standing(tab) == "26|It won't shut. It binds on all four edges."
+  listen_at(tab, at(:latch, 2))
+  expect tab.is_visible("At your ear: 2 mm gap") and tab.count(css("#leak-8")) == 1
+  for _ in 0..2 { tab.click("Add upper shim") }
+  tab.click("Chalk it")
+  expect text_of(tab, "#quietness, #chalk-left") == "32|3 left"
+  expect Edge.all.map(edge => chalk_lines(tab, edge))
+    == ["1222221", "000111122222222", "1111000", "000000000000000"]
+
+  tab.click("Take it to the bench")
+  for (edge, first, last) in doors.alder_91_in_6.strokes() { plane(tab, edge, first, last) }
+  expect tab.count(css(".mark path")) == 0 and tab.is_visible("Strokes 6, par 6")
+  tab.click("Try it in the frame")
+  expect standing(tab) == "91|It shuts, but music still gets out."
+
+  listen_at(tab, at(:hinge, 10))
+  expect tab.is_visible("At your ear: 2 mm gap") and tab.count(css(".planned-felt")) == 1
+  click_at(tab, at(:hinge, 10))
+  expect standing(tab) == "100|It shuts, and it's sealed all the way around."
+  tab.click("Call it done")
+  expect text_of(tab, "#score") == "100" and stars_in(tab, card) == 3 and tab.is_visible("New best")
+}
 
 test "a door shuts only after its last shaving, and felt then seals it" {
   tab = open_tab("/")
